@@ -1,0 +1,88 @@
+// Resolves prefixes to namespaces, as Namespaces in XML does.
+
+import ./errors { Error }
+import ./tree { Attribute, Name }
+
+pub const xml_namespace = "http://www.w3.org/XML/1998/namespace"
+pub const xmlns_namespace = "http://www.w3.org/2000/xmlns/"
+
+// A resolved name that borrows from the tree, so that a namespace isn't copied for each element.
+pub data NameView { namespace: Str, local: Str }
+
+pub fn NameView.is_same(self, name: Name) -> Bool {
+  @local == name.local and @namespace == name.namespace
+}
+
+pub fn NameView.to_name(self) -> Name { Name { namespace: @namespace, local: @local } }
+
+// The prefixes that one element declares, and the scope around it. The default namespace has the
+// prefix "". A scope never changes, so a declaration can't leak out to an element's siblings.
+pub type Scope { declared: Map<Str, Str>, outer: read Scope? }
+
+pub fn Scope.outermost() -> Scope { Scope { declared: Map(), outer: none } }
+
+// Returns the scope inside an element that has these attributes.
+pub fn Scope.enter(self, attributes: [Attribute]) -> Scope fails Error {
+  var declared = Map<Str, Str>()
+  for attribute in attributes {
+    prefix = declared_prefix(attribute) else continue
+    if declared.has(prefix) or not is_allowed(attribute, prefix) {
+      fail Error { problem: :invalid_declaration(attribute.name) }
+    }
+
+    declared[prefix] = attribute.value
+  }
+
+  // Most elements declare nothing, and leaving those out keeps lookups short in a deep tree.
+  if @declared.is_empty() { return Scope { declared, outer: @outer } }
+  Scope { declared, outer: self }
+}
+
+// Returns the prefix that an attribute declares, or none if it's an ordinary attribute.
+pub fn declared_prefix(attribute: Attribute) -> Str? {
+  if attribute.name == "xmlns" { "" } else { attribute.name.strip_prefix("xmlns:") }
+}
+
+// "xml" and "xmlns" have fixed meanings, so a document that changes them could be read two ways.
+fn is_allowed(declaration: Attribute, prefix: Str) -> Bool {
+  if declaration.name == "xmlns:" or prefix.has(':') or prefix == "xmlns" { return false }
+  if prefix == "xml" { return declaration.value == xml_namespace }
+  declaration.value != xmlns_namespace
+}
+
+// Returns what the nearest declaration gives a prefix, which is "" if nothing declares it.
+fn Scope.namespace_of(self, prefix: Str) -> Str {
+  from self
+
+  if @declared.get(prefix) is some(namespace) { return namespace }
+  if @outer is some(outer) { return outer.namespace_of(prefix) }
+  if prefix == "xml" { xml_namespace } else { "" }
+}
+
+// Resolves the name of an element, which is in the default namespace if it has no prefix.
+pub fn Scope.element_name(self, written: Str) -> NameView fails Error {
+  (prefix, local) = split_name(written)
+  namespace = @namespace_of(prefix)
+  if namespace.is_empty() and not prefix.is_empty() {
+    fail Error { problem: :undeclared_prefix(prefix) }
+  }
+
+  NameView { namespace, local }
+}
+
+// Resolves the name of an attribute, which is in no namespace if it has no prefix.
+pub fn Scope.attribute_name(self, written: Str) -> NameView fails Error {
+  if written.has(':') { return @element_name(written) }
+  NameView { namespace: "", local: split_name(written).1 }
+}
+
+// Returns a name's prefix, which is "" if it has none, and its local part.
+fn split_name(written: Str) -> (Str, Str) fails Error {
+  (first, rest) = written.cut(':')
+  local = rest else first
+  if first.is_empty() or local.is_empty() or local.has(':') {
+    fail Error { problem: :malformed_name(written) }
+  }
+
+  (if rest is none { "" } else { first }, local)
+}
