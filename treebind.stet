@@ -3,13 +3,24 @@
 pub module
 
 import ./src/errors
+import ./src/scalar
 import ./src/tree
+import ./src/value
+import ./src/whitespace
 
 // Trees.
 pub type Element = tree.Element
 pub type Attribute = tree.Attribute
 pub type Node = tree.Node
 pub type Name = tree.Name
+
+// Descriptions.
+pub type Scalar = scalar.Scalar
+pub type Whitespace = whitespace.Whitespace
+
+// Records.
+pub type Record = value.Record
+pub type Value = value.Value
 
 // Failures.
 pub type Error = errors.Error

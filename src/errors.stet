@@ -1,6 +1,11 @@
 // Why a tree or a record was refused, and where.
 
-pub type Problem = malformed_name(Text) | undeclared_prefix(Text) | invalid_declaration(Text)
+pub type Problem =
+  | malformed_name(Text)
+  | undeclared_prefix(Text)
+  | invalid_declaration(Text)
+  | not_an_int(Text)
+  | not_a_bool(Text)
 
 Problem is Shown {
   fn text(self) -> Text {
@@ -8,6 +13,8 @@ Problem is Shown {
       :malformed_name(name) => "\"{name}\" isn't a valid name"
       :undeclared_prefix(prefix) => "the prefix \"{prefix}\" isn't declared"
       :invalid_declaration(name) => "the declaration {name} is repeated, reserved or malformed"
+      :not_an_int(text) => "\"{text}\" isn't a whole number that fits in 64 bits"
+      :not_a_bool(text) => "\"{text}\" isn't true, false, 1 or 0"
     }
   }
 }

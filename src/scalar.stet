@@ -1,0 +1,37 @@
+// Reads the text of an attribute or an element as a single value.
+
+import ./errors { Error }
+import ./scope { Scope }
+import ./tree { is_local_name }
+import ./value { Value }
+import ./whitespace { Whitespace }
+
+// A `name` is text such as "soap:Server", whose prefix is resolved as an element's would be.
+// Whitespace around an int, a bool or a name is ignored.
+pub type Scalar = text(Whitespace) | int | bool | name
+
+internal fn Scalar.read(self, text: Str, scope: Scope) -> Value fails Error {
+  match self {
+    :text(whitespace) => :text(whitespace.apply(text))
+    :int => :int(read_int(text))
+    :bool => :bool(read_bool(text))
+    :name => {
+      written = Whitespace.trim.apply(text)
+      name = scope.element_name(written)
+      if not is_local_name(name.local) { fail Error { problem: :malformed_name(written) } }
+      :name(name.to_name())
+    }
+  }
+}
+
+fn read_int(text: Str) -> Int fails Error {
+  Whitespace.trim.apply(text).to_int() else fail Error { problem: :not_an_int(text) }
+}
+
+pub fn read_bool(text: Str) -> Bool fails Error {
+  match Whitespace.trim.apply(text) {
+    "true" | "1" => true
+    "false" | "0" => false
+    else => fail Error { problem: :not_a_bool(text) }
+  }
+}

@@ -1,0 +1,14 @@
+// The plain values that a tree is read into. None of them holds a prefix.
+
+import ./tree { Name }
+
+// A field that was absent from the tree has no entry, unless it's a list.
+pub type Record = Map<Text, Value>
+
+pub type Value =
+  | text(Text)
+  | int(Int)
+  | bool(Bool)
+  | name(Name)
+  | record(Record)
+  | list(List<Value>)
