@@ -2,7 +2,9 @@
 
 pub module
 
+import ./src/description
 import ./src/errors
+import ./src/plan
 import ./src/scalar
 import ./src/tree
 import ./src/value
@@ -15,6 +17,14 @@ pub type Node = tree.Node
 pub type Name = tree.Name
 
 // Descriptions.
+pub type Description = description.Description
+pub type Namespace = description.Namespace
+pub type Shape = description.Shape
+pub type Body = description.Body
+pub type AttributeField = description.AttributeField
+pub type ChildField = description.ChildField
+pub type Content = description.Content
+pub type Occurs = description.Occurs
 pub type Scalar = scalar.Scalar
 pub type Whitespace = whitespace.Whitespace
 
@@ -25,3 +35,5 @@ pub type Value = value.Value
 // Failures.
 pub type Error = errors.Error
 pub type Problem = errors.Problem
+pub type InvalidDescription = plan.InvalidDescription
+pub type Flaw = plan.Flaw

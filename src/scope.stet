@@ -38,16 +38,21 @@ pub fn Scope.enter(self, attributes: [Attribute]) -> Scope fails Error {
   Scope { declared, outer: self }
 }
 
+// Returns the attribute that declares a prefix.
+pub fn declaration(prefix: Str, namespace: Str) -> Attribute {
+  Attribute { name: if prefix.is_empty() { "xmlns" } else { "xmlns:{prefix}" }, value: namespace }
+}
+
 // Returns the prefix that an attribute declares, or none if it's an ordinary attribute.
 pub fn declared_prefix(attribute: Attribute) -> Str? {
   if attribute.name == "xmlns" { "" } else { attribute.name.strip_prefix("xmlns:") }
 }
 
 // "xml" and "xmlns" have fixed meanings, so a document that changes them could be read two ways.
-fn is_allowed(declaration: Attribute, prefix: Str) -> Bool {
-  if declaration.name == "xmlns:" or prefix.has(':') or prefix == "xmlns" { return false }
-  if prefix == "xml" { return declaration.value == xml_namespace }
-  declaration.value != xmlns_namespace
+fn is_allowed(attribute: Attribute, prefix: Str) -> Bool {
+  if attribute.name == "xmlns:" or prefix.has(':') or prefix == "xmlns" { return false }
+  if prefix == "xml" { return attribute.value == xml_namespace }
+  attribute.value != xmlns_namespace
 }
 
 // Returns what the nearest declaration gives a prefix, which is "" if nothing declares it.

@@ -46,7 +46,7 @@ test "a name has at most one colon, with something on each side" {
 }
 
 test "a reserved or malformed declaration is refused" {
-  declaration = each(
+  attribute = each(
     declare("xmlns:xml", "urn:other"),
     declare("xmlns:xmlns", "urn:other"),
     declare("xmlns:a", xmlns_namespace),
@@ -54,7 +54,7 @@ test "a reserved or malformed declaration is refused" {
     declare("xmlns:a:b", "urn:a"),
   )
 
-  expect Scope.outermost().enter([declaration]) fails Error { problem: :invalid_declaration(_), .. }
+  expect Scope.outermost().enter([attribute]) fails Error { problem: :invalid_declaration(_), .. }
 }
 
 test "an element can't declare a prefix twice" {

@@ -1,0 +1,146 @@
+// Checks a description, and resolves its names and shape ids once for all reads and writes.
+
+import ./description { AttributeField, Body, ChildField, Description, Namespace, Occurs, Shape }
+import ./scalar { Scalar }
+import ./scope { Scope, declaration }
+import ./tree { Name, is_local_name }
+
+pub data Plan { namespaces: List<Namespace>, root: Name, root_layout: Size, layouts: List<Layout> }
+
+// A shape that has been checked. Its fields become slots.
+pub data Layout { attributes: List<AttributeSlot>, children: List<ChildSlot>, body: Body }
+
+pub data AttributeSlot { name: Name, key: Text, scalar: Scalar, is_optional: Bool }
+pub data ChildSlot { name: Name, key: Text, holds: Holds, occurs: Occurs }
+pub type Holds = scalar(Scalar) | layout(Size)
+
+// The shape is the id of the one that has the flaw, or "" if the flaw is outside the shapes.
+pub data InvalidDescription { shape: Text = "", flaw: Flaw }
+
+pub type Flaw =
+  | invalid_namespaces
+  | invalid_name(Text)
+  | unknown_shape(Text)
+  | duplicate_shape
+  | duplicate_name(Name)
+  | duplicate_key(Text)
+  | impossible_count(Text)
+  | text_with_children
+
+InvalidDescription is Shown {
+  fn text(self) -> Text {
+    reason = match @flaw {
+      :invalid_namespaces => "a namespace's prefix is repeated, reserved or malformed"
+      :invalid_name(name) => "\"{name}\" is malformed or reserved, or its prefix isn't declared"
+      :unknown_shape(id) => "no shape has the id \"{id}\""
+      :duplicate_shape => "another shape has the same id"
+      :duplicate_name(name) => "two fields have the name {name}"
+      :duplicate_key(key) => "the key \"{key}\" is already in use"
+      :impossible_count(key) => "\"{key}\" has a minimum that's above its maximum"
+      :text_with_children => "a text body can't have children"
+    }
+
+    if @shape.is_empty() { reason } else { "shape {@shape}: {reason}" }
+  }
+}
+
+pub fn Plan.new(description: Description) -> Plan fails InvalidDescription {
+  namespaces = description.namespaces
+  if namespaces.any(each => not each.prefix.is_empty() and not is_local_name(each.prefix)) {
+    fail InvalidDescription { flaw: :invalid_namespaces }
+  }
+
+  declarations = namespaces.map(each => declaration(each.prefix, each.uri))
+  outermost = Scope.outermost()
+  scope = outermost.enter(declarations) catch _ {
+    fail InvalidDescription { flaw: :invalid_namespaces }
+  }
+
+  var positions = Map<Text, Size>()
+  for position, shape in description.shapes {
+    if positions.has(shape.id) {
+      fail InvalidDescription { shape: shape.id, flaw: :duplicate_shape }
+    }
+
+    positions[shape.id] = position
+  }
+
+  planner = Planner { scope, positions }
+  layouts = description.shapes.map(shape => {
+    planner.layout(shape) catch flaw { fail InvalidDescription { shape: shape.id, flaw } }
+  })
+
+  root = planner.element_name(description.root) catch flaw { fail InvalidDescription { flaw } }
+  root_layout = planner.position(description.root_shape) catch flaw {
+    fail InvalidDescription { flaw }
+  }
+
+  Plan { namespaces, root, root_layout, layouts }
+}
+
+// What the names and shape ids in one description refer to.
+type Planner { scope: Scope, positions: Map<Text, Size> }
+
+fn Planner.layout(self, shape: Shape) -> Layout fails Flaw {
+  if shape.body is :text(_, _) and not shape.children.is_empty() { fail :text_with_children }
+
+  attributes = shape.attributes.map(field => @attribute_slot(field))
+  children = shape.children.map(field => @child_slot(field))
+  if first_repeat(attributes.map(slot => slot.name)) is some(name) { fail :duplicate_name(name) }
+  if first_repeat(children.map(slot => slot.name)) is some(name) { fail :duplicate_name(name) }
+
+  layout = Layout { attributes, children, body: shape.body }
+  if first_repeat(layout.keys()) is some(key) { fail :duplicate_key(key) }
+  layout
+}
+
+// Returns every key that a record with this layout can have.
+pub fn Layout.keys(self) -> List<Text> {
+  body_keys: List<Text> = match @body {
+    :elements => @children.map(slot => slot.key)
+    :text(key, _) => [key]
+  }
+
+  @attributes.map(slot => slot.key) + body_keys
+}
+
+fn Planner.attribute_slot(self, field: AttributeField) -> AttributeSlot fails Flaw {
+  name = @scope.attribute_name(field.name).to_name() catch _ { fail :invalid_name(field.name) }
+  if not is_local_name(name.local) or field.name == "xmlns" { fail :invalid_name(field.name) }
+
+  key = field.key else name.local
+  AttributeSlot { name, key, scalar: field.scalar, is_optional: field.is_optional }
+}
+
+fn Planner.child_slot(self, field: ChildField) -> ChildSlot fails Flaw {
+  name = @element_name(field.name)
+  key = field.key else name.local
+  if field.occurs.max() is some(max) and field.occurs.min() > max { fail :impossible_count(key) }
+
+  holds: Holds = match field.content {
+    :scalar(scalar) => :scalar(scalar)
+    :record(id) => :layout(@position(id))
+  }
+
+  ChildSlot { name, key, holds, occurs: field.occurs }
+}
+
+fn Planner.element_name(self, written: Str) -> Name fails Flaw {
+  name = @scope.element_name(written).to_name() catch _ { fail :invalid_name(written) }
+  if not is_local_name(name.local) { fail :invalid_name(written) }
+  name
+}
+
+fn Planner.position(self, id: Str) -> Size fails Flaw {
+  @positions.get(id) else fail :unknown_shape(id)
+}
+
+fn first_repeat<T: Key + Copy>(items: [T]) -> T? {
+  var seen = Set<T>()
+  for item in items {
+    if seen.has(item) { return item }
+    seen.add(item)
+  }
+
+  none
+}
