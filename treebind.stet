@@ -4,7 +4,8 @@ pub module
 
 import ./src/description
 import ./src/errors
-import ./src/plan
+import ./src/plan { Plan }
+import ./src/read { read_tree }
 import ./src/scalar
 import ./src/tree
 import ./src/value
@@ -37,3 +38,13 @@ pub type Error = errors.Error
 pub type Problem = errors.Problem
 pub type InvalidDescription = plan.InvalidDescription
 pub type Flaw = plan.Flaw
+
+// A description that has been checked. Make one, and use it for any number of trees.
+pub type Binding { plan: Plan }
+
+pub fn Binding.new(described: Description) -> Binding fails InvalidDescription {
+  Binding { plan: Plan.new(described) }
+}
+
+// Reads a tree, and fails if it has anything that the description doesn't mention.
+pub fn Binding.read(self, root: Element) -> Record fails Error { read_tree(@plan, root) }

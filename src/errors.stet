@@ -1,11 +1,25 @@
 // Why a tree or a record was refused, and where.
 
+import ./tree { Name }
+
+// Each level of records takes some of the stack, which a hostile tree could otherwise overflow.
+pub const max_nesting = 1000
+
 pub type Problem =
   | malformed_name(Text)
   | undeclared_prefix(Text)
   | invalid_declaration(Text)
   | not_an_int(Text)
   | not_a_bool(Text)
+  | wrong_root(Name)
+  | unknown_attribute(Name)
+  | unknown_element(Name)
+  | unexpected_text(Text)
+  | duplicate_attribute(Name)
+  | missing
+  | too_few(found: Size, min: Size)
+  | too_many(found: Size, max: Size)
+  | too_deep
 
 Problem is Shown {
   fn text(self) -> Text {
@@ -15,6 +29,15 @@ Problem is Shown {
       :invalid_declaration(name) => "the declaration {name} is repeated, reserved or malformed"
       :not_an_int(text) => "\"{text}\" isn't a whole number that fits in 64 bits"
       :not_a_bool(text) => "\"{text}\" isn't true, false, 1 or 0"
+      :wrong_root(name) => "the root can't be {name}"
+      :unknown_attribute(name) => "the attribute {name} isn't in the description"
+      :unknown_element(name) => "the element {name} isn't in the description"
+      :unexpected_text(text) => "the text \"{text}\" isn't in the description"
+      :duplicate_attribute(name) => "the attribute {name} is repeated"
+      :missing => "it's missing"
+      :too_few(found, min) => "found {found}, but the least allowed is {min}"
+      :too_many(found, max) => "found {found}, but the most allowed is {max}"
+      :too_deep => "records are nested more than {max_nesting} deep"
     }
   }
 }
@@ -26,4 +49,9 @@ Error is Shown {
   fn text(self) -> Text {
     if @path.is_empty() { "{@problem}" } else { "{@path}: {@problem}" }
   }
+}
+
+// Returns the same error as it's seen from one level further out.
+internal fn Error.inside(take self, step: Str) -> Error {
+  Error { path: if @path.is_empty() { step } else { "{step}.{@path}" }, problem: @problem }
 }

@@ -1,6 +1,7 @@
 // Checks a description, and resolves its names and shape ids once for all reads and writes.
 
 import ./description { AttributeField, Body, ChildField, Description, Namespace, Occurs, Shape }
+import ./errors { Error }
 import ./scalar { Scalar }
 import ./scope { Scope, declaration }
 import ./tree { Name, is_local_name }
@@ -13,6 +14,19 @@ pub data Layout { attributes: List<AttributeSlot>, children: List<ChildSlot>, bo
 pub data AttributeSlot { name: Name, key: Text, scalar: Scalar, is_optional: Bool }
 pub data ChildSlot { name: Name, key: Text, holds: Holds, occurs: Occurs }
 pub type Holds = scalar(Scalar) | layout(Size)
+
+pub fn ChildSlot.check_count(self, count: Size) fails Error {
+  min = @occurs.min()
+  if count < min { fail Error { path: @key, problem: :too_few(count, min) } }
+  if @occurs.max() is some(max) and count > max {
+    fail Error { path: @key, problem: :too_many(count, max) }
+  }
+}
+
+// Returns the part of an error's path that leads to one of this slot's children.
+pub fn ChildSlot.step(self, index: Size) -> Text {
+  if @occurs.is_list() { "{@key}[{index}]" } else { @key }
+}
 
 // The shape is the id of the one that has the flaw, or "" if the flaw is outside the shapes.
 pub data InvalidDescription { shape: Text = "", flaw: Flaw }

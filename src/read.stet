@@ -1,0 +1,123 @@
+// Reads a tree into a record.
+
+import ./errors { Error, max_nesting }
+import ./plan { AttributeSlot, ChildSlot, Layout, Plan }
+import ./scope { Scope, declared_prefix }
+import ./tree { Element }
+import ./value { Record, Value }
+import ./whitespace { is_whitespace }
+
+pub fn read_tree(plan: Plan, root: Element) -> Record fails Error {
+  outermost = Scope.outermost()
+  scope = outermost.enter(root.attributes)
+  name = scope.element_name(root.name)
+  if not name.is_same(plan.root) { fail Error { problem: :wrong_root(name.to_name()) } }
+
+  reader = Reader { layouts: plan.layouts }
+  reader.record(plan.layouts[plan.root_layout], root, scope) catch TooDeep(_) {
+    fail Error { problem: :too_deep }
+  }
+}
+
+// Each method takes an element along with the scope inside it.
+type Reader { layouts: [Layout] }
+
+fn Reader.record(self, layout: Layout, element: Element, scope: Scope) -> Record {
+  max_depth max_nesting
+
+  var record = @attributes(layout.attributes, element, scope)
+  for slot in layout.attributes {
+    if not slot.is_optional and not record.has(slot.key) {
+      fail Error { path: slot.key, problem: :missing }
+    }
+  }
+
+  match layout.body {
+    :elements => {
+      for at, items in take @children(layout.children, element, scope) {
+        slot = layout.children[at]
+        if field_value(slot, items) is some(value) { record[slot.key] = value }
+      }
+    }
+    :text(key, scalar) => {
+      record[key] = scalar.read(only_text(element, scope), scope) catch e { fail e.inside(key) }
+    }
+  }
+
+  record
+}
+
+fn Reader.attributes(self, slots: [AttributeSlot], element: Element, scope: Scope) -> Record {
+  var record = Record()
+  for attribute in element.attributes {
+    if declared_prefix(attribute) is not none { continue }
+
+    name = scope.attribute_name(attribute.name)
+    slot = slots.first_where(slot => name.is_same(slot.name))
+      else fail Error { problem: :unknown_attribute(name.to_name()) }
+
+    // Two prefixes for one namespace can hide a repeat from the parser.
+    if record.has(slot.key) { fail Error { problem: :duplicate_attribute(slot.name) } }
+    record[slot.key] = slot.scalar.read(attribute.value, scope) catch e { fail e.inside(slot.key) }
+  }
+
+  record
+}
+
+// Returns the values of the children that fill each slot, in the tree's order.
+fn Reader.children(self, slots: [ChildSlot], element: Element, scope: Scope) -> List<List<Value>> {
+  var groups = List.filled(slots.size, List<Value>())
+  for node in element.children {
+    match node {
+      :text(text) => if not is_whitespace(text) { fail Error { problem: :unexpected_text(text) } }
+      :element(child) => {
+        inner = scope.enter(child.attributes)
+        name = inner.element_name(child.name)
+        at = slots.find_where(slot => name.is_same(slot.name))
+          else fail Error { problem: :unknown_element(name.to_name()) }
+
+        value = @child(slots[at], child, inner) catch Error(e) {
+          fail e.inside(slots[at].step(groups[at].size))
+        }
+
+        groups[at].push(value)
+      }
+    }
+  }
+
+  groups
+}
+
+fn Reader.child(self, slot: ChildSlot, element: Element, scope: Scope) -> Value {
+  match slot.holds {
+    :layout(at) => :record(@record(@layouts[at], element, scope))
+    :scalar(scalar) => {
+      _ = @attributes([], element, scope)  // A scalar has nowhere to keep any.
+      scalar.read(only_text(element, scope), scope)
+    }
+  }
+}
+
+// Returns the field for the children that filled a slot, or none if it's absent. The description
+// alone decides whether it's a list.
+fn field_value(slot: ChildSlot, take items: List<Value>) -> Value? fails Error {
+  slot.check_count(items.size)
+  if slot.occurs.is_list() { return :list(items) }
+  items.pop()
+}
+
+// A parser may split text at a comment, an entity or a CDATA section, so the runs are joined.
+fn only_text(element: Element, scope: Scope) -> Text fails Error {
+  var joined = ""
+  for node in element.children {
+    match node {
+      :text(text) => joined.add(text)
+      :element(child) => {
+        inner = scope.enter(child.attributes)
+        fail Error { problem: :unknown_element(inner.element_name(child.name).to_name()) }
+      }
+    }
+  }
+
+  joined
+}

@@ -1,0 +1,64 @@
+// Lets tests write trees as markup, and records as text.
+
+import scan
+import treebind { Attribute, Binding, Description, Element, Namespace, Record, Shape, Value }
+
+// Binds a root named "r" to the first shape. The prefix "a" means urn:a.
+pub fn bind(shapes: [Shape]) -> Binding {
+  namespaces = [Namespace { prefix: "a", uri: "urn:a" }]
+  Binding.new(Description { namespaces, root: "r", root_shape: shapes[0].id, shapes })
+}
+
+// Parses just enough XML for these tests. Attributes are in single quotes, there are no escapes,
+// and a | splits text into two nodes.
+pub fn tree(markup: Str) -> Element {
+  var input = scan.new(markup)
+  input.expect_token("<")
+  root = parse_element(edit input)
+  input.expect_end()
+  root
+}
+
+fn parse_element(edit input: scan.Scanner) -> Element {
+  var element = Element { name: input.eat_until_one_of(ascii_set(" \n/>")) }
+  while not input.eat_token(">") {
+    if input.eat("/>") { return element }
+    name = input.eat_until('=')
+    input.expect_token("='")
+    element.attributes.push(Attribute { name, value: input.eat_until('\'') })
+    input.expect_token("'")
+  }
+
+  loop {
+    text = input.eat_until('<')
+    if not text.is_empty() {
+      for run in text.split('|') { element.children.push(:text(run)) }
+    }
+
+    if input.eat("</{element.name}>") { return element }
+    input.expect_token("<")
+    element.children.push(:element(parse_element(edit input)))
+  }
+}
+
+// Shows a record with its keys in order, as in (id: 7, tags: ['new']).
+pub fn show(record: Record) -> Text {
+  "({record.keys().sorted().map(key => "{key}: {show_value(record[key])}").join(", ")})"
+}
+
+fn show_value(value: Value) -> Text {
+  match value {
+    :text(text) => "'{text}'"
+    :int(number) => "{number}"
+    :bool(flag) => "{flag}"
+    :name(name) => "{name}"
+    :record(record) => show(record)
+    :list(items) => "[{items.map(show_value).join(", ")}]"
+  }
+}
+
+// Returns the record that markup is read as, or the message that it's refused with.
+pub fn outcome(binding: Binding, markup: Str) -> Text {
+  root = tree(markup)
+  show(binding.read(root) catch e { return "{e}" })
+}
