@@ -38,6 +38,7 @@ pub data ChildField {
   key: Text? = none,  // The field's key in the record. By default, the name without its prefix.
   content: Content = :scalar(:text(:preserve)),
   occurs: Occurs = :once,
+  is_nullable: Bool = false,  // Whether the element may say xsi:nil="true".
 }
 
 // A child is either a single value, or a record of the shape with this id.

@@ -20,6 +20,8 @@ pub type Problem =
   | too_few(found: Size, min: Size)
   | too_many(found: Size, max: Size)
   | too_deep
+  | not_nullable
+  | null_with_content
 
 Problem is Shown {
   fn text(self) -> Text {
@@ -38,6 +40,8 @@ Problem is Shown {
       :too_few(found, min) => "found {found}, but the least allowed is {min}"
       :too_many(found, max) => "found {found}, but the most allowed is {max}"
       :too_deep => "records are nested more than {max_nesting} deep"
+      :not_nullable => "it can't be null"
+      :null_with_content => "it's null, but has content"
     }
   }
 }

@@ -3,7 +3,7 @@
 import ./description { AttributeField, Body, ChildField, Description, Namespace, Occurs, Shape }
 import ./errors { Error }
 import ./scalar { Scalar }
-import ./scope { Scope, declaration }
+import ./scope { Scope, declaration, nil_name }
 import ./tree { Name, is_local_name }
 
 pub data Plan { namespaces: List<Namespace>, root: Name, root_layout: Size, layouts: List<Layout> }
@@ -12,7 +12,7 @@ pub data Plan { namespaces: List<Namespace>, root: Name, root_layout: Size, layo
 pub data Layout { attributes: List<AttributeSlot>, children: List<ChildSlot>, body: Body }
 
 pub data AttributeSlot { name: Name, key: Text, scalar: Scalar, is_optional: Bool }
-pub data ChildSlot { name: Name, key: Text, holds: Holds, occurs: Occurs }
+pub data ChildSlot { name: Name, key: Text, holds: Holds, occurs: Occurs, is_nullable: Bool }
 pub type Holds = scalar(Scalar) | layout(Size)
 
 pub fn ChildSlot.check_count(self, count: Size) fails Error {
@@ -20,6 +20,16 @@ pub fn ChildSlot.check_count(self, count: Size) fails Error {
   if count < min { fail Error { path: @key, problem: :too_few(count, min) } }
   if @occurs.max() is some(max) and count > max {
     fail Error { path: @key, problem: :too_many(count, max) }
+  }
+}
+
+// Returns the slots for the attributes that a child in this slot may have.
+pub fn ChildSlot.attributes_in(self, layouts: [Layout]) -> [AttributeSlot] {
+  from layouts
+
+  match @holds {
+    :layout(at) => layouts[at].attributes
+    :scalar(_) => []
   }
 }
 
@@ -120,7 +130,8 @@ pub fn Layout.keys(self) -> List<Text> {
 
 fn Planner.attribute_slot(self, field: AttributeField) -> AttributeSlot fails Flaw {
   name = @scope.attribute_name(field.name).to_name() catch _ { fail :invalid_name(field.name) }
-  if not is_local_name(name.local) or field.name == "xmlns" { fail :invalid_name(field.name) }
+  is_reserved = field.name == "xmlns" or name == nil_name
+  if is_reserved or not is_local_name(name.local) { fail :invalid_name(field.name) }
 
   key = field.key else name.local
   AttributeSlot { name, key, scalar: field.scalar, is_optional: field.is_optional }
@@ -136,7 +147,7 @@ fn Planner.child_slot(self, field: ChildField) -> ChildSlot fails Flaw {
     :record(id) => :layout(@position(id))
   }
 
-  ChildSlot { name, key, holds, occurs: field.occurs }
+  ChildSlot { name, key, holds, occurs: field.occurs, is_nullable: field.is_nullable }
 }
 
 fn Planner.element_name(self, written: Str) -> Name fails Flaw {

@@ -77,3 +77,9 @@ test "a prefix that couldn't be declared is refused" {
 
 expect "{InvalidDescription { shape: "Order", flaw: :duplicate_key("id") }}"
   == `shape Order: the key "id" is already in use`
+
+test "xsi:nil can't be a field, since it already means null" {
+  var description = describe(Shape { id: "S", attributes: [AttributeField { name: "i:nil" }] })
+  description.namespaces.push(Namespace { prefix: "i", uri: nil_name.namespace })
+  expect flaw_in(description) == :invalid_name("i:nil")
+}

@@ -2,7 +2,8 @@
 
 import ./errors { Error, max_nesting }
 import ./plan { AttributeSlot, ChildSlot, Layout, Plan }
-import ./scope { Scope, declared_prefix }
+import ./scalar { read_bool }
+import ./scope { Scope, declared_prefix, nil_name }
 import ./tree { Element }
 import ./value { Record, Value }
 import ./whitespace { is_whitespace }
@@ -12,6 +13,7 @@ pub fn read_tree(plan: Plan, root: Element) -> Record fails Error {
   scope = outermost.enter(root.attributes)
   name = scope.element_name(root.name)
   if not name.is_same(plan.root) { fail Error { problem: :wrong_root(name.to_name()) } }
+  if is_null(root, scope) { fail Error { problem: :not_nullable } }
 
   reader = Reader { layouts: plan.layouts }
   reader.record(plan.layouts[plan.root_layout], root, scope) catch TooDeep(_) {
@@ -53,6 +55,8 @@ fn Reader.attributes(self, slots: [AttributeSlot], element: Element, scope: Scop
     if declared_prefix(attribute) is not none { continue }
 
     name = scope.attribute_name(attribute.name)
+    if name.is_same(nil_name) { continue }
+
     slot = slots.first_where(slot => name.is_same(slot.name))
       else fail Error { problem: :unknown_attribute(name.to_name()) }
 
@@ -89,6 +93,8 @@ fn Reader.children(self, slots: [ChildSlot], element: Element, scope: Scope) -> 
 }
 
 fn Reader.child(self, slot: ChildSlot, element: Element, scope: Scope) -> Value {
+  if is_null(element, scope) { return @null(slot, element, scope) }
+
   match slot.holds {
     :layout(at) => :record(@record(@layouts[at], element, scope))
     :scalar(scalar) => {
@@ -96,6 +102,29 @@ fn Reader.child(self, slot: ChildSlot, element: Element, scope: Scope) -> Value 
       scalar.read(only_text(element, scope), scope)
     }
   }
+}
+
+// A null element keeps its attributes, which may say why it's null. None of them is required, since
+// many serializers write xsi:nil and nothing else.
+fn Reader.null(self, slot: ChildSlot, element: Element, scope: Scope) -> Value {
+  if not slot.is_nullable { fail Error { problem: :not_nullable } }
+  if not element.children.all(node => node is :text(text) and is_whitespace(text)) {
+    fail Error { problem: :null_with_content }
+  }
+
+  :null(@attributes(slot.attributes_in(@layouts), element, scope))
+}
+
+fn is_null(element: Element, scope: Scope) -> Bool fails Error {
+  var nil: Bool? = none
+  for attribute in element.attributes {
+    if declared_prefix(attribute) is not none { continue }
+    if not scope.attribute_name(attribute.name).is_same(nil_name) { continue }
+    if nil is not none { fail Error { problem: :duplicate_attribute(nil_name) } }
+    nil = read_bool(attribute.value)
+  }
+
+  nil else false
 }
 
 // Returns the field for the children that filled a slot, or none if it's absent. The description

@@ -5,6 +5,10 @@ import ./tree { Attribute, Name }
 
 pub const xml_namespace = "http://www.w3.org/XML/1998/namespace"
 pub const xmlns_namespace = "http://www.w3.org/2000/xmlns/"
+pub const xsi_namespace = "http://www.w3.org/2001/XMLSchema-instance"
+
+// The attribute that marks an element as null.
+pub const nil_name = Name { namespace: xsi_namespace, local: "nil" }
 
 // A resolved name that borrows from the tree, so that a namespace isn't copied for each element.
 pub data NameView { namespace: Str, local: Str }

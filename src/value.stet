@@ -12,3 +12,4 @@ pub type Value =
   | name(Name)
   | record(Record)
   | list(List<Value>)
+  | null(Record)  // An element that's marked as null. The record has any attributes that it had.

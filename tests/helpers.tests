@@ -3,6 +3,8 @@
 import scan
 import treebind { Attribute, Binding, Description, Element, Namespace, Record, Shape, Value }
 
+pub const xsi = "http://www.w3.org/2001/XMLSchema-instance"
+
 // Binds a root named "r" to the first shape. The prefix "a" means urn:a.
 pub fn bind(shapes: [Shape]) -> Binding {
   namespaces = [Namespace { prefix: "a", uri: "urn:a" }]
@@ -53,6 +55,7 @@ fn show_value(value: Value) -> Text {
     :bool(flag) => "{flag}"
     :name(name) => "{name}"
     :record(record) => show(record)
+    :null(attributes) => if attributes.is_empty() { "null" } else { "null{show(attributes)}" }
     :list(items) => "[{items.map(show_value).join(", ")}]"
   }
 }
