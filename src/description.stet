@@ -1,6 +1,7 @@
 // What a user writes to say how attributes, children and text map to a record's fields.
 
 import ./scalar { Scalar }
+import ./whitespace { Whitespace }
 
 pub data Description {
   // The prefixes that this description's own names use. A document may use any others.
@@ -23,8 +24,9 @@ pub data Shape {
 }
 
 pub type Body =
-  | elements            // Each kind of child is a field, and whitespace between them is ignored.
+  | elements  // Each kind of child is a field, and whitespace between them is ignored.
   | text(Text, Scalar)  // There are no children, and the text is the field with this key.
+  | mixed(Text, Whitespace)  // The text and children are one list, in the field with this key.
 
 pub data AttributeField {
   name: Text,

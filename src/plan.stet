@@ -61,7 +61,7 @@ InvalidDescription is Shown {
       :duplicate_name(name) => "two fields have the name {name}"
       :duplicate_key(key) => "the key \"{key}\" is already in use"
       :impossible_count(key) => "\"{key}\" has a minimum that's above its maximum"
-      :text_with_children => "a text body can't have children"
+      :text_with_children => "a text body can't have children, so it should be mixed"
     }
 
     if @shape.is_empty() { reason } else { "shape {@shape}: {reason}" }
@@ -112,6 +112,7 @@ fn Planner.layout(self, shape: Shape) -> Layout fails Flaw {
   children = shape.children.map(field => @child_slot(field))
   if first_repeat(attributes.map(slot => slot.name)) is some(name) { fail :duplicate_name(name) }
   if first_repeat(children.map(slot => slot.name)) is some(name) { fail :duplicate_name(name) }
+  if first_repeat(children.map(slot => slot.key)) is some(key) { fail :duplicate_key(key) }
 
   layout = Layout { attributes, children, body: shape.body }
   if first_repeat(layout.keys()) is some(key) { fail :duplicate_key(key) }
@@ -122,7 +123,7 @@ fn Planner.layout(self, shape: Shape) -> Layout fails Flaw {
 pub fn Layout.keys(self) -> List<Text> {
   body_keys: List<Text> = match @body {
     :elements => @children.map(slot => slot.key)
-    :text(key, _) => [key]
+    :text(key, _) | :mixed(key, _) => [key]
   }
 
   @attributes.map(slot => slot.key) + body_keys

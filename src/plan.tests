@@ -83,3 +83,10 @@ test "xsi:nil can't be a field, since it already means null" {
   description.namespaces.push(Namespace { prefix: "i", uri: nil_name.namespace })
   expect flaw_in(description) == :invalid_name("i:nil")
 }
+
+test "the children of mixed content have keys of their own" {
+  body: Body = :mixed("content", :preserve)
+  children = [ChildField { name: "id" }, ChildField { name: "other", key: "id" }]
+  expect flaw_with([AttributeField { name: "id" }], children[..1], body) is none
+  expect flaw_with([], children, body) == :duplicate_key("id")
+}

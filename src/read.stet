@@ -6,7 +6,7 @@ import ./scalar { read_bool }
 import ./scope { Scope, declared_prefix, nil_name }
 import ./tree { Element }
 import ./value { Record, Value }
-import ./whitespace { is_whitespace }
+import ./whitespace { Whitespace, is_whitespace }
 
 pub fn read_tree(plan: Plan, root: Element) -> Record fails Error {
   outermost = Scope.outermost()
@@ -43,6 +43,13 @@ fn Reader.record(self, layout: Layout, element: Element, scope: Scope) -> Record
     }
     :text(key, scalar) => {
       record[key] = scalar.read(only_text(element, scope), scope) catch e { fail e.inside(key) }
+    }
+    :mixed(key, whitespace) => {
+      pieces = @mixed(layout.children, whitespace, element, scope) catch Error(e) {
+        fail e.inside(key)
+      }
+
+      record[key] = :list(pieces)
     }
   }
 
@@ -90,6 +97,47 @@ fn Reader.children(self, slots: [ChildSlot], element: Element, scope: Scope) -> 
   }
 
   groups
+}
+
+// Returns an element's text and children in the tree's order. Each run of text is one piece,
+// however the parser split it, and no piece of text is empty.
+fn Reader.mixed(
+  self,
+  slots: [ChildSlot],
+  whitespace: Whitespace,
+  element: Element,
+  scope: Scope,
+) -> List<Value> {
+  var pieces = List<Value>(), run = "", counts = List.filled(slots.size, Size(0))
+  for node in element.children {
+    match node {
+      :text(text) => run.add(text)
+      :element(child) => {
+        push_text(edit pieces, whitespace.apply_to_run(run, pieces.is_empty(), false))
+        run.clear()
+
+        inner = scope.enter(child.attributes)
+        name = inner.element_name(child.name)
+        at = slots.find_where(slot => name.is_same(slot.name))
+          else fail Error { problem: :unknown_element(name.to_name()) }
+
+        value = @child(slots[at], child, inner) catch Error(e) {
+          fail e.inside(slots[at].step(counts[at]))
+        }
+
+        pieces.push(:element(slots[at].key, value))
+        counts[at] += 1
+      }
+    }
+  }
+
+  push_text(edit pieces, whitespace.apply_to_run(run, pieces.is_empty(), true))
+  for at, slot in slots { slot.check_count(counts[at]) }
+  pieces
+}
+
+fn push_text(edit pieces: List<Value>, take text: Text) {
+  if not text.is_empty() { pieces.push(:text(text)) }
 }
 
 fn Reader.child(self, slot: ChildSlot, element: Element, scope: Scope) -> Value {

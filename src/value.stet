@@ -13,3 +13,4 @@ pub type Value =
   | record(Record)
   | list(List<Value>)
   | null(Record)  // An element that's marked as null. The record has any attributes that it had.
+  | element(Text, Value)  // A child and its key. It's only found in a list of mixed content.

@@ -56,6 +56,7 @@ fn show_value(value: Value) -> Text {
     :name(name) => "{name}"
     :record(record) => show(record)
     :null(attributes) => if attributes.is_empty() { "null" } else { "null{show(attributes)}" }
+    :element(key, content) => "<{key}>{show_value(content)}"
     :list(items) => "[{items.map(show_value).join(", ")}]"
   }
 }
