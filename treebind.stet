@@ -33,6 +33,9 @@ pub type Whitespace = whitespace.Whitespace
 pub type Record = value.Record
 pub type Value = value.Value
 
+// Options.
+pub type Unknown = read.Unknown
+
 // Failures.
 pub type Error = errors.Error
 pub type Problem = errors.Problem
@@ -46,5 +49,8 @@ pub fn Binding.new(described: Description) -> Binding fails InvalidDescription {
   Binding { plan: Plan.new(described) }
 }
 
-// Reads a tree, and fails if it has anything that the description doesn't mention.
-pub fn Binding.read(self, root: Element) -> Record fails Error { read_tree(@plan, root) }
+// Reads a tree. With `unknown: :skip`, it leaves out the attributes and children that the
+// description doesn't mention, and otherwise it fails on them.
+pub fn Binding.read(self, root: Element, unknown: Unknown = :refuse) -> Record fails Error {
+  read_tree(@plan, root, unknown)
+}

@@ -3,26 +3,30 @@
 import ./errors { Error, max_nesting }
 import ./plan { AttributeSlot, ChildSlot, Layout, Plan }
 import ./scalar { read_bool }
-import ./scope { Scope, declared_prefix, nil_name }
+import ./scope { NameView, Scope, declared_prefix, nil_name, xsi_namespace }
 import ./tree { Element }
 import ./value { Record, Value }
 import ./whitespace { Whitespace, is_whitespace }
 
-pub fn read_tree(plan: Plan, root: Element) -> Record fails Error {
+// What to do with an attribute or a child that the description doesn't mention. Text is never
+// skipped, and nor is an element inside text, which would leave a hole in it.
+pub type Unknown = refuse | skip
+
+pub fn read_tree(plan: Plan, root: Element, unknown: Unknown) -> Record fails Error {
   outermost = Scope.outermost()
   scope = outermost.enter(root.attributes)
   name = scope.element_name(root.name)
   if not name.is_same(plan.root) { fail Error { problem: :wrong_root(name.to_name()) } }
   if is_null(root, scope) { fail Error { problem: :not_nullable } }
 
-  reader = Reader { layouts: plan.layouts }
+  reader = Reader { layouts: plan.layouts, unknown }
   reader.record(plan.layouts[plan.root_layout], root, scope) catch TooDeep(_) {
     fail Error { problem: :too_deep }
   }
 }
 
 // Each method takes an element along with the scope inside it.
-type Reader { layouts: [Layout] }
+type Reader { layouts: [Layout], unknown: Unknown }
 
 fn Reader.record(self, layout: Layout, element: Element, scope: Scope) -> Record {
   max_depth max_nesting
@@ -64,8 +68,10 @@ fn Reader.attributes(self, slots: [AttributeSlot], element: Element, scope: Scop
     name = scope.attribute_name(attribute.name)
     if name.is_same(nil_name) { continue }
 
-    slot = slots.first_where(slot => name.is_same(slot.name))
-      else fail Error { problem: :unknown_attribute(name.to_name()) }
+    slot = slots.first_where(slot => name.is_same(slot.name)) else {
+      if @unknown is :skip or is_schema_hint(name) { continue }
+      fail Error { problem: :unknown_attribute(name.to_name()) }
+    }
 
     // Two prefixes for one namespace can hide a repeat from the parser.
     if record.has(slot.key) { fail Error { problem: :duplicate_attribute(slot.name) } }
@@ -73,6 +79,11 @@ fn Reader.attributes(self, slots: [AttributeSlot], element: Element, scope: Scop
   }
 
   record
+}
+
+// XML Schema allows these on any element. They tell a validator where to look, and aren't data.
+fn is_schema_hint(name: NameView) -> Bool {
+  name.namespace == xsi_namespace and name.local is "schemaLocation" | "noNamespaceSchemaLocation"
 }
 
 // Returns the values of the children that fill each slot, in the tree's order.
@@ -84,8 +95,10 @@ fn Reader.children(self, slots: [ChildSlot], element: Element, scope: Scope) -> 
       :element(child) => {
         inner = scope.enter(child.attributes)
         name = inner.element_name(child.name)
-        at = slots.find_where(slot => name.is_same(slot.name))
-          else fail Error { problem: :unknown_element(name.to_name()) }
+        at = slots.find_where(slot => name.is_same(slot.name)) else {
+          if @unknown is :skip { continue }
+          fail Error { problem: :unknown_element(name.to_name()) }
+        }
 
         value = @child(slots[at], child, inner) catch Error(e) {
           fail e.inside(slots[at].step(groups[at].size))

@@ -1,7 +1,9 @@
 // Lets tests write trees as markup, and records as text.
 
 import scan
-import treebind { Attribute, Binding, Description, Element, Namespace, Record, Shape, Value }
+import treebind {
+  Attribute, Binding, Description, Element, Namespace, Record, Shape, Unknown, Value,
+}
 
 pub const xsi = "http://www.w3.org/2001/XMLSchema-instance"
 
@@ -62,7 +64,7 @@ fn show_value(value: Value) -> Text {
 }
 
 // Returns the record that markup is read as, or the message that it's refused with.
-pub fn outcome(binding: Binding, markup: Str) -> Text {
+pub fn outcome(binding: Binding, markup: Str, unknown: Unknown = :refuse) -> Text {
   root = tree(markup)
-  show(binding.read(root) catch e { return "{e}" })
+  show(binding.read(root, unknown) catch e { return "{e}" })
 }

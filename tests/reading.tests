@@ -1,5 +1,5 @@
 import treebind { AttributeField, Binding, ChildField, Element, Error, Occurs, Shape }
-import ./helpers { bind, outcome }
+import ./helpers { bind, outcome, xsi }
 
 fn order() -> Binding {
   bind([
@@ -84,6 +84,27 @@ test "what has no field is refused, and not dropped" {
     == "note: the attribute to isn't in the description"
   expect outcome(order(), "<r id='1'><note>a<b/>c</note></r>")
     == "note: the element b isn't in the description"
+}
+
+test "unknown attributes and children are skipped on request" {
+  markup = "<r id='1' new='x'><extra>y<price>1</price></extra><note to='Al'>z</note></r>"
+  expect outcome(order(), markup, :skip) == "(id: 1, note: 'z', prices: [])"
+}
+
+test "skipping never leaves a hole in text" {
+  prose = bind([Shape { id: "R", body: :mixed("p", :preserve) }])
+  expect outcome(prose, "<r>do <b>not</b> go</r>", :skip)
+    == "p: the element b isn't in the description"
+  expect outcome(order(), "<r id='1'><note>do <b>not</b> go</note></r>", :skip)
+    == "note: the element b isn't in the description"
+  expect outcome(order(), "<r id='1'>hi</r>", :skip) == `the text "hi" isn't in the description`
+}
+
+test "a schema's location isn't data, but xsi:type is" {
+  hints = "xmlns:i='{xsi}' i:schemaLocation='urn:a a.xsd' i:noNamespaceSchemaLocation='b.xsd'"
+  expect outcome(order(), "<r id='1' {hints}/>") == "(id: 1, prices: [])"
+  expect outcome(order(), "<r id='1' {hints} i:type='Rush'/>")
+    == "the attribute \{{xsi}}type isn't in the description"
 }
 
 test "a failure says which field is wrong" {
