@@ -3,7 +3,7 @@
 import ./description { AttributeField, Body, ChildField, Description, Namespace, Occurs, Shape }
 import ./errors { Error }
 import ./scalar { Scalar }
-import ./scope { Scope, declaration, nil_name }
+import ./scope { Scope, declaration, nil_name, xml_namespace }
 import ./tree { Name, is_local_name }
 
 pub data Plan { namespaces: List<Namespace>, root: Name, root_layout: Size, layouts: List<Layout> }
@@ -54,7 +54,7 @@ pub type Flaw =
 InvalidDescription is Shown {
   fn text(self) -> Text {
     reason = match @flaw {
-      :invalid_namespaces => "a namespace's prefix is repeated, reserved or malformed"
+      :invalid_namespaces => "a prefix is repeated or malformed, or can't have that namespace"
       :invalid_name(name) => "\"{name}\" is malformed or reserved, or its prefix isn't declared"
       :unknown_shape(id) => "no shape has the id \"{id}\""
       :duplicate_shape => "another shape has the same id"
@@ -70,9 +70,7 @@ InvalidDescription is Shown {
 
 pub fn Plan.new(description: Description) -> Plan fails InvalidDescription {
   namespaces = description.namespaces
-  if namespaces.any(each => not each.prefix.is_empty() and not is_local_name(each.prefix)) {
-    fail InvalidDescription { flaw: :invalid_namespaces }
-  }
+  if not namespaces.all(can_be_written) { fail InvalidDescription { flaw: :invalid_namespaces } }
 
   declarations = namespaces.map(each => declaration(each.prefix, each.uri))
   outermost = Scope.outermost()
@@ -100,6 +98,12 @@ pub fn Plan.new(description: Description) -> Plan fails InvalidDescription {
   }
 
   Plan { namespaces, root, root_layout, layouts }
+}
+
+// These declarations go into each tree that's written, so they have to suit any XML 1.0 parser.
+fn can_be_written(namespace: Namespace) -> Bool {
+  if namespace.uri == xml_namespace { return namespace.prefix == "xml" }
+  namespace.prefix.is_empty() or (is_local_name(namespace.prefix) and not namespace.uri.is_empty())
 }
 
 // What the names and shape ids in one description refer to.

@@ -75,6 +75,12 @@ test "a prefix that couldn't be declared is refused" {
   expect flaw_in(description) == :invalid_namespaces
 }
 
+test "a namespace that couldn't be declared is refused" {
+  var description = describe(Shape { id: "S" })
+  description.namespaces.push(Namespace { prefix: "b", uri: each("", xml_namespace) })
+  expect flaw_in(description) == :invalid_namespaces
+}
+
 expect "{InvalidDescription { shape: "Order", flaw: :duplicate_key("id") }}"
   == `shape Order: the key "id" is already in use`
 
