@@ -10,6 +10,7 @@ import ./src/scalar
 import ./src/tree
 import ./src/value
 import ./src/whitespace
+import ./src/write { write_tree }
 
 // Trees.
 pub type Element = tree.Element
@@ -39,6 +40,7 @@ pub type Unknown = read.Unknown
 // Failures.
 pub type Error = errors.Error
 pub type Problem = errors.Problem
+pub type Kind = errors.Kind
 pub type InvalidDescription = plan.InvalidDescription
 pub type Flaw = plan.Flaw
 
@@ -54,3 +56,6 @@ pub fn Binding.new(described: Description) -> Binding fails InvalidDescription {
 pub fn Binding.read(self, root: Element, unknown: Unknown = :refuse) -> Record fails Error {
   read_tree(@plan, root, unknown)
 }
+
+// Writes a tree that reads back as the same record, or fails if the record doesn't fit.
+pub fn Binding.write(self, record: Record) -> Element fails Error { write_tree(@plan, record) }

@@ -22,6 +22,9 @@ pub type Problem =
   | too_deep
   | not_nullable
   | null_with_content
+  | unknown_field
+  | expected(Kind)
+  | unsettled_whitespace(Text)
 
 Problem is Shown {
   fn text(self) -> Text {
@@ -42,8 +45,22 @@ Problem is Shown {
       :too_deep => "records are nested more than {max_nesting} deep"
       :not_nullable => "it can't be null"
       :null_with_content => "it's null, but has content"
+      :unknown_field => "there's no such field"
+      :expected(kind) => "expected {kind.phrase}"
+      :unsettled_whitespace(text) => "\"{text}\" has whitespace that reading would change"
     }
   }
+}
+
+// What a value should have been.
+pub table Kind | phrase: Str {
+  text         | "text"
+  int          | "a whole number"
+  bool         | "true or false"
+  name         | "a name"
+  record       | "a record"
+  list         | "a list"
+  piece        | "text or an element"
 }
 
 // The path is made of the record's keys, as in "lines[2].price", and is empty at the root.

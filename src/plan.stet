@@ -5,15 +5,29 @@ import ./errors { Error }
 import ./scalar { Scalar }
 import ./scope { Scope, declaration, nil_name, xml_namespace }
 import ./tree { Name, is_local_name }
+import ./value { Record }
 
 pub data Plan { namespaces: List<Namespace>, root: Name, root_layout: Size, layouts: List<Layout> }
 
 // A shape that has been checked. Its fields become slots.
-pub data Layout { attributes: List<AttributeSlot>, children: List<ChildSlot>, body: Body }
+pub data Layout {
+  attributes: List<AttributeSlot>,
+  children: List<ChildSlot>,
+  body: Body,
+  keys: Set<Text>,  // Every key that a record with this layout can have.
+}
 
 pub data AttributeSlot { name: Name, key: Text, scalar: Scalar, is_optional: Bool }
 pub data ChildSlot { name: Name, key: Text, holds: Holds, occurs: Occurs, is_nullable: Bool }
 pub type Holds = scalar(Scalar) | layout(Size)
+
+pub fn Layout.check_required_attributes(self, record: Record) fails Error {
+  for slot in @attributes {
+    if not slot.is_optional and not record.has(slot.key) {
+      fail Error { path: slot.key, problem: :missing }
+    }
+  }
+}
 
 pub fn ChildSlot.check_count(self, count: Size) fails Error {
   min = @occurs.min()
@@ -118,19 +132,14 @@ fn Planner.layout(self, shape: Shape) -> Layout fails Flaw {
   if first_repeat(children.map(slot => slot.name)) is some(name) { fail :duplicate_name(name) }
   if first_repeat(children.map(slot => slot.key)) is some(key) { fail :duplicate_key(key) }
 
-  layout = Layout { attributes, children, body: shape.body }
-  if first_repeat(layout.keys()) is some(key) { fail :duplicate_key(key) }
-  layout
-}
-
-// Returns every key that a record with this layout can have.
-pub fn Layout.keys(self) -> List<Text> {
-  body_keys: List<Text> = match @body {
-    :elements => @children.map(slot => slot.key)
+  body_keys: List<Text> = match shape.body {
+    :elements => children.map(slot => slot.key)
     :text(key, _) | :mixed(key, _) => [key]
   }
 
-  @attributes.map(slot => slot.key) + body_keys
+  keys = attributes.map(slot => slot.key) + body_keys
+  if first_repeat(keys) is some(key) { fail :duplicate_key(key) }
+  Layout { attributes, children, body: shape.body, keys: Set.of(keys) }
 }
 
 fn Planner.attribute_slot(self, field: AttributeField) -> AttributeSlot fails Flaw {

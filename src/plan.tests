@@ -28,7 +28,7 @@ test "names are resolved, and a key is the local name unless it's given" {
   }))
 
   layout = plan.layouts[plan.root_layout]
-  expect layout.keys() == ["x", "lang", "inner"]
+  expect layout.keys.keys() == ["x", "lang", "inner"]
   expect layout.attributes[0].name == Name { local: "x" }
   expect layout.children[0].name == Name { namespace: "urn:a", local: "x" }
   expect layout.children[0].holds == :layout(plan.root_layout)

@@ -32,11 +32,7 @@ fn Reader.record(self, layout: Layout, element: Element, scope: Scope) -> Record
   max_depth max_nesting
 
   var record = @attributes(layout.attributes, element, scope)
-  for slot in layout.attributes {
-    if not slot.is_optional and not record.has(slot.key) {
-      fail Error { path: slot.key, problem: :missing }
-    }
-  }
+  layout.check_required_attributes(record)
 
   match layout.body {
     :elements => {

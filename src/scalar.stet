@@ -1,7 +1,8 @@
-// Reads the text of an attribute or an element as a single value.
+// Reads and writes the text of an attribute or an element as a single value.
 
 import ./errors { Error }
-import ./scope { Scope }
+import ./prefixes { Prefixes }
+import ./scope { Scope, xmlns_namespace }
 import ./tree { is_local_name }
 import ./value { Value }
 import ./whitespace { Whitespace }
@@ -20,6 +21,26 @@ internal fn Scalar.read(self, text: Str, scope: Scope) -> Value fails Error {
       name = scope.element_name(written)
       if not is_local_name(name.local) { fail Error { problem: :malformed_name(written) } }
       :name(name.to_name())
+    }
+  }
+}
+
+internal fn Scalar.write(self, value: Value, edit prefixes: Prefixes) -> Text fails Error {
+  match self {
+    :text(whitespace) => {
+      :text(text) = value else fail Error { problem: :expected(:text) }
+      whitespace.check_run(text, true, true)
+      text
+    }
+    :int => if value is :int(number) { "{number}" } else { fail Error { problem: :expected(:int) } }
+    :bool => if value is :bool(flag) { "{flag}" } else { fail Error { problem: :expected(:bool) } }
+    :name => {
+      :name(name) = value else fail Error { problem: :expected(:name) }
+      if not is_local_name(name.local) or name.namespace == xmlns_namespace {
+        fail Error { problem: :malformed_name("{name}") }
+      }
+
+      prefixes.element_name(name)
     }
   }
 }

@@ -1,5 +1,7 @@
 // What happens to the whitespace in text.
 
+import ./errors { Error }
+
 // XML's whitespace. A form feed or a no-break space is ordinary text.
 const spaces = ascii_set(" \t\r\n")
 
@@ -22,6 +24,13 @@ internal fn Whitespace.apply_to_run(self, run: Str, is_first: Bool, is_last: Boo
   if @trims and is_first { kept = kept.trim_start_chars(spaces) }
   if @trims and is_last { kept = kept.trim_end_chars(spaces) }
   if @squeezes { squeezed(kept) } else { kept }
+}
+
+// Fails if a run that's about to be written wouldn't be read back as it is.
+internal fn Whitespace.check_run(self, run: Str, is_first: Bool, is_last: Bool) fails Error {
+  if @apply_to_run(run, is_first, is_last) != run {
+    fail Error { problem: :unsettled_whitespace(run) }
+  }
 }
 
 pub fn is_whitespace(text: Str) -> Bool { text.bytes.all(byte => spaces.has(byte)) }

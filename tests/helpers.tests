@@ -45,6 +45,19 @@ fn parse_element(edit input: scan.Scanner) -> Element {
   }
 }
 
+// The opposite of `tree`.
+pub fn markup_of(element: Element) -> Text {
+  attributes = element.attributes.map(each => " {each.name}='{each.value}'").join("")
+  if element.children.is_empty() { return "<{element.name}{attributes}/>" }
+
+  content: List<Text> = element.children.map(node => match node {
+    :text(text) => copy text
+    :element(child) => markup_of(child)
+  })
+
+  "<{element.name}{attributes}>{content.join("")}</{element.name}>"
+}
+
 // Shows a record with its keys in order, as in (id: 7, tags: ['new']).
 pub fn show(record: Record) -> Text {
   "({record.keys().sorted().map(key => "{key}: {show_value(record[key])}").join(", ")})"

@@ -1,0 +1,153 @@
+// Writes a record as a tree. It refuses a record that the tree wouldn't read back as.
+
+import ./description { Namespace }
+import ./errors { Error, max_nesting }
+import ./plan { AttributeSlot, ChildSlot, Layout, Plan }
+import ./prefixes { Prefixes }
+import ./scope { nil_name }
+import ./tree { Attribute, Element, Name, Node }
+import ./value { Record, Value }
+import ./whitespace { Whitespace }
+
+pub fn write_tree(plan: Plan, record: Record) -> Element fails Error {
+  if write_with(plan.namespaces, plan, record) is some(root) { return root }
+
+  prefixed = plan.namespaces.filter(namespace => not namespace.prefix.is_empty())
+  write_with(prefixed, plan, record) else panic("only a default namespace can clash with a name")
+}
+
+// Returns none if the record has a name that can't be spelled under the default namespace.
+fn write_with(namespaces: [Namespace], plan: Plan, record: Record) -> Element? fails Error {
+  var writer = Writer { layouts: plan.layouts, prefixes: Prefixes.new(namespaces) }
+  root = writer.record(plan.root, plan.layouts[plan.root_layout], record) catch TooDeep(_) {
+    fail Error { problem: :too_deep }
+  }
+
+  if writer.prefixes.clashes_with_default { return none }
+  Element {
+    name: root.name,
+    attributes: writer.prefixes.declarations() + root.attributes,
+    children: root.children,
+  }
+}
+
+type Writer { layouts: [Layout], prefixes: Prefixes }
+
+fn Writer.record(edit self, name: Name, layout: Layout, record: Record) -> Element {
+  max_depth max_nesting
+
+  check_keys(record, key => layout.keys.has(key))
+  layout.check_required_attributes(record)
+  spelled = @prefixes.element_name(name)
+  attributes = @attributes(layout.attributes, record)
+
+  var children = List<Node>()
+  match layout.body {
+    :elements => for slot in layout.children { @add_children(slot, record, edit children) }
+    :text(key, scalar) => {
+      field = required(record, key)
+      push_text(edit children, scalar.write(field, edit @prefixes) catch e { fail e.inside(key) })
+    }
+    :mixed(key, whitespace) => {
+      field = required(record, key)
+      children = @mixed(layout.children, whitespace, field) catch Error(e) { fail e.inside(key) }
+    }
+  }
+
+  Element { name: spelled, attributes, children }
+}
+
+fn Writer.attributes(edit self, slots: [AttributeSlot], record: Record) -> List<Attribute> {
+  var attributes = List<Attribute>()
+  for slot in slots {
+    field = record.get(slot.key) else continue
+    value = slot.scalar.write(field, edit @prefixes) catch e { fail e.inside(slot.key) }
+    attributes.push(Attribute { name: @prefixes.attribute_name(slot.name), value })
+  }
+
+  attributes
+}
+
+fn Writer.add_children(edit self, slot: ChildSlot, record: Record, edit children: List<Node>) {
+  if slot.occurs is :optional and not record.has(slot.key) { return }
+
+  field = required(record, slot.key)
+  if not slot.occurs.is_list() { return children.push(@child(slot, 0, field)) }
+
+  :list(items) = field else fail Error { path: slot.key, problem: :expected(:list) }
+  slot.check_count(items.size)
+  for index, item in items { children.push(@child(slot, index, item)) }
+}
+
+fn Writer.mixed(edit self, slots: [ChildSlot], whitespace: Whitespace, field: Value) -> List<Node> {
+  :list(pieces) = field else fail Error { problem: :expected(:list) }
+
+  var children = List<Node>(), run = "", counts = List.filled(slots.size, Size(0))
+  for piece in pieces {
+    match piece {
+      :text(text) => run.add(text)
+      :element(key, value) => {
+        whitespace.check_run(run, children.is_empty(), false)
+        push_text(edit children, replace(edit run, ""))
+
+        at = slots.find_where(slot => slot.key == key)
+          else fail Error { path: key, problem: :unknown_field }
+        children.push(@child(slots[at], counts[at], value))
+        counts[at] += 1
+      }
+      else => fail Error { problem: :expected(:piece) }
+    }
+  }
+
+  whitespace.check_run(run, children.is_empty(), true)
+  push_text(edit children, run)
+  for at, slot in slots { slot.check_count(counts[at]) }
+  children
+}
+
+// The index says which of the slot's children this is, for the path in an error.
+fn Writer.child(edit self, slot: ChildSlot, index: Size, value: Value) -> Node {
+  :element(@element(slot, value) catch Error(e) { fail e.inside(slot.step(index)) })
+}
+
+fn Writer.element(edit self, slot: ChildSlot, value: Value) -> Element {
+  if value is :null(attributes) { return @null(slot, attributes) }
+
+  match slot.holds {
+    :layout(at) => {
+      :record(record) = value else fail Error { problem: :expected(:record) }
+      @record(slot.name, @layouts[at], record)
+    }
+    :scalar(scalar) => {
+      var element = Element { name: @prefixes.element_name(slot.name) }
+      push_text(edit element.children, scalar.write(value, edit @prefixes))
+      element
+    }
+  }
+}
+
+fn Writer.null(edit self, slot: ChildSlot, record: Record) -> Element {
+  if not slot.is_nullable { fail Error { problem: :not_nullable } }
+
+  slots = slot.attributes_in(@layouts)
+  check_keys(record, key => slots.any(attribute => attribute.key == key))
+  name = @prefixes.element_name(slot.name)
+  nil = Attribute { name: @prefixes.attribute_name(nil_name), value: "true" }
+  Element { name, attributes: @attributes(slots, record) + [nil] }
+}
+
+fn check_keys(record: Record, is_known: fn(Text) -> Bool) fails Error {
+  for key, _ in record {
+    if not is_known(key) { fail Error { path: key, problem: :unknown_field } }
+  }
+}
+
+fn required(record: Record, key: Str) -> read Value fails Error {
+  from record
+
+  record.get(key) else fail Error { path: key, problem: :missing }
+}
+
+fn push_text(edit children: List<Node>, take text: Text) {
+  if not text.is_empty() { children.push(:text(text)) }
+}
