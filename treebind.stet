@@ -8,6 +8,7 @@ import ./src/plan { Plan }
 import ./src/read { read_tree }
 import ./src/scalar
 import ./src/tree
+import ./src/typed
 import ./src/value
 import ./src/whitespace
 import ./src/write { write_tree }
@@ -33,6 +34,8 @@ pub type Whitespace = whitespace.Whitespace
 // Records.
 pub type Record = value.Record
 pub type Value = value.Value
+pub type Nullable<T> = typed.Nullable<T>
+pub trait Bindable = typed.Bindable
 
 // Options.
 pub type Unknown = read.Unknown
@@ -59,3 +62,14 @@ pub fn Binding.read(self, root: Element, unknown: Unknown = :refuse) -> Record f
 
 // Writes a tree that reads back as the same record, or fails if the record doesn't fit.
 pub fn Binding.write(self, record: Record) -> Element fails Error { write_tree(@plan, record) }
+
+// Like `read`, but into a record type of your own, which needs a field named for each key.
+pub fn Binding.read_as<T: Bindable>(self, root: Element, unknown: Unknown = :refuse) -> T
+    fails Error {
+  T.from_value(:record(@read(root, unknown)))
+}
+
+// Like `write`, but from a record type of your own.
+pub fn Binding.write_from<T: Bindable>(self, record: T) -> Element fails Error {
+  @write(typed.to_record(record))
+}

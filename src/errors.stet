@@ -25,6 +25,7 @@ pub type Problem =
   | unknown_field
   | expected(Kind)
   | unsettled_whitespace(Text)
+  | breaks_rule(Text)
 
 Problem is Shown {
   fn text(self) -> Text {
@@ -48,6 +49,7 @@ Problem is Shown {
       :unknown_field => "there's no such field"
       :expected(kind) => "expected {kind.phrase}"
       :unsettled_whitespace(text) => "\"{text}\" has whitespace that reading would change"
+      :breaks_rule(rule) => "it breaks its type's rule, {rule}"
     }
   }
 }
@@ -74,5 +76,6 @@ Error is Shown {
 
 // Returns the same error as it's seen from one level further out.
 internal fn Error.inside(take self, step: Str) -> Error {
-  Error { path: if @path.is_empty() { step } else { "{step}.{@path}" }, problem: @problem }
+  separator = if @path.is_empty() or @path.starts_with("[") { "" } else { "." }
+  Error { path: "{step}{separator}{@path}", problem: @problem }
 }

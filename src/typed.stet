@@ -1,0 +1,155 @@
+// Converts between plain values and a user's own record types, whose fields are named by the keys.
+
+import type_parts { Optional, Unmet }
+import ./errors { Error, max_nesting }
+import ./tree { Name }
+import ./value { Record, Value }
+
+// A type that a value can be converted to and from. Any `data` record of such types is one.
+pub trait Bindable: Owned reads, builds {
+  from_value(value: Value) -> Self fails Error
+
+  // Returns none for a field that's absent.
+  to_value(self) -> Value? fails Error | TooDeep
+
+  // Only an optional has a value for an absent field. A field's default isn't used, since an absent
+  // element would then look like one that was there.
+  when_absent() -> Self? { none }
+}
+
+// The type of a nullable child. Make it optional too if the child may be absent.
+pub type Nullable<T> = null(Record) | value(T)
+
+pub Value is Bindable {
+  fn from_value(value: Value) -> Value { value }
+  fn to_value(self) -> Value? { self }
+}
+
+pub Text is Bindable {
+  fn from_value(value: Value) -> Text {
+    if value is :text(text) { text } else { fail Error { problem: :expected(:text) } }
+  }
+
+  fn to_value(self) -> Value? { :text(self) }
+}
+
+pub Int is Bindable {
+  fn from_value(value: Value) -> Int {
+    if value is :int(number) { number } else { fail Error { problem: :expected(:int) } }
+  }
+
+  fn to_value(self) -> Value? { :int(self) }
+}
+
+pub Bool is Bindable {
+  fn from_value(value: Value) -> Bool {
+    if value is :bool(flag) { flag } else { fail Error { problem: :expected(:bool) } }
+  }
+
+  fn to_value(self) -> Value? { :bool(self) }
+}
+
+pub Name is Bindable {
+  fn from_value(value: Value) -> Name {
+    if value is :name(name) { name } else { fail Error { problem: :expected(:name) } }
+  }
+
+  fn to_value(self) -> Value? { :name(self) }
+}
+
+pub Optional<T: Bindable> is Bindable {
+  fn from_value(value: Value) -> T? { some(T.from_value(value)) }
+
+  fn to_value(self) -> Value? {
+    if self is some(present) { present_value(present) } else { none }
+  }
+
+  fn when_absent() -> T?? { some(none) }
+}
+
+pub Nullable<T: Bindable> is Bindable {
+  fn from_value(value: Value) -> Nullable<T> {
+    if value is :null(attributes) { :null(attributes) } else { :value(T.from_value(value)) }
+  }
+
+  fn to_value(self) -> Value? {
+    match self {
+      :null(attributes) => :null(attributes)
+      :value(inner) => present_value(inner)
+    }
+  }
+}
+
+pub List<T: Bindable> is Bindable {
+  fn from_value(value: Value) -> List<T> {
+    :list(items) = value else fail Error { problem: :expected(:list) }
+    List.filled_by(items.size, at => T.from_value(items[at]) catch e { fail e.inside("[{at}]") })
+  }
+
+  fn to_value(self) -> Value? {
+    :list(List.filled_by(@size, at => {
+      present_value(self[at]) catch Error(e) { fail e.inside("[{at}]") }
+    }))
+  }
+}
+
+every record of Bindable is Bindable {
+  fn from_value(value: Value) -> Self {
+    :record(record) = value else fail Error { problem: :expected(:record) }
+    for key, _ in record {
+      var is_known = false
+      for part in Self { is_known = is_known or part.name == key }
+      if not is_known { fail Error { path: key, problem: :unknown_field } }
+    }
+
+    Self { for part<F> => field_from<F>(record, part.name) } catch Unmet(unmet) {
+      fail Error { problem: :breaks_rule(Self.facts.rules[unmet.rule].source) }
+    }
+  }
+
+  fn to_value(self) -> Value? {
+    max_depth max_nesting
+
+    var record = Record()
+    for part in Self {
+      field = self[part].to_value() catch Error(e) { fail e.inside(part.name) }
+      if field is some(value) { record[part.name] = value }
+    }
+
+    :record(record)
+  }
+}
+
+// This covers a type with a `where`, a distinct type, a Box and a Frozen.
+every wrapper of Bindable is Bindable {
+  fn from_value(value: Value) -> Self {
+    Self { for part<F> => F.from_value(value) } catch Unmet(unmet) {
+      fail Error { problem: :breaks_rule(Self.facts.rules[unmet.rule].source) }
+    }
+  }
+
+  fn to_value(self) -> Value? {
+    var value: Value? = none
+    for part in Self { value = self[part].to_value() }
+    value
+  }
+}
+
+fn field_from<T: Bindable>(record: Record, key: Str) -> T fails Error {
+  value = record.get(key) else {
+    return T.when_absent() else fail Error { path: key, problem: :missing }
+  }
+
+  T.from_value(value) catch e { fail e.inside(key) }
+}
+
+// Only a record's field can be absent, so elsewhere a none would be lost.
+fn present_value<T: Bindable>(item: T) -> Value fails Error | TooDeep {
+  item.to_value() else fail Error { problem: :missing }
+}
+
+pub fn to_record<T: Bindable>(typed: T) -> Record fails Error {
+  value = present_value(typed) catch TooDeep(_) { fail Error { problem: :too_deep } }
+  :record(record) = take value else fail Error { problem: :expected(:record) }
+  record
+}

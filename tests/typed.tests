@@ -1,0 +1,97 @@
+import treebind { AttributeField, Binding, ChildField, Error, Name, Nullable, Record, Shape, Value }
+import ./helpers { bind, tree, xsi }
+
+type Quantity = Int where it > 0
+
+data Line { quantity: Quantity, is_gift: Bool? }
+data Order { kind: Name, note: Nullable<Text>?, lines: List<Line> }
+
+fn orders() -> Binding {
+  bind([
+    Shape {
+      id: "Order",
+      attributes: [AttributeField { name: "kind", scalar: :name }],
+      children: [
+        ChildField { name: "note", occurs: :optional, is_nullable: true },
+        ChildField { name: "line", key: "lines", content: :record("Line"), occurs: :list },
+      ],
+    },
+    Shape {
+      id: "Line",
+      attributes: [
+        AttributeField { name: "gift", key: "is_gift", scalar: :bool, is_optional: true },
+      ],
+      body: :text("quantity", :int),
+    },
+  ])
+}
+
+fn read<T: treebind.Bindable>(content: Str) -> T {
+  orders().read_as<T>(tree("<r xmlns:i='{xsi}' xmlns:p='urn:a' kind='p:rush'>{content}</r>"))
+}
+
+fn refusal<T: treebind.Bindable>(content: Str) -> Text {
+  _ = read<T>(content) catch e { return "{e}" }
+  "accepted"
+}
+
+test "a tree is read into the user's own types" {
+  expect read<Order>("<line gift='1'>2</line><line>3</line>") == Order {
+    kind: Name { namespace: "urn:a", local: "rush" },
+    note: none,
+    lines: [Line { quantity: 2, is_gift: true }, Line { quantity: 3, is_gift: none }],
+  }
+}
+
+test "absent, empty and null stay apart" {
+  expect read<Order>("").note is none
+  expect read<Order>("<note/>").note is some(:value(""))
+  expect read<Order>("<note i:nil='true'/>").note is some(:null(_))
+}
+
+test "an order is written and read back" (lines: List<Line>, text: Text) {
+  notes: List<Nullable<Text>?> = [none, :null(Record()), :value(text)]
+  for note in notes {
+    order = Order { kind: Name { local: "rush" }, note, lines }
+    expect orders().read_as<Order>(orders().write_from(order)) == order
+  }
+}
+
+data Loose { kind: Value, note: Text = "", lines: List<Value> }
+data Single { kind: Name, lines: Line }
+data Narrow { kind: Name, lines: List<Line> } where lines.size < 2
+
+test "a type that would blur or lose something is refused" {
+  expect refusal<Loose>("<note/>") == "accepted"
+  expect refusal<Loose>("") == "note: it's missing"
+  expect refusal<Loose>("<note i:nil='true'/>") == "note: expected text"
+  expect refusal<Single>("<line>1</line>") == "lines: expected a record"
+  expect refusal<Narrow>("<note/>") == "note: there's no such field"
+}
+
+test "a type's own rules are checked" {
+  expect refusal<Order>("<line>1</line><line>0</line>")
+    == "lines[1].quantity: it breaks its type's rule, it > 0"
+  expect refusal<Narrow>("<line>1</line><line>1</line>")
+    == "it breaks its type's rule, lines.size < 2"
+}
+
+data Gappy { kind: Name, lines: List<Line?> }
+
+test "a none in a list is refused, and not dropped" {
+  expect orders().write_from(Gappy { kind: Name { local: "rush" }, lines: [none] }) fails Error {
+    path: "lines[0]",
+    problem: :missing,
+  }
+}
+
+data Folder { r: List<Folder> }
+
+test "a type that holds itself nests 1,000 deep, and no deeper" {
+  inner = ChildField { name: "r", content: :record("R"), occurs: :list }
+  binding = bind([Shape { id: "R", children: [inner] }])
+  var folder = Folder { r: [] }
+  for _ in 1..1000 { folder = Folder { r: [folder] } }
+  expect binding.read_as<Folder>(binding.write_from(folder)) == folder
+  expect binding.write_from(Folder { r: [folder] }) fails Error { problem: :too_deep, .. }
+}
