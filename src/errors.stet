@@ -26,6 +26,8 @@ pub type Problem =
   | expected(Kind)
   | unsettled_whitespace(Text)
   | breaks_rule(Text)
+  | no_such_case(Text)
+  | child_keyed_text
 
 Problem is Shown {
   fn text(self) -> Text {
@@ -50,6 +52,8 @@ Problem is Shown {
       :expected(kind) => "expected {kind.phrase}"
       :unsettled_whitespace(text) => "\"{text}\" has whitespace that reading would change"
       :breaks_rule(rule) => "it breaks its type's rule, {rule}"
+      :no_such_case(key) => "its type needs a case for \"{key}\" that holds one value"
+      :child_keyed_text => "a variant's case \"text\" is for text, so a child needs another key"
     }
   }
 }

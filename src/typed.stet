@@ -120,6 +120,49 @@ every record of Bindable is Bindable {
   }
 }
 
+// A variant is a piece of mixed content. Its case `text` holds a run of text, and each other case
+// is named for a child's key. A case that holds nothing is a child that has no fields, as <br/> is.
+every variant of Bindable is Bindable {
+  fn from_value(value: Value) -> Self {
+    match value {
+      :text(_) => from_case("text", value)
+      // The case `text` would turn such a child into plain text.
+      :element("text", _) => fail Error { problem: :child_keyed_text }
+      :element(key, content) => from_case(key, content)
+      else => fail Error { problem: :expected(:piece) }
+    }
+  }
+
+  fn from_case(key: Str, content: Value) -> Self fails Error {
+    for case in Self {
+      if case.name == key and (case.size == 1 or (case.size == 0 and content == no_fields)) {
+        return case { for part<F> => F.from_value(content) catch e { fail e.inside(key) } }
+      }
+    }
+
+    fail Error { problem: :no_such_case(key) }
+  }
+
+  fn to_value(self) -> Value? {
+    max_depth max_nesting
+
+    match self {
+      for case(values) => {
+        if case.size > 1 { fail Error { problem: :no_such_case(case.name) } }
+
+        var content = no_fields
+        for part in case {
+          content = present_value(values[part]) catch Error(e) { fail e.inside(case.name) }
+        }
+
+        if case.name == "text" { content } else { :element(case.name, content) }
+      }
+    }
+  }
+}
+
+const no_fields: Value = :record(Record())
+
 // This covers a type with a `where`, a distinct type, a Box and a Frozen.
 every wrapper of Bindable is Bindable {
   fn from_value(value: Value) -> Self {

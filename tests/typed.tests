@@ -95,3 +95,42 @@ test "a type that holds itself nests 1,000 deep, and no deeper" {
   expect binding.read_as<Folder>(binding.write_from(folder)) == folder
   expect binding.write_from(Folder { r: [folder] }) fails Error { problem: :too_deep, .. }
 }
+
+type Inline = text(Text) | br | em(Prose)
+data Prose { pieces: List<Inline> }
+
+fn prose() -> Binding {
+  children = [
+    ChildField { name: "em", content: :record("Prose"), occurs: :list },
+    ChildField { name: "br", content: :record("Empty"), occurs: :list, is_nullable: true },
+    ChildField { name: "u", occurs: :list },
+    ChildField { name: "text", occurs: :list },
+  ]
+
+  bind([Shape { id: "Prose", children, body: :mixed("pieces", :preserve) }, Shape { id: "Empty" }])
+}
+
+test "mixed content is a list of the user's variant" {
+  markup = "<r>one<br/><em>two <em/></em> three</r>"
+  emphasized = Prose { pieces: [:text("two "), :em(Prose { pieces: [] })] }
+  expected = Prose { pieces: [:text("one"), :br, :em(emphasized), :text(" three")] }
+  expect prose().read_as<Prose>(tree(markup)) == expected
+  expect prose().write_from(expected).children == tree(markup).children
+}
+
+test "a child that the variant can't hold is refused" {
+  expect prose().read_as<Prose>(tree("<r>a<u>b</u></r>")) fails Error {
+    path: "pieces[1]",
+    problem: :no_such_case("u"),
+  }
+
+  expect prose().read_as<Prose>(tree("<r xmlns:i='{xsi}'><br i:nil='true'/></r>")) fails Error {
+    path: "pieces[0]",
+    problem: :no_such_case("br"),
+  }
+
+  expect prose().read_as<Prose>(tree("<r><text>a</text></r>")) fails Error {
+    path: "pieces[0]",
+    problem: :child_keyed_text,
+  }
+}
