@@ -1,6 +1,8 @@
 // Checks a description, and resolves its names and shape ids once for all reads and writes.
 
-import ./description { AttributeField, Body, ChildField, Description, Namespace, Occurs, Shape }
+import ./description {
+  AttributeField, Body, ChildField, Description, Namespace, Occurs, Shape, allows,
+}
 import ./errors { Error }
 import ./scalar { Scalar }
 import ./scope { Scope, declaration, nil_name, xml_namespace }
@@ -10,12 +12,21 @@ import ./value { Record }
 pub data Plan { namespaces: List<Namespace>, root: Name, root_layout: Size, layouts: List<Layout> }
 
 // A shape that has been checked. Its fields become slots.
-pub data Layout {
-  attributes: List<AttributeSlot>,
-  children: List<ChildSlot>,
-  body: Body,
-  keys: Set<Text>,  // Every key that a record with this layout can have.
+pub type Layout {
+  pub readonly attributes: List<AttributeSlot>,
+  pub readonly children: List<ChildSlot>,
+  pub readonly body: Body,
+  pub readonly keys: Set<Text>,  // Every key that a record with this layout can have.
 }
+  // No field can overwrite a child's.
+  claim every i in 0..@children.size {
+    every j in 0..i { @children[i].key != @children[j].key }
+  }
+  claim if @body is :elements {
+    every child in @children {
+      every attribute in @attributes { child.key != attribute.key }
+    }
+  }
 
 pub data AttributeSlot { name: Name, key: Text, scalar: Scalar, is_optional: Bool }
 pub data ChildSlot { name: Name, key: Text, holds: Holds, occurs: Occurs, is_nullable: Bool }
@@ -30,6 +41,8 @@ pub fn Layout.check_required_attributes(self, record: Record) fails Error {
 }
 
 pub fn ChildSlot.check_count(self, count: Size) fails Error {
+  claim fails == not allows(@occurs, count)
+
   min = @occurs.min()
   if count < min { fail Error { path: @key, problem: :too_few(count, min) } }
   if @occurs.max() is some(max) and count > max {
@@ -175,6 +188,12 @@ fn Planner.position(self, id: Str) -> Size fails Flaw {
 }
 
 fn first_repeat<T: Key + Copy>(items: [T]) -> T? {
+  claim if result is none {
+    every i in 0..items.size {
+      every j in 0..i { items[i] != items[j] }
+    }
+  }
+
   var seen = Set<T>()
   for item in items {
     if seen.has(item) { return item }

@@ -1,5 +1,6 @@
 // Reads a tree into a record.
 
+import ./description { allows, is_as_declared }
 import ./errors { Error, max_nesting }
 import ./plan { AttributeSlot, ChildSlot, Layout, Plan }
 import ./scalar { read_bool }
@@ -30,6 +31,9 @@ type Reader { layouts: [Layout], unknown: Unknown }
 
 fn Reader.record(self, layout: Layout, element: Element, scope: Scope) -> Record {
   max_depth max_nesting
+  claim if succeeds and layout.body is :elements {
+    every slot in layout.children { is_as_declared(slot.occurs, result.get(slot.key)) }
+  }
 
   var record = @attributes(layout.attributes, element, scope)
   layout.check_required_attributes(record)
@@ -37,6 +41,12 @@ fn Reader.record(self, layout: Layout, element: Element, scope: Scope) -> Record
   match layout.body {
     :elements => {
       for at, items in take @children(layout.children, element, scope) {
+        invariant every slot in layout.children[..at] {
+          is_as_declared(slot.occurs, record.get(slot.key))
+        }
+
+        invariant every slot in layout.children[at..] { not record.has(slot.key) }
+
         slot = layout.children[at]
         if field_value(slot, items) is some(value) { record[slot.key] = value }
       }
@@ -57,6 +67,12 @@ fn Reader.record(self, layout: Layout, element: Element, scope: Scope) -> Record
 }
 
 fn Reader.attributes(self, slots: [AttributeSlot], element: Element, scope: Scope) -> Record {
+  claim if succeeds {
+    every key, _ in result {
+      any slot in slots { slot.key == key }
+    }
+  }
+
   var record = Record()
   for attribute in element.attributes {
     if declared_prefix(attribute) is not none { continue }
@@ -84,6 +100,13 @@ fn is_schema_hint(name: NameView) -> Bool {
 
 // Returns the values of the children that fill each slot, in the tree's order.
 fn Reader.children(self, slots: [ChildSlot], element: Element, scope: Scope) -> List<List<Value>> {
+  claim if succeeds { result.size == slots.size }
+  claim if succeeds {
+    every group in result {
+      every value in group { value is not :list(_) }
+    }
+  }
+
   var groups = List.filled(slots.size, List<Value>())
   for node in element.children {
     match node {
@@ -150,6 +173,11 @@ fn push_text(edit pieces: List<Value>, take text: Text) {
 }
 
 fn Reader.child(self, slot: ChildSlot, element: Element, scope: Scope) -> Value {
+  claim if succeeds { result is not :list(_) }
+  claim if succeeds {
+    is_null(element, scope) returns marked and (result is :null(_)) == marked
+  }
+
   if is_null(element, scope) { return @null(slot, element, scope) }
 
   match slot.holds {
@@ -187,6 +215,8 @@ fn is_null(element: Element, scope: Scope) -> Bool fails Error {
 // Returns the field for the children that filled a slot, or none if it's absent. The description
 // alone decides whether it's a list.
 fn field_value(slot: ChildSlot, take items: List<Value>) -> Value? fails Error {
+  claim fails == not allows(slot.occurs, (old items).size)
+
   slot.check_count(items.size)
   if slot.occurs.is_list() { return :list(items) }
   items.pop()
