@@ -2,6 +2,7 @@
 
 import ./description { allows, is_as_declared }
 import ./errors { Error, max_nesting }
+import ./order { outline_of_nodes, outline_of_pieces, outline_of_text }
 import ./plan { AttributeSlot, ChildSlot, Layout, Plan }
 import ./scalar { read_bool }
 import ./scope { NameView, Scope, declared_prefix, nil_name, xsi_namespace }
@@ -140,8 +141,17 @@ fn Reader.mixed(
   element: Element,
   scope: Scope,
 ) -> List<Value> {
+  claim if succeeds and whitespace is :preserve {
+    outline_of_pieces(result) == outline_of_nodes(element.children)
+  }
+
   var pieces = List<Value>(), run = "", counts = List.filled(slots.size, Size(0))
-  for node in element.children {
+  for done, node in element.children {
+    invariant if whitespace is :preserve {
+      outline_of_pieces(pieces) + outline_of_text(run.bytes)
+        == outline_of_nodes(element.children[..done])
+    }
+
     match node {
       :text(text) => run.add(text)
       :element(child) => {

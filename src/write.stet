@@ -2,6 +2,7 @@
 
 import ./description { Namespace }
 import ./errors { Error, max_nesting }
+import ./order { outline_of_nodes, outline_of_pieces, outline_of_text }
 import ./plan { AttributeSlot, ChildSlot, Layout, Plan }
 import ./prefixes { Prefixes }
 import ./scope { nil_name }
@@ -80,10 +81,17 @@ fn Writer.add_children(edit self, slot: ChildSlot, record: Record, edit children
 }
 
 fn Writer.mixed(edit self, slots: [ChildSlot], whitespace: Whitespace, field: Value) -> List<Node> {
+  claim if succeeds {
+    field is :list(given) and outline_of_nodes(result) == outline_of_pieces(given)
+  }
+
   :list(pieces) = field else fail Error { problem: :expected(:list) }
 
   var children = List<Node>(), run = "", counts = List.filled(slots.size, Size(0))
-  for piece in pieces {
+  for done, piece in pieces {
+    invariant outline_of_nodes(children) + outline_of_text(run.bytes)
+      == outline_of_pieces(pieces[..done])
+
     match piece {
       :text(text) => run.add(text)
       :element(key, value) => {
@@ -107,6 +115,8 @@ fn Writer.mixed(edit self, slots: [ChildSlot], whitespace: Whitespace, field: Va
 
 // The index says which of the slot's children this is, for the path in an error.
 fn Writer.child(edit self, slot: ChildSlot, index: Size, value: Value) -> Node {
+  claim if succeeds { result is :element(_) }
+
   :element(@element(slot, value) catch Error(e) { fail e.inside(slot.step(index)) })
 }
 

@@ -1,0 +1,20 @@
+// What it means for mixed content to keep its order. Only claims use these.
+
+import ./tree { Node }
+import ./value { Value }
+
+// Returns the bytes of an element's text, with a none wherever a child stands.
+pub spec fn outline_of_nodes(nodes: [Node]) -> [u8?] {
+  last = nodes.last() else return []
+  outline_of_nodes(nodes[..nodes.size - 1])
+    + if last is :text(text) { outline_of_text(text.bytes) } else { [none] }
+}
+
+// Returns the same for the list that a record keeps mixed content in.
+pub spec fn outline_of_pieces(pieces: [Value]) -> [u8?] {
+  last = pieces.last() else return []
+  outline_of_pieces(pieces[..pieces.size - 1])
+    + if last is :text(text) { outline_of_text(text.bytes) } else { [none] }
+}
+
+pub spec fn outline_of_text(bytes: [u8]) -> [u8?] { bytes.map(byte => some(byte)) }
