@@ -1,6 +1,6 @@
 // Writes a record as a tree. It refuses a record that the tree wouldn't read back as.
 
-import ./description { Namespace }
+import ./description { Namespace, allows, is_as_declared }
 import ./errors { Error, max_nesting }
 import ./order { outline_of_nodes, outline_of_pieces, outline_of_text }
 import ./plan { AttributeSlot, ChildSlot, Layout, Plan }
@@ -36,6 +36,9 @@ type Writer { layouts: [Layout], prefixes: Prefixes }
 
 fn Writer.record(edit self, name: Name, layout: Layout, record: Record) -> Element {
   max_depth max_nesting
+  claim if succeeds and layout.body is :elements {
+    every slot in layout.children { is_as_declared(slot.occurs, record.get(slot.key)) }
+  }
 
   check_keys(record, key => layout.keys.has(key))
   layout.check_required_attributes(record)
@@ -70,6 +73,9 @@ fn Writer.attributes(edit self, slots: [AttributeSlot], record: Record) -> List<
 }
 
 fn Writer.add_children(edit self, slot: ChildSlot, record: Record, edit children: List<Node>) {
+  claim if succeeds { is_as_declared(slot.occurs, record.get(slot.key)) }
+  claim if succeeds { allows(slot.occurs, children.size - (old children).size) }
+
   if slot.occurs is :optional and not record.has(slot.key) { return }
 
   field = required(record, slot.key)
@@ -115,12 +121,14 @@ fn Writer.mixed(edit self, slots: [ChildSlot], whitespace: Whitespace, field: Va
 
 // The index says which of the slot's children this is, for the path in an error.
 fn Writer.child(edit self, slot: ChildSlot, index: Size, value: Value) -> Node {
-  claim if succeeds { result is :element(_) }
+  claim if succeeds { result is :element(_) and value is not :list(_) }
 
   :element(@element(slot, value) catch Error(e) { fail e.inside(slot.step(index)) })
 }
 
 fn Writer.element(edit self, slot: ChildSlot, value: Value) -> Element {
+  claim if succeeds { value is not :list(_) }
+
   if value is :null(attributes) { return @null(slot, attributes) }
 
   match slot.holds {
