@@ -23,12 +23,40 @@ pub fn NameView.to_name(self) -> Name { Name { namespace: @namespace, local: @lo
 // prefix "". A scope never changes, so a declaration can't leak out to an element's siblings.
 pub type Scope { declared: Map<Str, Str>, outer: read Scope? }
 
+// The namespace that a prefix stands for, which is "" if it stands for none.
+spec fn meaning(scope: Scope, prefix: Str) -> Str {
+  if scope.declared.has(prefix) { return scope.declared[prefix] }
+  match scope.outer {
+    some(outer) => meaning(outer, prefix)
+    none => if prefix == "xml" { xml_namespace } else { "" }
+  }
+}
+
 pub fn Scope.outermost() -> Scope { Scope { declared: Map(), outer: none } }
 
 // Returns the scope inside an element that has these attributes.
 pub fn Scope.enter(self, attributes: [Attribute]) -> Scope fails Error {
+  // An element's own declarations win, and every other prefix means what it did outside.
+  claim if succeeds {
+    every attribute in attributes {
+      if declared_prefix(attribute) is some(prefix) { meaning(result, prefix) == attribute.value }
+    }
+  }
+
+  claim if succeeds {
+    every prefix: Text {
+      if every attribute in attributes { declared_prefix(attribute) != prefix } {
+        meaning(result, prefix) == meaning(self, prefix)
+      }
+    }
+  }
+
   var declared = Map<Str, Str>()
-  for attribute in attributes {
+  for at, attribute in attributes {
+    invariant every earlier in attributes[..at] {
+      if declared_prefix(earlier) is some(prefix) { declared.get(prefix) == earlier.value }
+    }
+
     prefix = declared_prefix(attribute) else continue
     if declared.has(prefix) or not is_allowed(attribute, prefix) {
       fail Error { problem: :invalid_declaration(attribute.name) }
@@ -62,6 +90,7 @@ fn is_allowed(attribute: Attribute, prefix: Str) -> Bool {
 // Returns what the nearest declaration gives a prefix, which is "" if nothing declares it.
 fn Scope.namespace_of(self, prefix: Str) -> Str {
   from self
+  claim result == meaning(self, prefix)
 
   if @declared.get(prefix) is some(namespace) { return namespace }
   if @outer is some(outer) { return outer.namespace_of(prefix) }
@@ -70,6 +99,12 @@ fn Scope.namespace_of(self, prefix: Str) -> Str {
 
 // Resolves the name of an element, which is in the default namespace if it has no prefix.
 pub fn Scope.element_name(self, written: Str) -> NameView fails Error {
+  claim if succeeds {
+    (before, after) = written.cut(':')
+    result.local == (after else before)
+      and result.namespace == meaning(self, if after is none { "" } else { before })
+  }
+
   (prefix, local) = split_name(written)
   namespace = @namespace_of(prefix)
   if namespace.is_empty() and not prefix.is_empty() {
