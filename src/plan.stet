@@ -19,9 +19,7 @@ pub type Layout {
   pub readonly keys: Set<Text>,  // Every key that a record with this layout can have.
 }
   // No field can overwrite a child's.
-  claim every i in 0..@children.size {
-    every j in 0..i { @children[i].key != @children[j].key }
-  }
+  claim keys_differ(@children)
   claim if @body is :elements {
     every child in @children {
       every attribute in @attributes { child.key != attribute.key }
@@ -31,6 +29,12 @@ pub type Layout {
 pub data AttributeSlot { name: Name, key: Text, scalar: Scalar, is_optional: Bool }
 pub data ChildSlot { name: Name, key: Text, holds: Holds, occurs: Occurs, is_nullable: Bool }
 pub type Holds = scalar(Scalar) | layout(Size)
+
+pub spec fn keys_differ(slots: [ChildSlot]) -> Bool {
+  every i in 0..slots.size {
+    every j in 0..i { slots[i].key != slots[j].key }
+  }
+}
 
 pub fn Layout.check_required_attributes(self, record: Record) fails Error {
   for slot in @attributes {

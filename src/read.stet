@@ -2,8 +2,8 @@
 
 import ./description { allows, is_as_declared }
 import ./errors { Error, max_nesting }
-import ./order { outline_of_nodes, outline_of_pieces, outline_of_text }
-import ./plan { AttributeSlot, ChildSlot, Layout, Plan }
+import ./pieces { count_keyed, outline_of_nodes, outline_of_pieces, outline_of_text }
+import ./plan { AttributeSlot, ChildSlot, Layout, Plan, keys_differ }
 import ./scalar { read_bool }
 import ./scope { NameView, Scope, declared_prefix, nil_name, xsi_namespace }
 import ./tree { Element }
@@ -141,12 +141,19 @@ fn Reader.mixed(
   element: Element,
   scope: Scope,
 ) -> List<Value> {
+  proved require keys_differ(slots)
+  claim if succeeds {
+    every slot in slots { allows(slot.occurs, count_keyed(result, slot.key)) }
+  }
+
   claim if succeeds and whitespace is :preserve {
     outline_of_pieces(result) == outline_of_nodes(element.children)
   }
 
   var pieces = List<Value>(), run = "", counts = List.filled(slots.size, Size(0))
   for done, node in element.children {
+    invariant counts.size == slots.size
+    invariant every at in 0..slots.size { counts[at] == count_keyed(pieces, slots[at].key) }
     invariant if whitespace is :preserve {
       outline_of_pieces(pieces) + outline_of_text(run.bytes)
         == outline_of_nodes(element.children[..done])

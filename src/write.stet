@@ -2,8 +2,8 @@
 
 import ./description { Namespace, allows, is_as_declared }
 import ./errors { Error, max_nesting }
-import ./order { outline_of_nodes, outline_of_pieces, outline_of_text }
-import ./plan { AttributeSlot, ChildSlot, Layout, Plan }
+import ./pieces { count_keyed, outline_of_nodes, outline_of_pieces, outline_of_text }
+import ./plan { AttributeSlot, ChildSlot, Layout, Plan, keys_differ }
 import ./prefixes { Prefixes }
 import ./scope { nil_name }
 import ./tree { Attribute, Element, Name, Node }
@@ -87,6 +87,11 @@ fn Writer.add_children(edit self, slot: ChildSlot, record: Record, edit children
 }
 
 fn Writer.mixed(edit self, slots: [ChildSlot], whitespace: Whitespace, field: Value) -> List<Node> {
+  proved require keys_differ(slots)
+  claim if succeeds and field is :list(given) {
+    every slot in slots { allows(slot.occurs, count_keyed(given, slot.key)) }
+  }
+
   claim if succeeds {
     field is :list(given) and outline_of_nodes(result) == outline_of_pieces(given)
   }
@@ -95,6 +100,8 @@ fn Writer.mixed(edit self, slots: [ChildSlot], whitespace: Whitespace, field: Va
 
   var children = List<Node>(), run = "", counts = List.filled(slots.size, Size(0))
   for done, piece in pieces {
+    invariant counts.size == slots.size
+    invariant every at in 0..slots.size { counts[at] == count_keyed(pieces[..done], slots[at].key) }
     invariant outline_of_nodes(children) + outline_of_text(run.bytes)
       == outline_of_pieces(pieces[..done])
 

@@ -1,4 +1,4 @@
-// What it means for mixed content to keep its order. Only claims use these.
+// The terms that claims use for the order and the counts in mixed content.
 
 import ./tree { Node }
 import ./value { Value }
@@ -18,3 +18,8 @@ pub spec fn outline_of_pieces(pieces: [Value]) -> [u8?] {
 }
 
 pub spec fn outline_of_text(bytes: [u8]) -> [u8?] { bytes.map(byte => some(byte)) }
+
+// Returns how many of the pieces are children with this key.
+pub spec fn count_keyed(pieces: [Value], key: Str) -> Int {
+  pieces.count(piece => piece is :element(other, _) and other == key)
+}
