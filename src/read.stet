@@ -102,6 +102,10 @@ fn is_schema_hint(name: NameView) -> Bool {
 // Returns the values of the children that fill each slot, in the tree's order.
 fn Reader.children(self, slots: [ChildSlot], element: Element, scope: Scope) -> List<List<Value>> {
   claim if succeeds { result.size == slots.size }
+  claim if succeeds and @unknown is :refuse {
+    result.sum(group => group.size) == element.children.count(node => node is :element(_))
+  }
+
   claim if succeeds {
     every group in result {
       every value in group { value is not :list(_) }
@@ -233,6 +237,9 @@ fn is_null(element: Element, scope: Scope) -> Bool fails Error {
 // alone decides whether it's a list.
 fn field_value(slot: ChildSlot, take items: List<Value>) -> Value? fails Error {
   claim fails == not allows(slot.occurs, (old items).size)
+  claim if succeeds {
+    (result is none) == (slot.occurs is :optional and (old items).is_empty())
+  }
 
   slot.check_count(items.size)
   if slot.occurs.is_list() { return :list(items) }
