@@ -156,7 +156,6 @@ fn Reader.mixed(
 
   var pieces = List<Value>(), run = "", counts = List.filled(slots.size, Size(0))
   for done, node in element.children {
-    invariant counts.size == slots.size
     invariant every at in 0..slots.size { counts[at] == count_keyed(pieces, slots[at].key) }
     invariant if whitespace is :preserve {
       outline_of_pieces(pieces) + outline_of_text(run.bytes)

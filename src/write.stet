@@ -100,7 +100,6 @@ fn Writer.mixed(edit self, slots: [ChildSlot], whitespace: Whitespace, field: Va
 
   var children = List<Node>(), run = "", counts = List.filled(slots.size, Size(0))
   for done, piece in pieces {
-    invariant counts.size == slots.size
     invariant every at in 0..slots.size { counts[at] == count_keyed(pieces[..done], slots[at].key) }
     invariant outline_of_nodes(children) + outline_of_text(run.bytes)
       == outline_of_pieces(pieces[..done])
