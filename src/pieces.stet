@@ -1,5 +1,7 @@
 // The terms that claims use for the order and the counts in mixed content.
 
+import ./description { allows }
+import ./plan { ChildSlot }
 import ./tree { Node }
 import ./value { Value }
 
@@ -22,4 +24,8 @@ pub spec fn outline_of_text(bytes: [u8]) -> [u8?] { bytes.map(byte => some(byte)
 // Returns how many of the pieces are children with this key.
 pub spec fn count_keyed(pieces: [Value], key: Str) -> Int {
   pieces.count(piece => piece is :element(other, _) and other == key)
+}
+
+pub spec fn counts_are_allowed(slots: [ChildSlot], pieces: [Value]) -> Bool {
+  every slot in slots { allows(slot.occurs, count_keyed(pieces, slot.key)) }
 }

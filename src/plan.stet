@@ -141,6 +141,14 @@ fn can_be_written(namespace: Namespace) -> Bool {
 type Planner { scope: Scope, positions: Map<Text, Size> }
 
 fn Planner.layout(self, shape: Shape) -> Layout fails Flaw {
+  claim if succeeds {
+    result.body == shape.body and result.children.size == shape.children.size
+  }
+
+  claim if succeeds {
+    every at, field in shape.children { result.children[at].occurs == field.occurs }
+  }
+
   if shape.body is :text(_, _) and not shape.children.is_empty() { fail :text_with_children }
 
   attributes = shape.attributes.map(field => @attribute_slot(field))

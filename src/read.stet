@@ -2,7 +2,9 @@
 
 import ./description { allows, is_as_declared }
 import ./errors { Error, max_nesting }
-import ./pieces { count_keyed, outline_of_nodes, outline_of_pieces, outline_of_text }
+import ./pieces {
+  count_keyed, counts_are_allowed, outline_of_nodes, outline_of_pieces, outline_of_text,
+}
 import ./plan { AttributeSlot, ChildSlot, Layout, Plan, keys_differ }
 import ./scalar { read_bool }
 import ./scope { NameView, Scope, declared_prefix, nil_name, xsi_namespace }
@@ -34,6 +36,14 @@ fn Reader.record(self, layout: Layout, element: Element, scope: Scope) -> Record
   max_depth max_nesting
   claim if succeeds and layout.body is :elements {
     every slot in layout.children { is_as_declared(slot.occurs, result.get(slot.key)) }
+  }
+
+  claim if succeeds and layout.body is :mixed(key, whitespace) {
+    result.get(key) is some(:list(pieces))
+      and counts_are_allowed(layout.children, pieces)
+      and if whitespace is :preserve {
+        outline_of_pieces(pieces) == outline_of_nodes(element.children)
+      }
   }
 
   var record = @attributes(layout.attributes, element, scope)
@@ -146,9 +156,7 @@ fn Reader.mixed(
   scope: Scope,
 ) -> List<Value> {
   proved require keys_differ(slots)
-  claim if succeeds {
-    every slot in slots { allows(slot.occurs, count_keyed(result, slot.key)) }
-  }
+  claim if succeeds { counts_are_allowed(slots, result) }
 
   claim if succeeds and whitespace is :preserve {
     outline_of_pieces(result) == outline_of_nodes(element.children)

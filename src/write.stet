@@ -2,7 +2,9 @@
 
 import ./description { Namespace, allows, is_as_declared }
 import ./errors { Error, max_nesting }
-import ./pieces { count_keyed, outline_of_nodes, outline_of_pieces, outline_of_text }
+import ./pieces {
+  count_keyed, counts_are_allowed, outline_of_nodes, outline_of_pieces, outline_of_text,
+}
 import ./plan { AttributeSlot, ChildSlot, Layout, Plan, keys_differ }
 import ./prefixes { Prefixes }
 import ./scope { nil_name }
@@ -38,6 +40,12 @@ fn Writer.record(edit self, name: Name, layout: Layout, record: Record) -> Eleme
   max_depth max_nesting
   claim if succeeds and layout.body is :elements {
     every slot in layout.children { is_as_declared(slot.occurs, record.get(slot.key)) }
+  }
+
+  claim if succeeds and layout.body is :mixed(key, _) {
+    record.get(key) is some(:list(pieces))
+      and counts_are_allowed(layout.children, pieces)
+      and outline_of_nodes(result.children) == outline_of_pieces(pieces)
   }
 
   check_keys(record, key => layout.keys.has(key))
@@ -88,9 +96,7 @@ fn Writer.add_children(edit self, slot: ChildSlot, record: Record, edit children
 
 fn Writer.mixed(edit self, slots: [ChildSlot], whitespace: Whitespace, field: Value) -> List<Node> {
   proved require keys_differ(slots)
-  claim if succeeds and field is :list(given) {
-    every slot in slots { allows(slot.occurs, count_keyed(given, slot.key)) }
-  }
+  claim if succeeds and field is :list(given) { counts_are_allowed(slots, given) }
 
   claim if succeeds {
     field is :list(given) and outline_of_nodes(result) == outline_of_pieces(given)
