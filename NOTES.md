@@ -11,5 +11,32 @@
 3. An empty element, an absent one and a null one never turn into each other.
 4. Text that's mixed with children keeps its order.
 5. An element that occurs too often or too seldom is refused, whether I read or write.
-6. A tree that was written from my record reads back as that record.
-7. Nothing in my tree or my record is dropped unless I asked for that.
+6. A tree that was written from my record reads back as that record, except that neighboring pieces of mixed text are joined, and empty ones go.
+7. Nothing in my tree or my record is dropped unless I asked for that. Prefixes, a schema's location and the whitespace between the children of an `:elements` body aren't data.
+
+## Other rules
+
+### Reading
+- An empty element or attribute is refused as an int, a bool or a name. It isn't taken as absent.
+- An int is decimal and fits in 64 bits. A bool is `true`, `false`, `1` or `0`. Whitespace around an int, a bool or a name is ignored.
+- Whitespace is the space, tab, carriage return and line feed. A no-break space is ordinary text.
+- In mixed content, only the ends of the whole element are trimmed, so a space beside a child stays.
+- A null keeps its attributes, and none of them is required. It may hold whitespace and nothing else. The root can't be null.
+- `xsi:schemaLocation` and `xsi:noNamespaceSchemaLocation` are ignored unless they're described. `xsi:type` is an ordinary attribute.
+- `unknown: :skip` never skips text, or an element inside text or mixed content. Those are still refused.
+- A prefix in a value is only resolved if the field is a `:name`. In a `:text` field it's just text.
+- `xmlns:p=""` undoes an outer declaration of `p`.
+- Records nest at most 1,000 deep, for reading and for writing, so that a hostile tree can't overflow the stack.
+
+### Writing
+- A record is refused if it has a key that isn't described, or lacks a declared list, even an empty one.
+- Text is refused if its field's whitespace rule would change it.
+- Every namespace is declared on the root, with the description's prefix. One that has none gets `xsi`, or `ns1`, `ns2` and so on.
+- The default namespace is given up for a prefix if the record has a `:name` value that's in no namespace.
+
+### Your own types
+- A type needs a field for every key that the record has.
+- A field's default isn't used for an absent element. Only an optional field may be absent.
+- A `none` in a list is refused.
+- A variant's case `text` is for text, so a child of mixed content can't have that key.
+- A case that holds nothing stands for a child that has no fields, as `<br/>` does.
