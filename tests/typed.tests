@@ -85,6 +85,46 @@ test "a none in a list is refused, and not dropped" {
   }
 }
 
+data Noted { kind: Name, note: Nullable<Text?>, lines: List<Line> }
+
+test "a none in a Nullable is refused, and not written as absent" {
+  noted = Noted { kind: Name { local: "rush" }, note: :value(none), lines: [] }
+  expect orders().write_from(noted) fails Error { path: "note", problem: :missing }
+}
+
+test "what isn't described is refused, unless the caller skips it" {
+  extra = Name { local: "extra" }
+  (root, refused) = each(
+    (tree("<r kind='rush' extra='x'/>"), Error { problem: :unknown_attribute(extra) }),
+    (tree("<r kind='rush'><extra/></r>"), Error { problem: :unknown_element(extra) }),
+  )
+
+  expect orders().read_as<Order>(root) fails refused
+  expect orders().read_as<Order>(root, :refuse) fails refused
+  expect orders().read_as<Order>(root, :skip)
+    == Order { kind: Name { local: "rush" }, note: none, lines: [] }
+}
+
+data Tag { why: Text }
+data Tagged { tag: Nullable<Tag> }
+
+test "a Nullable keeps a null's attributes, reading and writing" {
+  binding = bind([
+    Shape {
+      id: "R",
+      children: [ChildField { name: "tag", content: :record("Tag"), is_nullable: true }],
+    },
+    Shape { id: "Tag", attributes: [AttributeField { name: "why" }] },
+  ])
+
+  root = tree("<r xmlns:a='urn:a' xmlns:xsi='{xsi}'><tag why='withheld' xsi:nil='true'/></r>")
+  var attributes = Record()
+  attributes["why"] = :text("withheld")
+  tagged = Tagged { tag: :null(attributes) }
+  expect binding.read_as<Tagged>(root) == tagged
+  expect binding.write_from(tagged) == root
+}
+
 data Folder { r: List<Folder> }
 
 test "a type that holds itself nests 1,000 deep, and no deeper" {
