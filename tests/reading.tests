@@ -1,4 +1,7 @@
-import treebind { AttributeField, Binding, ChildField, Element, Error, Occurs, Shape }
+import treebind {
+  AttributeField, Binding, ChildField, Description, Element, Error, Namespace, Occurs, Shape,
+  Unknown,
+}
 import ./helpers { bind, outcome, xsi }
 
 fn order() -> Binding {
@@ -105,6 +108,26 @@ test "a schema's location isn't data, but xsi:type is" {
   expect outcome(order(), "<r id='1' {hints}/>") == "(id: 1, prices: [])"
   expect outcome(order(), "<r id='1' {hints} i:type='Rush'/>")
     == "the attribute \{{xsi}}type isn't in the description"
+}
+
+test "an attribute that's only named like a schema's location is data" {
+  local: Str = each("schemaLocation", "noNamespaceSchemaLocation")
+  expect outcome(order(), "<r id='1' {local}='a.xsd'/>")
+    == "the attribute {local} isn't in the description"
+  expect outcome(order(), "<r id='1' xmlns:xsi='urn:b' xsi:{local}='a.xsd'/>")
+    == "the attribute \{urn:b}{local} isn't in the description"
+}
+
+test "a schema's location is kept if it's described" {
+  binding = Binding.new(Description {
+    namespaces: [Namespace { prefix: "s", uri: xsi }],
+    root: "r",
+    root_shape: "R",
+    shapes: [Shape { id: "R", attributes: [AttributeField { name: "s:schemaLocation" }] }],
+  })
+
+  expect outcome(binding, "<r xmlns:i='{xsi}' i:schemaLocation='a.xsd'/>", each(Unknown.all))
+    == "(schemaLocation: 'a.xsd')"
 }
 
 test "a failure says which field is wrong" {
