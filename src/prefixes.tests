@@ -32,3 +32,16 @@ test "every spelling resolves to its name, unless a clash is reported" {
   expect scope.attribute_name(attribute_spelling).is_same(attribute)
   expect scope.element_name(element_spelling).is_same(element) != prefixes.clashes_with_default
 }
+
+test "a made-up prefix never replaces one of the description's, however many are taken" {
+  taken = each(0..=5)
+  var preferred = List.filled_by(taken, at => Namespace { prefix: "ns{at + 1}", uri: "urn:{at}" })
+  preferred.push(Namespace { prefix: "xsi", uri: "urn:not-xsi" })
+  namespace: Str = each("urn:new", xsi_namespace)
+  var prefixes = Prefixes.new(preferred)
+
+  expect prefixes.attribute_name(name_in(namespace)) == "ns{taken + 1}:x"
+  expect prefixes.declarations()
+    == preferred.map(given => declaration(given.prefix, given.uri))
+      + [declaration("ns{taken + 1}", namespace)]
+}

@@ -27,12 +27,20 @@ pub fn pick<T: Copy + Owned>(edit rng: Rng, choices: [T]) -> T { choices[rng.bel
 
 // The root has the shape "0". Elements that have no prefix are in urn:c or in no namespace.
 pub fn any_description(edit rng: Rng) -> Description {
-  namespaces = [
+  var namespaces: List<Namespace> = [
     Namespace { uri: if rng.below(2) == 0 { "urn:c" } else { "" } },
     Namespace { prefix: "a", uri: "urn:a" },
     Namespace { prefix: "b", uri: "urn:b" },
   ]
 
+  // These get in the way of the prefixes that writing makes up.
+  for prefix in ["xsi", "ns1", "ns2", "ns3"] {
+    if rng.below(3) > 0 {
+      namespaces.push(Namespace { prefix, uri: pick(edit rng, ["urn:a", "urn:b"]) })
+    }
+  }
+
+  rng.shuffle(edit namespaces[1..])
   shapes = List.filled_by(3, id => any_shape(edit rng, id))
   Description { namespaces, root: pick(edit rng, names), root_shape: "0", shapes }
 }
