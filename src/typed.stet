@@ -75,7 +75,12 @@ pub Nullable<T: Bindable> is Bindable {
   fn to_value(self) -> Value? {
     match self {
       :null(attributes) => :null(attributes)
-      :value(inner) => present_value(inner)
+      :value(inner) => {
+        // A null in here would be read back as the other case.
+        value = present_value(inner)
+        if value is :null(_) { fail Error { problem: :not_nullable } }
+        value
+      }
     }
   }
 }

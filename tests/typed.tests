@@ -92,6 +92,16 @@ test "a none in a Nullable is refused, and not written as absent" {
   expect orders().write_from(noted) fails Error { path: "note", problem: :missing }
 }
 
+data RawNoted { kind: Name, note: Nullable<Value>, lines: List<Line> }
+
+test "a Nullable's value is never written as null" {
+  var noted = RawNoted { kind: Name { local: "rush" }, note: :value(:text("")), lines: [] }
+  expect orders().read_as<RawNoted>(orders().write_from(noted)) == noted
+
+  noted.note = :value(:null(Record()))
+  expect orders().write_from(noted) fails Error { path: "note", problem: :not_nullable }
+}
+
 test "what isn't described is refused, unless the caller skips it" {
   extra = Name { local: "extra" }
   (root, refused) = each(
