@@ -160,6 +160,11 @@ every variant of Bindable is Bindable {
           content = present_value(values[part]) catch Error(e) { fail e.inside(case.name) }
         }
 
+        // Anything else in the case `text` would be read back as another case, or not at all.
+        if case.name == "text" and content is not :text(_) {
+          fail Error { problem: :expected(:text) }
+        }
+
         if case.name == "text" { content } else { :element(case.name, content) }
       }
     }

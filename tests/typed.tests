@@ -184,3 +184,14 @@ test "a child that the variant can't hold is refused" {
     problem: :child_keyed_text,
   }
 }
+
+type RawInline = text(Value) | u(Text)
+data RawProse { pieces: List<RawInline> }
+
+test "a variant's text is never written as a child" {
+  words = RawProse { pieces: [:text(:text("a")), :u("b")] }
+  expect prose().read_as<RawProse>(prose().write_from(words)) == words
+
+  disguised = RawProse { pieces: [:text(:element("u", :text("b")))] }
+  expect prose().write_from(disguised) fails Error { path: "pieces[0]", problem: :expected(:text) }
+}
