@@ -36,7 +36,7 @@
 
 ### Your own types
 - A type needs a field for every key that the record has.
-- A field's default isn't used for an absent element. Only an optional field may be absent.
+- A field's default isn't used for an absent element. Only an optional field may be absent, or one that wraps an optional, as a `Box<T?>` does.
 - A `none` in a list is refused. So is a `none` or a null inside a `Nullable`'s `:value`.
 - A variant's case `text` is for text. It's refused if it holds anything else, and a child of mixed content can't have that key.
 - A case that holds nothing stands for a child that has no fields, as `<br/>` does.

@@ -186,6 +186,11 @@ every wrapper of Bindable is Bindable {
     for part in Self { value = self[part].to_value() }
     value
   }
+
+  // A wrapped none is written as absent, so it has to be read back from that.
+  fn when_absent() -> Self? {
+    Self { for part<F> => try F.when_absent() } catch Unmet(_) { return none }
+  }
 }
 
 fn field_from<T: Bindable>(record: Record, key: Str) -> T fails Error {

@@ -135,6 +135,20 @@ test "a Nullable keeps a null's attributes, reading and writing" {
   expect binding.write_from(tagged) == root
 }
 
+data Boxed { kind: Name, note: Box<Text?>, lines: List<Line> }
+
+test "an optional in a wrapper reads back, even if it's absent" (note: Text?) {
+  boxed = Boxed { kind: Name { local: "rush" }, note: Box.of(note), lines: [] }
+  expect orders().read_as<Boxed>(orders().write_from(boxed)) == boxed
+}
+
+data AlwaysBoxed { kind: Name, note: Box<Text>, lines: List<Line> }
+
+test "only a wrapper that holds an optional may be absent" {
+  expect refusal<Boxed>("") == "accepted"
+  expect refusal<AlwaysBoxed>("") == "note: it's missing"
+}
+
 data Folder { r: List<Folder> }
 
 test "a type that holds itself nests 1,000 deep, and no deeper" {
