@@ -1,6 +1,7 @@
 // Resolves prefixes to namespaces, as Namespaces in XML does.
 
 import ./errors { Error }
+import ./spec/names { Context, is_declaration }
 import ./tree { Attribute, Name }
 
 pub const xml_namespace = "http://www.w3.org/XML/1998/namespace"
@@ -21,32 +22,42 @@ pub fn NameView.to_name(self) -> Name { Name { namespace: @namespace, local: @lo
 
 // The prefixes that one element declares, and the scope around it. The default namespace has the
 // prefix "". A scope never changes, so a declaration can't leak out to an element's siblings.
-pub type Scope { declared: Map<Str, Str>, outer: read Scope? }
+pub type Scope {
+  declared: Map<Str, Str>,
+  outer: read Scope?,
+  pub readonly context: ProofOnly<Context>,
+}
+  claim every prefix: Text {
+    meaning(@declared, @outer, prefix) == @context.namespace_of(prefix.bytes)
+  }
 
 // The namespace that a prefix stands for, which is "" if it stands for none.
-spec fn meaning(scope: Scope, prefix: Str) -> Str {
-  if scope.declared.has(prefix) { return scope.declared[prefix] }
-  match scope.outer {
-    some(outer) => meaning(outer, prefix)
-    none => if prefix == "xml" { xml_namespace } else { "" }
-  }
+spec fn meaning(declared: Map<Str, Str>, outer: read Scope?, prefix: Str) -> [u8] {
+  if declared.has(prefix) { return declared[prefix].bytes }
+  (if outer is some(scope) { scope.context } else { Context {} }).namespace_of(prefix.bytes)
 }
 
-pub fn Scope.outermost() -> Scope { Scope { declared: Map(), outer: none } }
+pub fn Scope.outermost() -> Scope {
+  Scope { declared: Map(), outer: none, context: proof_only(Context {}) }
+}
 
 // Returns the scope inside an element that has these attributes.
 pub fn Scope.enter(self, attributes: [Attribute]) -> Scope fails Error {
+  claim if succeeds { result.context == @context.enter(attributes) }
+
   // An element's own declarations win, and every other prefix means what it did outside.
   claim if succeeds {
     every attribute in attributes {
-      if declared_prefix(attribute) is some(prefix) { meaning(result, prefix) == attribute.value }
+      if declared_prefix(attribute) is some(prefix) {
+        result.context.namespace_of(prefix.bytes) == attribute.value
+      }
     }
   }
 
   claim if succeeds {
     every prefix: Text {
       if every attribute in attributes { declared_prefix(attribute) != prefix } {
-        meaning(result, prefix) == meaning(self, prefix)
+        result.context.namespace_of(prefix.bytes) == @context.namespace_of(prefix.bytes)
       }
     }
   }
@@ -57,6 +68,10 @@ pub fn Scope.enter(self, attributes: [Attribute]) -> Scope fails Error {
       if declared_prefix(earlier) is some(prefix) { declared.get(prefix) == earlier.value }
     }
 
+    invariant every prefix: Text {
+      meaning(declared, self, prefix) == @context.enter(attributes[..at]).namespace_of(prefix.bytes)
+    }
+
     prefix = declared_prefix(attribute) else continue
     if declared.has(prefix) or not is_allowed(attribute, prefix) {
       fail Error { problem: :invalid_declaration(attribute.name) }
@@ -65,9 +80,11 @@ pub fn Scope.enter(self, attributes: [Attribute]) -> Scope fails Error {
     declared[prefix] = attribute.value
   }
 
+  context: ProofOnly<Context> = proof_only(@context.enter(attributes))
+
   // Most elements declare nothing, and leaving those out keeps lookups short in a deep tree.
-  if @declared.is_empty() { return Scope { declared, outer: @outer } }
-  Scope { declared, outer: self }
+  if @declared.is_empty() { return Scope { declared, outer: @outer, context } }
+  Scope { declared, outer: self, context }
 }
 
 // Returns the attribute that declares a prefix.
@@ -90,7 +107,7 @@ fn is_allowed(attribute: Attribute, prefix: Str) -> Bool {
 // Returns what the nearest declaration gives a prefix, which is "" if nothing declares it.
 fn Scope.namespace_of(self, prefix: Str) -> Str {
   from self
-  claim result == meaning(self, prefix)
+  claim result == @context.namespace_of(prefix.bytes)
 
   if @declared.get(prefix) is some(namespace) { return namespace }
   if @outer is some(outer) { return outer.namespace_of(prefix) }
@@ -100,9 +117,9 @@ fn Scope.namespace_of(self, prefix: Str) -> Str {
 // Resolves the name of an element, which is in the default namespace if it has no prefix.
 pub fn Scope.element_name(self, written: Str) -> NameView fails Error {
   claim if succeeds {
-    (before, after) = written.cut(':')
-    result.local == (after else before)
-      and result.namespace == meaning(self, if after is none { "" } else { before })
+    every name: Name {
+      result.is_same(name) == @context.spells_element(written.bytes, name)
+    }
   }
 
   (prefix, local) = split_name(written)
@@ -116,6 +133,12 @@ pub fn Scope.element_name(self, written: Str) -> NameView fails Error {
 
 // Resolves the name of an attribute, which is in no namespace if it has no prefix.
 pub fn Scope.attribute_name(self, written: Str) -> NameView fails Error {
+  claim if succeeds and not is_declaration(written.bytes) {
+    every name: Name {
+      result.is_same(name) == @context.spells_attribute(written.bytes, name)
+    }
+  }
+
   if written.has(':') { return @element_name(written) }
   NameView { namespace: "", local: split_name(written).1 }
 }

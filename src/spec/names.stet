@@ -1,0 +1,50 @@
+// Says what the names in a tree stand for, from the tree alone.
+
+import ../tree { Attribute, Name }
+
+// The declarations of an element's ancestors, outermost first, and then its own.
+pub spec data Context { declarations: List<Attribute> = [] }
+
+// The context inside an element that has these attributes.
+pub spec fn Context.enter(self, attributes: [Attribute]) -> Context {
+  Context {
+    declarations: @declarations + attributes.filter(each => is_declaration(each.name.bytes)),
+  }
+}
+
+pub spec fn is_declaration(written: [u8]) -> Bool {
+  written == "xmlns" or written.starts_with("xmlns:")
+}
+
+// The name of the attribute that declares a prefix.
+pub spec fn declaring(prefix: [u8]) -> [u8] {
+  if prefix.is_empty() { "xmlns".bytes } else { "xmlns:".bytes + prefix }
+}
+
+// The namespace that the nearest declaration gives a prefix, which is "" if there's none.
+pub spec fn Context.namespace_of(self, prefix: [u8]) -> [u8] {
+  last_declared(@declarations, prefix)
+}
+
+spec fn last_declared(declarations: [Attribute], prefix: [u8]) -> [u8] {
+  last = declarations.last() else {
+    return if prefix == "xml" { "http://www.w3.org/XML/1998/namespace".bytes } else { [] }
+  }
+
+  if last.name == declaring(prefix) { return last.value.bytes }
+  last_declared(declarations[..declarations.size - 1], prefix)
+}
+
+// Whether an element's name, as it's written, stands for this name.
+pub spec fn Context.spells_element(self, written: [u8], name: Name) -> Bool {
+  (before, after) = written.cut(':')
+  name.local == (after else before)
+    and name.namespace == @namespace_of(if after is none { [] } else { before })
+}
+
+// The same for an attribute, which the default namespace doesn't apply to.
+pub spec fn Context.spells_attribute(self, written: [u8], name: Name) -> Bool {
+  if is_declaration(written) { return false }
+  if written.has(':') { return @spells_element(written, name) }
+  name.local == written and name.namespace.is_empty()
+}
