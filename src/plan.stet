@@ -18,6 +18,7 @@ pub type Layout {
   pub readonly body: Body,
   pub readonly keys: Set<Text>,  // Every key that a record with this layout can have.
 }
+  claim attributes_differ(@attributes)
   // No field can overwrite a child's.
   claim keys_differ(@children)
   claim if @body is :elements {
@@ -33,6 +34,15 @@ pub type Holds = scalar(Scalar) | layout(Size)
 pub spec fn keys_differ(slots: [ChildSlot]) -> Bool {
   every i in 0..slots.size {
     every j in 0..i { slots[i].key != slots[j].key }
+  }
+}
+
+// Whether each attribute has a name and a key of its own, and none is the mark of a null.
+pub spec fn attributes_differ(slots: [AttributeSlot]) -> Bool {
+  every i in 0..slots.size {
+    slots[i].name != nil_name and every j in 0..i {
+      slots[i].key != slots[j].key and slots[i].name != slots[j].name
+    }
   }
 }
 

@@ -5,9 +5,10 @@ import ./errors { Error, max_nesting }
 import ./pieces {
   count_keyed, counts_are_allowed, outline_of_nodes, outline_of_pieces, outline_of_text,
 }
-import ./plan { AttributeSlot, ChildSlot, Layout, Plan, keys_differ }
+import ./plan { AttributeSlot, ChildSlot, Layout, Plan, attributes_differ, keys_differ }
 import ./scalar { read_bool }
 import ./scope { NameView, Scope, declared_prefix, nil_name, xsi_namespace }
+import ./spec/leaves { attributes_are_described, attributes_match, is_marked_null, text_in }
 import ./tree { Element }
 import ./value { Record, Value }
 import ./whitespace { Whitespace, is_whitespace }
@@ -78,6 +79,15 @@ fn Reader.record(self, layout: Layout, element: Element, scope: Scope) -> Record
 }
 
 fn Reader.attributes(self, slots: [AttributeSlot], element: Element, scope: Scope) -> Record {
+  proved require attributes_differ(slots)
+  claim if succeeds {
+    attributes_match(scope.context, slots, element.attributes, result)
+  }
+
+  claim if succeeds and @unknown is :refuse {
+    attributes_are_described(scope.context, slots, element.attributes)
+  }
+
   claim if succeeds {
     every key, _ in result {
       any slot in slots { slot.key == key }
@@ -85,7 +95,12 @@ fn Reader.attributes(self, slots: [AttributeSlot], element: Element, scope: Scop
   }
 
   var record = Record()
-  for attribute in element.attributes {
+  for done, attribute in element.attributes {
+    invariant attributes_match(scope.context, slots, element.attributes[..done], record)
+    invariant if @unknown is :refuse {
+      attributes_are_described(scope.context, slots, element.attributes[..done])
+    }
+
     if declared_prefix(attribute) is not none { continue }
 
     name = scope.attribute_name(attribute.name)
@@ -203,7 +218,7 @@ fn push_text(edit pieces: List<Value>, take text: Text) {
 fn Reader.child(self, slot: ChildSlot, element: Element, scope: Scope) -> Value {
   claim if succeeds { result is not :list(_) }
   claim if succeeds {
-    is_null(element, scope) returns marked and (result is :null(_)) == marked
+    (result is :null(_)) == is_marked_null(scope.context, element.attributes)
   }
 
   if is_null(element, scope) { return @null(slot, element, scope) }
@@ -229,8 +244,12 @@ fn Reader.null(self, slot: ChildSlot, element: Element, scope: Scope) -> Value {
 }
 
 fn is_null(element: Element, scope: Scope) -> Bool fails Error {
+  claim if succeeds { result == is_marked_null(scope.context, element.attributes) }
+
   var nil: Bool? = none
-  for attribute in element.attributes {
+  for done, attribute in element.attributes {
+    invariant (nil else false) == is_marked_null(scope.context, element.attributes[..done])
+
     if declared_prefix(attribute) is not none { continue }
     if not scope.attribute_name(attribute.name).is_same(nil_name) { continue }
     if nil is not none { fail Error { problem: :duplicate_attribute(nil_name) } }
@@ -255,6 +274,10 @@ fn field_value(slot: ChildSlot, take items: List<Value>) -> Value? fails Error {
 
 // A parser may split text at a comment, an entity or a CDATA section, so the runs are joined.
 fn only_text(element: Element, scope: Scope) -> Text fails Error {
+  claim if succeeds {
+    element.children.all(node => node is :text(_)) and result == text_in(element.children)
+  }
+
   var joined = ""
   for node in element.children {
     match node {

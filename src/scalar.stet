@@ -3,6 +3,7 @@
 import ./errors { Error }
 import ./prefixes { Prefixes }
 import ./scope { Scope, xmlns_namespace }
+import ./spec/leaves { spells_bool, spells_value }
 import ./tree { is_local_name }
 import ./value { Value }
 import ./whitespace { Whitespace }
@@ -12,6 +13,8 @@ import ./whitespace { Whitespace }
 pub type Scalar = text(Whitespace) | int | bool | name
 
 internal fn Scalar.read(self, text: Str, scope: Scope) -> Value fails Error {
+  claim if succeeds { spells_value(scope.context, self, text.bytes, result) }
+
   match self {
     :text(whitespace) => :text(whitespace.apply(text))
     :int => :int(read_int(text))
@@ -50,6 +53,10 @@ fn read_int(text: Str) -> Int fails Error {
 }
 
 pub fn read_bool(text: Str) -> Bool fails Error {
+  claim if succeeds {
+    spells_bool(text.bytes, result) and not spells_bool(text.bytes, not result)
+  }
+
   match Whitespace.trim.apply(text) {
     "true" | "1" => true
     "false" | "0" => false
