@@ -7,6 +7,7 @@ import ./src/errors
 import ./src/plan { Plan }
 import ./src/read { read_tree }
 import ./src/scalar
+import ./src/spec/matching { tree_matches }
 import ./src/tree
 import ./src/typed
 import ./src/value
@@ -57,6 +58,8 @@ pub fn Binding.new(described: Description) -> Binding fails InvalidDescription {
 // Reads a tree. With `unknown: :skip`, it leaves out the attributes and children that the
 // description doesn't mention, and otherwise it fails on them.
 pub fn Binding.read(self, root: Element, unknown: Unknown = :refuse) -> Record fails Error {
+  claim if succeeds { tree_matches(@plan, root, result) }
+
   read_tree(@plan, root, unknown)
 }
 

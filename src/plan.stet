@@ -18,22 +18,28 @@ pub type Layout {
   pub readonly body: Body,
   pub readonly keys: Set<Text>,  // Every key that a record with this layout can have.
 }
+  // No field can overwrite another.
   claim attributes_differ(@attributes)
-  // No field can overwrite a child's.
-  claim keys_differ(@children)
+  claim children_differ(@children)
   claim if @body is :elements {
     every child in @children {
       every attribute in @attributes { child.key != attribute.key }
     }
+  }
+  claim if @body is :text(key, _) | :mixed(key, _) {
+    every attribute in @attributes { attribute.key != key }
   }
 
 pub data AttributeSlot { name: Name, key: Text, scalar: Scalar, is_optional: Bool }
 pub data ChildSlot { name: Name, key: Text, holds: Holds, occurs: Occurs, is_nullable: Bool }
 pub type Holds = scalar(Scalar) | layout(Size)
 
-pub spec fn keys_differ(slots: [ChildSlot]) -> Bool {
+// Whether each child has a name and a key of its own.
+pub spec fn children_differ(slots: [ChildSlot]) -> Bool {
   every i in 0..slots.size {
-    every j in 0..i { slots[i].key != slots[j].key }
+    every j in 0..i {
+      slots[i].key != slots[j].key and slots[i].name != slots[j].name
+    }
   }
 }
 

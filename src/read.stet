@@ -5,10 +5,11 @@ import ./errors { Error, max_nesting }
 import ./pieces {
   count_keyed, counts_are_allowed, outline_of_nodes, outline_of_pieces, outline_of_text,
 }
-import ./plan { AttributeSlot, ChildSlot, Layout, Plan, attributes_differ, keys_differ }
+import ./plan { AttributeSlot, ChildSlot, Layout, Plan, attributes_differ, children_differ }
 import ./scalar { read_bool }
 import ./scope { NameView, Scope, declared_prefix, nil_name, xsi_namespace }
 import ./spec/leaves { attributes_are_described, attributes_match, is_marked_null, text_in }
+import ./spec/matching { body_matches, child_matches, field_matches, items_match, tree_matches }
 import ./tree { Element }
 import ./value { Record, Value }
 import ./whitespace { Whitespace, is_whitespace }
@@ -18,6 +19,8 @@ import ./whitespace { Whitespace, is_whitespace }
 pub type Unknown = refuse | skip
 
 pub fn read_tree(plan: Plan, root: Element, unknown: Unknown) -> Record fails Error {
+  claim if succeeds { tree_matches(plan, root, result) }
+
   outermost = Scope.outermost()
   scope = outermost.enter(root.attributes)
   name = scope.element_name(root.name)
@@ -35,8 +38,12 @@ type Reader { layouts: [Layout], unknown: Unknown }
 
 fn Reader.record(self, layout: Layout, element: Element, scope: Scope) -> Record {
   max_depth max_nesting
-  claim if succeeds and layout.body is :elements {
-    every slot in layout.children { is_as_declared(slot.occurs, result.get(slot.key)) }
+  claim if succeeds {
+    attributes_match(scope.context, layout.attributes, element.attributes, result)
+  }
+
+  claim if succeeds {
+    body_matches(@layouts, scope.context, layout, element.children, result)
   }
 
   claim if succeeds and layout.body is :mixed(key, whitespace) {
@@ -54,8 +61,10 @@ fn Reader.record(self, layout: Layout, element: Element, scope: Scope) -> Record
     :elements => {
       for at, items in take @children(layout.children, element, scope) {
         invariant every slot in layout.children[..at] {
-          is_as_declared(slot.occurs, record.get(slot.key))
+          field_matches(@layouts, scope.context, slot, element.children, record.get(slot.key))
         }
+
+        invariant attributes_match(scope.context, layout.attributes, element.attributes, record)
 
         invariant every slot in layout.children[at..] { not record.has(slot.key) }
 
@@ -126,7 +135,14 @@ fn is_schema_hint(name: NameView) -> Bool {
 
 // Returns the values of the children that fill each slot, in the tree's order.
 fn Reader.children(self, slots: [ChildSlot], element: Element, scope: Scope) -> List<List<Value>> {
+  proved require children_differ(slots)
   claim if succeeds { result.size == slots.size }
+  claim if succeeds {
+    every at, slot in slots {
+      items_match(@layouts, scope.context, slot, element.children, result[at])
+    }
+  }
+
   claim if succeeds and @unknown is :refuse {
     result.sum(group => group.size) == element.children.count(node => node is :element(_))
   }
@@ -138,7 +154,11 @@ fn Reader.children(self, slots: [ChildSlot], element: Element, scope: Scope) -> 
   }
 
   var groups = List.filled(slots.size, List<Value>())
-  for node in element.children {
+  for done, node in element.children {
+    invariant every at, slot in slots {
+      items_match(@layouts, scope.context, slot, element.children[..done], groups[at])
+    }
+
     match node {
       :text(text) => if not is_whitespace(text) { fail Error { problem: :unexpected_text(text) } }
       :element(child) => {
@@ -170,7 +190,7 @@ fn Reader.mixed(
   element: Element,
   scope: Scope,
 ) -> List<Value> {
-  proved require keys_differ(slots)
+  proved require children_differ(slots)
   claim if succeeds { counts_are_allowed(slots, result) }
 
   claim if succeeds and whitespace is :preserve {
@@ -216,6 +236,10 @@ fn push_text(edit pieces: List<Value>, take text: Text) {
 }
 
 fn Reader.child(self, slot: ChildSlot, element: Element, scope: Scope) -> Value {
+  claim if succeeds {
+    child_matches(@layouts, scope.context, slot, element, result)
+  }
+
   claim if succeeds { result is not :list(_) }
   claim if succeeds {
     (result is :null(_)) == is_marked_null(scope.context, element.attributes)

@@ -5,7 +5,7 @@ import ./errors { Error, max_nesting }
 import ./pieces {
   count_keyed, counts_are_allowed, outline_of_nodes, outline_of_pieces, outline_of_text,
 }
-import ./plan { AttributeSlot, ChildSlot, Layout, Plan, keys_differ }
+import ./plan { AttributeSlot, ChildSlot, Layout, Plan, children_differ }
 import ./prefixes { Prefixes }
 import ./scope { nil_name }
 import ./tree { Attribute, Element, Name, Node }
@@ -95,7 +95,7 @@ fn Writer.add_children(edit self, slot: ChildSlot, record: Record, edit children
 }
 
 fn Writer.mixed(edit self, slots: [ChildSlot], whitespace: Whitespace, field: Value) -> List<Node> {
-  proved require keys_differ(slots)
+  proved require children_differ(slots)
   claim if succeeds and field is :list(given) { counts_are_allowed(slots, given) }
 
   claim if succeeds {
