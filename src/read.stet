@@ -2,14 +2,18 @@
 
 import ./description { allows, is_as_declared }
 import ./errors { Error, max_nesting }
-import ./pieces {
-  count_keyed, counts_are_allowed, outline_of_nodes, outline_of_pieces, outline_of_text,
-}
 import ./plan { AttributeSlot, ChildSlot, Layout, Plan, attributes_differ, children_differ }
 import ./scalar { read_bool }
 import ./scope { NameView, Scope, declared_prefix, nil_name, xsi_namespace }
 import ./spec/leaves { attributes_are_described, attributes_match, is_marked_null, text_in }
-import ./spec/matching { body_matches, child_matches, field_matches, items_match, tree_matches }
+import ./spec/matching {
+  body_matches, child_matches, field_matches, items_match, pieces_match, tree_matches,
+}
+import ./spec/pieces {
+  count_children, count_keyed, counts_are_allowed, run_in_nodes, run_in_pieces, runs_match,
+  without_text,
+}
+import ./spec/spacing { settled }
 import ./tree { Element }
 import ./value { Record, Value }
 import ./whitespace { Whitespace, is_whitespace }
@@ -44,14 +48,6 @@ fn Reader.record(self, layout: Layout, element: Element, scope: Scope) -> Record
 
   claim if succeeds {
     body_matches(@layouts, scope.context, layout, element.children, result)
-  }
-
-  claim if succeeds and layout.body is :mixed(key, whitespace) {
-    result.get(key) is some(:list(pieces))
-      and counts_are_allowed(layout.children, pieces)
-      and if whitespace is :preserve {
-        outline_of_pieces(pieces) == outline_of_nodes(element.children)
-      }
   }
 
   var record = @attributes(layout.attributes, element, scope)
@@ -193,16 +189,23 @@ fn Reader.mixed(
   proved require children_differ(slots)
   claim if succeeds { counts_are_allowed(slots, result) }
 
-  claim if succeeds and whitespace is :preserve {
-    outline_of_pieces(result) == outline_of_nodes(element.children)
+  claim if succeeds { runs_match(whitespace, element.children, result) }
+  claim if succeeds {
+    pieces_match(@layouts, scope.context, slots, element.children, result)
   }
 
   var pieces = List<Value>(), run = "", counts = List.filled(slots.size, Size(0))
   for done, node in element.children {
+    spec seen = element.children[..done]
+    spec gap = count_children(seen)
+
     invariant every at in 0..slots.size { counts[at] == count_keyed(pieces, slots[at].key) }
-    invariant if whitespace is :preserve {
-      outline_of_pieces(pieces) + outline_of_text(run.bytes)
-        == outline_of_nodes(element.children[..done])
+    invariant pieces_match(@layouts, scope.context, slots, seen, pieces)
+    invariant run == run_in_nodes(seen, gap) and run_in_pieces(pieces, gap).is_empty()
+    invariant pieces.is_empty() == (gap == 0)
+    invariant every earlier in 0..gap {
+      run_in_pieces(pieces, earlier)
+        == settled(whitespace, run_in_nodes(seen, earlier), earlier == 0, false)
     }
 
     match node {

@@ -2,12 +2,14 @@
 
 import ./description { Namespace, allows, is_as_declared }
 import ./errors { Error, max_nesting }
-import ./pieces {
-  count_keyed, counts_are_allowed, outline_of_nodes, outline_of_pieces, outline_of_text,
-}
 import ./plan { AttributeSlot, ChildSlot, Layout, Plan, children_differ }
 import ./prefixes { Prefixes }
 import ./scope { nil_name }
+import ./spec/pieces {
+  count_children, count_keyed, counts_are_allowed, run_in_nodes, run_in_pieces, runs_match,
+  without_text,
+}
+import ./spec/spacing { settled }
 import ./tree { Attribute, Element, Name, Node }
 import ./value { Record, Value }
 import ./whitespace { Whitespace }
@@ -45,7 +47,8 @@ fn Writer.record(edit self, name: Name, layout: Layout, record: Record) -> Eleme
   claim if succeeds and layout.body is :mixed(key, _) {
     record.get(key) is some(:list(pieces))
       and counts_are_allowed(layout.children, pieces)
-      and outline_of_nodes(result.children) == outline_of_pieces(pieces)
+      and count_children(result.children) == without_text(pieces).size
+      and runs_match(:preserve, result.children, pieces)
   }
 
   check_keys(record, key => layout.keys.has(key))
@@ -99,16 +102,27 @@ fn Writer.mixed(edit self, slots: [ChildSlot], whitespace: Whitespace, field: Va
   claim if succeeds and field is :list(given) { counts_are_allowed(slots, given) }
 
   claim if succeeds {
-    field is :list(given) and outline_of_nodes(result) == outline_of_pieces(given)
+    field is :list(given)
+      and count_children(result) == without_text(given).size
+      and runs_match(:preserve, result, given)
+      and runs_match(whitespace, result, given)
   }
 
   :list(pieces) = field else fail Error { problem: :expected(:list) }
 
   var children = List<Node>(), run = "", counts = List.filled(slots.size, Size(0))
   for done, piece in pieces {
-    invariant every at in 0..slots.size { counts[at] == count_keyed(pieces[..done], slots[at].key) }
-    invariant outline_of_nodes(children) + outline_of_text(run.bytes)
-      == outline_of_pieces(pieces[..done])
+    spec seen = pieces[..done]
+    spec gap = count_children(children)
+
+    invariant every at in 0..slots.size { counts[at] == count_keyed(seen, slots[at].key) }
+    invariant gap == without_text(seen).size and children.is_empty() == (gap == 0)
+    invariant run == run_in_pieces(seen, gap) and run_in_nodes(children, gap).is_empty()
+    invariant every earlier in 0..gap {
+      written = run_in_nodes(children, earlier)
+      written == run_in_pieces(seen, earlier)
+        and written == settled(whitespace, written, earlier == 0, false)
+    }
 
     match piece {
       :text(text) => run.add(text)

@@ -1,12 +1,12 @@
 // Says when a tree and a record stand for each other, at every depth.
 
 import ../description { is_as_declared }
-import ../pieces { counts_are_allowed }
 import ../plan { AttributeSlot, ChildSlot, Layout, Plan }
 import ../tree { Element, Name, Node }
 import ../value { Record, Value }
 import ./leaves { attributes_match, is_marked_null, text_matches }
 import ./names { Context }
+import ./pieces { count_children, counts_are_allowed, runs_match, without_text }
 
 pub spec fn tree_matches(plan: Plan, root: Element, record: Record) -> Bool {
   context = Context {}.enter(root.attributes)
@@ -32,8 +32,10 @@ pub spec fn body_matches(
     }
     :text(key, scalar) =>
       record.get(key) is some(value) and text_matches(context, scalar, nodes, value)
-    :mixed(key, _) =>
-      record.get(key) is some(:list(pieces)) and counts_are_allowed(layout.children, pieces)
+    :mixed(key, rule) => record.get(key) is some(:list(pieces))
+      and counts_are_allowed(layout.children, pieces)
+      and runs_match(rule, nodes, pieces)
+      and pieces_match(layouts, context, layout.children, nodes, pieces)
   }
 }
 
@@ -64,6 +66,40 @@ pub spec fn items_match(
   children = children_named(context, nodes, slot.name)
   children.size == items.size and every at, child in children {
     child_matches(layouts, context.enter(child.attributes), slot, child, items[at])
+  }
+}
+
+// The pieces that aren't text are the tree's children, one for one and in the same order.
+pub spec fn pieces_match(
+  layouts: [Layout],
+  context: Context,
+  slots: [ChildSlot],
+  nodes: [Node],
+  pieces: [Value],
+) -> Bool {
+  decreases (weight(nodes), 0)
+
+  children = children_in(nodes)
+  keyed = without_text(pieces)
+  children.size == keyed.size
+    and every at, child in children { piece_matches(layouts, context, slots, child, keyed[at]) }
+}
+
+// A piece has the key of the slot that has its child's resolved name.
+pub spec fn piece_matches(
+  layouts: [Layout],
+  outer: Context,
+  slots: [ChildSlot],
+  child: Element,
+  piece: Value,
+) -> Bool {
+  decreases (weight(child.children), 4)
+
+  :element(key, value) = piece else return false
+  any slot in slots {
+    slot.key == key
+      and is_named(outer, child, slot.name)
+      and child_matches(layouts, outer.enter(child.attributes), slot, child, value)
   }
 }
 
@@ -99,6 +135,15 @@ pub spec fn attribute_slots(layouts: [Layout], slot: ChildSlot) -> [AttributeSlo
 // A child's own declarations count for its name.
 pub spec fn is_named(outer: Context, child: Element, name: Name) -> Bool {
   outer.enter(child.attributes).spells_element(child.name.bytes, name)
+}
+
+pub spec fn children_in(nodes: [Node]) -> [Element] {
+  claim result.size == count_children(nodes)
+  claim every child in result { weight(child.children) < weight(nodes) }
+
+  last = nodes.last() else return []
+  earlier = children_in(nodes[..nodes.size - 1])
+  if last is :element(child) { earlier + [child] } else { earlier }
 }
 
 pub spec fn children_named(context: Context, nodes: [Node], name: Name) -> [Element] {
