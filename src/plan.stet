@@ -4,12 +4,20 @@ import ./description {
   AttributeField, Body, ChildField, Description, Namespace, Occurs, Shape, allows,
 }
 import ./errors { Error }
+import ./prefixes { can_be_declared }
 import ./scalar { Scalar }
-import ./scope { Scope, declaration, nil_name, xml_namespace }
+import ./scope { Scope, declaration, declared_prefix, nil_name, xml_namespace }
+import ./spec/names { declaring, is_name_part }
 import ./tree { Name, is_local_name }
 import ./value { Record }
 
-pub data Plan { namespaces: List<Namespace>, root: Name, root_layout: Size, layouts: List<Layout> }
+pub type Plan {
+  pub readonly namespaces: List<Namespace>,
+  pub readonly root: Name,
+  pub readonly root_layout: Size,
+  pub readonly layouts: List<Layout>,
+}
+  claim can_be_declared(@namespaces)
 
 // A shape that has been checked. Its fields become slots.
 pub type Layout {
@@ -125,6 +133,14 @@ pub fn Plan.new(description: Description) -> Plan fails InvalidDescription {
     fail InvalidDescription { flaw: :invalid_namespaces }
   }
 
+  prove every at, each in namespaces {
+    declarations[at].name == declaring(each.prefix.bytes) and declarations[at].value == each.uri
+  }
+
+  prove every at, each in namespaces { declared_prefix(declarations[at]) == each.prefix }
+  prove every each in namespaces { scope.context.namespace_of(each.prefix.bytes) == each.uri }
+  prove can_be_declared(namespaces)
+
   var positions = Map<Text, Size>()
   for position, shape in description.shapes {
     if positions.has(shape.id) {
@@ -149,6 +165,10 @@ pub fn Plan.new(description: Description) -> Plan fails InvalidDescription {
 
 // These declarations go into each tree that's written, so they have to suit any XML 1.0 parser.
 fn can_be_written(namespace: Namespace) -> Bool {
+  claim if result {
+    namespace.prefix.is_empty() or is_name_part(namespace.prefix.bytes)
+  }
+
   if namespace.uri == xml_namespace { return namespace.prefix == "xml" }
   namespace.prefix.is_empty() or (is_local_name(namespace.prefix) and not namespace.uri.is_empty())
 }

@@ -2,6 +2,7 @@
 
 import ./description { Namespace }
 import ./scope { declaration, xml_namespace, xsi_namespace }
+import ./spec/names { Context, can_name_attribute, is_declaration, is_name_part }
 import ./tree { Attribute, Name }
 
 pub type Prefixes {
@@ -13,11 +14,57 @@ pub type Prefixes {
   // the tree has to be written again without a default.
   pub readonly clashes_with_default: Bool = false,
 }
+  // Each prefix that's given out is declared, and for the namespace that it was given out for.
+  claim are_declared(@by_namespace, @declared)
+  // A name that has been spelled keeps its meaning, whatever is spelled after it.
+  claim every method { @extends(old self) }
+
+spec fn are_declared(by_namespace: Map<Text, Text>, declared: Map<Text, Text>) -> Bool {
+  every namespace, prefix in by_namespace {
+    is_usable(prefix.bytes) and match declared.get(prefix) {
+      some(meaning) => meaning == namespace
+      none => prefix == "xml" and namespace == xml_namespace
+    }
+  }
+}
+
+spec fn is_usable(prefix: [u8]) -> Bool { is_name_part(prefix) and prefix != "xmlns" }
+
+// Whether one element could declare all of these.
+pub spec fn can_be_declared(namespaces: [Namespace]) -> Bool {
+  every namespace in namespaces {
+    (namespace.prefix.is_empty() or is_usable(namespace.prefix.bytes))
+      and (namespace.prefix != "xml" or namespace.uri == xml_namespace)
+      and every other in namespaces {
+        other.prefix != namespace.prefix or other.uri == namespace.uri
+      }
+  }
+}
+
+// Whether every name that has been spelled so far means what it should in this context.
+pub spec fn Prefixes.hold_in(self, context: Context) -> Bool {
+  not @clashes_with_default
+    and context.namespace_of([]) == (@declared.get("") else "")
+    and every namespace, prefix in @by_namespace { context.namespace_of(prefix.bytes) == namespace }
+}
+
+pub spec fn Prefixes.extends(self, earlier: Prefixes) -> Bool {
+  every context: Context {
+    if @hold_in(context) { earlier.hold_in(context) }
+  }
+}
 
 pub fn Prefixes.new(preferred: [Namespace]) -> Prefixes {
+  proved require can_be_declared(preferred)
+
   var prefixes = Prefixes { declared: Map(), by_namespace: Map() }
   prefixes.by_namespace[xml_namespace] = "xml"
   for namespace in preferred {
+    invariant are_declared(prefixes.by_namespace, prefixes.declared)
+    invariant every given in preferred {
+      if prefixes.declared.get(given.prefix) is some(uri) { uri == given.uri }
+    }
+
     prefixes.declared[namespace.prefix] = namespace.uri
     if not namespace.prefix.is_empty() and not prefixes.by_namespace.has(namespace.uri) {
       prefixes.by_namespace[namespace.uri] = namespace.prefix
@@ -29,18 +76,32 @@ pub fn Prefixes.new(preferred: [Namespace]) -> Prefixes {
 
 // Spells the name of an element, or a name that's used as a value.
 pub fn Prefixes.element_name(edit self, name: Name) -> Text {
+  claim every context: Context {
+    if @hold_in(context) and is_name_part(name.local.bytes) {
+      context.spells_element(result.bytes, name)
+    }
+  }
+
   if name.namespace == (@declared.get("") else "") { return name.local }
   if name.namespace.is_empty() { @clashes_with_default = true }
   @attribute_name(name)
 }
 
 pub fn Prefixes.attribute_name(edit self, name: Name) -> Text {
+  claim every context: Context {
+    if @hold_in(context) and can_name_attribute(name) {
+      context.spells_attribute(result.bytes, name)
+    }
+  }
+
   if name.namespace.is_empty() { return name.local }
   if not @by_namespace.has(name.namespace) { @declare(name.namespace) }
   "{@by_namespace[name.namespace]}:{name.local}"
 }
 
 fn Prefixes.declare(edit self, namespace: Str) {
+  proved require not @by_namespace.has(namespace)
+
   var prefix: Text = if namespace == xsi_namespace { "xsi" } else { @next_numbered() }
   while @declared.has(prefix) { prefix = @next_numbered() }
   @declared[prefix] = namespace
@@ -53,5 +114,8 @@ fn Prefixes.next_numbered(edit self) -> Text {
 }
 
 pub fn Prefixes.declarations(self) -> List<Attribute> {
+  claim every attribute in result { is_declaration(attribute.name.bytes) }
+  claim @clashes_with_default or @hold_in(Context { declarations: result })
+
   @declared.map((prefix, namespace) => declaration(prefix, namespace))
 }

@@ -45,6 +45,13 @@ pub fn Scope.outermost() -> Scope {
 pub fn Scope.enter(self, attributes: [Attribute]) -> Scope fails Error {
   claim if succeeds { result.context == @context.enter(attributes) }
 
+  claim if succeeds {
+    every attribute in attributes {
+      attribute.name != "xmlns:xmlns"
+        and (attribute.name != "xmlns:xml" or attribute.value == xml_namespace)
+    }
+  }
+
   // An element's own declarations win, and every other prefix means what it did outside.
   claim if succeeds {
     every attribute in attributes {

@@ -3,7 +3,7 @@
 import ./description { Namespace, allows, is_as_declared }
 import ./errors { Error, max_nesting }
 import ./plan { AttributeSlot, ChildSlot, Layout, Plan, children_differ }
-import ./prefixes { Prefixes }
+import ./prefixes { Prefixes, can_be_declared }
 import ./scope { nil_name }
 import ./spec/pieces {
   count_children, count_keyed, counts_are_allowed, run_in_nodes, run_in_pieces, runs_match,
@@ -23,6 +23,8 @@ pub fn write_tree(plan: Plan, record: Record) -> Element fails Error {
 
 // Returns none if the record has a name that can't be spelled under the default namespace.
 fn write_with(namespaces: [Namespace], plan: Plan, record: Record) -> Element? fails Error {
+  proved require can_be_declared(namespaces)
+
   var writer = Writer { layouts: plan.layouts, prefixes: Prefixes.new(namespaces) }
   root = writer.record(plan.root, plan.layouts[plan.root_layout], record) catch TooDeep(_) {
     fail Error { problem: :too_deep }

@@ -1,6 +1,7 @@
 // Says what the names in a tree stand for, from the tree alone.
 
 import ../tree { Attribute, Name }
+import ./spacing { is_space }
 
 // The declarations of an element's ancestors, outermost first, and then its own.
 pub spec data Context { declarations: List<Attribute> = [] }
@@ -47,4 +48,13 @@ pub spec fn Context.spells_attribute(self, written: [u8], name: Name) -> Bool {
   if is_declaration(written) { return false }
   if written.has(':') { return @spells_element(written, name) }
   name.local == written and name.namespace.is_empty()
+}
+
+// Whether text can be a prefix or a local name without changing how the whole name is read.
+pub spec fn is_name_part(text: [u8]) -> Bool {
+  not text.is_empty() and every byte in text { byte != ':' and not is_space(byte) }
+}
+
+pub spec fn can_name_attribute(name: Name) -> Bool {
+  is_name_part(name.local.bytes) and not (name.namespace.is_empty() and name.local == "xmlns")
 }
