@@ -7,7 +7,7 @@ import ./errors { Error }
 import ./prefixes { can_be_declared }
 import ./scalar { Scalar }
 import ./scope { Scope, declaration, declared_prefix, nil_name, xml_namespace }
-import ./spec/names { declaring, is_name_part }
+import ./spec/names { can_name_attribute, declaring, is_name_part }
 import ./tree { Name, is_local_name }
 import ./value { Record }
 
@@ -17,7 +17,7 @@ pub type Plan {
   pub readonly root_layout: Size,
   pub readonly layouts: List<Layout>,
 }
-  claim can_be_declared(@namespaces)
+  claim can_be_declared(@namespaces) and is_name_part(@root.local.bytes)
 
 // A shape that has been checked. Its fields become slots.
 pub type Layout {
@@ -38,8 +38,23 @@ pub type Layout {
     every attribute in @attributes { attribute.key != key }
   }
 
-pub data AttributeSlot { name: Name, key: Text, scalar: Scalar, is_optional: Bool }
-pub data ChildSlot { name: Name, key: Text, holds: Holds, occurs: Occurs, is_nullable: Bool }
+pub type AttributeSlot {
+  pub readonly name: Name,
+  pub readonly key: Text,
+  pub readonly scalar: Scalar,
+  pub readonly is_optional: Bool,
+}
+  claim can_name_attribute(@name) and @name != nil_name
+
+pub type ChildSlot {
+  pub readonly name: Name,
+  pub readonly key: Text,
+  pub readonly holds: Holds,
+  pub readonly occurs: Occurs,
+  pub readonly is_nullable: Bool,
+}
+  claim is_name_part(@name.local.bytes)
+
 pub type Holds = scalar(Scalar) | layout(Size)
 
 // Whether each child has a name and a key of its own.
@@ -51,10 +66,10 @@ pub spec fn children_differ(slots: [ChildSlot]) -> Bool {
   }
 }
 
-// Whether each attribute has a name and a key of its own, and none is the mark of a null.
+// Whether each attribute has a name and a key of its own.
 pub spec fn attributes_differ(slots: [AttributeSlot]) -> Bool {
   every i in 0..slots.size {
-    slots[i].name != nil_name and every j in 0..i {
+    every j in 0..i {
       slots[i].key != slots[j].key and slots[i].name != slots[j].name
     }
   }

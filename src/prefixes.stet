@@ -3,6 +3,7 @@
 import ./description { Namespace }
 import ./scope { declaration, xml_namespace, xsi_namespace }
 import ./spec/names { Context, can_name_attribute, is_declaration, is_name_part }
+import ./spec/spacing { is_space }
 import ./tree { Attribute, Name }
 
 pub type Prefixes {
@@ -88,6 +89,11 @@ pub fn Prefixes.element_name(edit self, name: Name) -> Text {
 }
 
 pub fn Prefixes.attribute_name(edit self, name: Name) -> Text {
+  claim if can_name_attribute(name) { not is_declaration(result.bytes) }
+  claim if is_name_part(name.local.bytes) {
+    every byte in result.bytes { not is_space(byte) }
+  }
+
   claim every context: Context {
     if @hold_in(context) and can_name_attribute(name) {
       context.spells_attribute(result.bytes, name)

@@ -4,6 +4,7 @@ import ./errors { Error }
 import ./prefixes { Prefixes }
 import ./scope { Scope, xmlns_namespace }
 import ./spec/leaves { spells_bool, spells_value }
+import ./spec/names { Context }
 import ./tree { is_local_name }
 import ./value { Value }
 import ./whitespace { Whitespace }
@@ -29,6 +30,11 @@ internal fn Scalar.read(self, text: Str, scope: Scope) -> Value fails Error {
 }
 
 internal fn Scalar.write(self, value: Value, edit prefixes: Prefixes) -> Text fails Error {
+  claim prefixes.extends(old prefixes)
+  claim every context: Context {
+    if succeeds and prefixes.hold_in(context) { spells_value(context, self, result.bytes, value) }
+  }
+
   match self {
     :text(whitespace) => {
       :text(text) = value else fail Error { problem: :expected(:text) }

@@ -2,9 +2,12 @@
 
 import ./description { Namespace, allows, is_as_declared }
 import ./errors { Error, max_nesting }
-import ./plan { AttributeSlot, ChildSlot, Layout, Plan, children_differ }
+import ./plan { AttributeSlot, ChildSlot, Layout, Plan, attributes_differ, children_differ }
 import ./prefixes { Prefixes, can_be_declared }
 import ./scope { nil_name }
+import ./spec/leaves { all_have_slots, attributes_match }
+import ./spec/matching { child_matches }
+import ./spec/names { Context, declares_nothing }
 import ./spec/pieces {
   count_children, count_keyed, counts_are_allowed, run_in_nodes, run_in_pieces, runs_match,
   without_text,
@@ -38,7 +41,10 @@ fn write_with(namespaces: [Namespace], plan: Plan, record: Record) -> Element? f
   }
 }
 
+// The root's declarations aren't known until the end. So the claims are about every context in
+// which the prefixes that have been used so far hold, and the root's turns out to be one of those.
 type Writer { layouts: [Layout], prefixes: Prefixes }
+  claim every method { @prefixes.extends(old @prefixes) }
 
 fn Writer.record(edit self, name: Name, layout: Layout, record: Record) -> Element {
   max_depth max_nesting
@@ -75,8 +81,24 @@ fn Writer.record(edit self, name: Name, layout: Layout, record: Record) -> Eleme
 }
 
 fn Writer.attributes(edit self, slots: [AttributeSlot], record: Record) -> List<Attribute> {
+  proved require attributes_differ(slots)
+  claim if succeeds { declares_nothing(result) }
+  claim every context: Context {
+    if succeeds and @prefixes.hold_in(context) {
+      attributes_match(context, slots, result, record) and all_have_slots(context, slots, result)
+    }
+  }
+
   var attributes = List<Attribute>()
-  for slot in slots {
+  for done, slot in slots {
+    invariant @prefixes.extends(old @prefixes) and declares_nothing(attributes)
+    invariant every context: Context {
+      if @prefixes.hold_in(context) {
+        attributes_match(context, slots[..done], attributes, record)
+          and all_have_slots(context, slots[..done], attributes)
+      }
+    }
+
     field = record.get(slot.key) else continue
     value = slot.scalar.write(field, edit @prefixes) catch e { fail e.inside(slot.key) }
     attributes.push(Attribute { name: @prefixes.attribute_name(slot.name), value })
@@ -173,6 +195,14 @@ fn Writer.element(edit self, slot: ChildSlot, value: Value) -> Element {
 }
 
 fn Writer.null(edit self, slot: ChildSlot, record: Record) -> Element {
+  claim if succeeds { declares_nothing(result.attributes) }
+  claim every context: Context {
+    if succeeds and @prefixes.hold_in(context) {
+      context.spells_element(result.name.bytes, slot.name)
+        and child_matches(@layouts, context, slot, result, :null(record))
+    }
+  }
+
   if not slot.is_nullable { fail Error { problem: :not_nullable } }
 
   slots = slot.attributes_in(@layouts)

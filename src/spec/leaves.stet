@@ -87,3 +87,14 @@ pub spec fn attributes_are_described(
       or any slot in slots { context.spells_attribute(written, slot.name) }
   }
 }
+
+// The same, with no exceptions.
+pub spec fn all_have_slots(
+  context: Context,
+  slots: [AttributeSlot],
+  attributes: [Attribute],
+) -> Bool {
+  every attribute in attributes {
+    any slot in slots { context.spells_attribute(attribute.name.bytes, slot.name) }
+  }
+}

@@ -17,6 +17,10 @@ pub spec fn is_declaration(written: [u8]) -> Bool {
   written == "xmlns" or written.starts_with("xmlns:")
 }
 
+pub spec fn declares_nothing(attributes: [Attribute]) -> Bool {
+  every attribute in attributes { not is_declaration(attribute.name.bytes) }
+}
+
 // The name of the attribute that declares a prefix.
 pub spec fn declaring(prefix: [u8]) -> [u8] {
   if prefix.is_empty() { "xmlns".bytes } else { "xmlns:".bytes + prefix }
