@@ -64,7 +64,11 @@ pub fn Binding.read(self, root: Element, unknown: Unknown = :refuse) -> Record f
 }
 
 // Writes a tree that reads back as the same record, or fails if the record doesn't fit.
-pub fn Binding.write(self, record: Record) -> Element fails Error { write_tree(@plan, record) }
+pub fn Binding.write(self, record: Record) -> Element fails Error {
+  claim if succeeds { tree_matches(@plan, result, record) }
+
+  write_tree(@plan, record)
+}
 
 // Like `read`, but into a record type of your own, which needs a field named for each key.
 pub fn Binding.read_as<T: Bindable>(self, root: Element, unknown: Unknown = :refuse) -> T

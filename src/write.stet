@@ -5,9 +5,13 @@ import ./errors { Error, max_nesting }
 import ./plan { AttributeSlot, ChildSlot, Layout, Plan, attributes_differ, children_differ }
 import ./prefixes { Prefixes, can_be_declared }
 import ./scope { nil_name }
+import ./spec/joining
 import ./spec/leaves { all_have_slots, attributes_match }
-import ./spec/matching { child_matches }
-import ./spec/names { Context, declares_nothing }
+import ./spec/matching {
+  body_matches, child_matches, children_have_slots, field_matches, is_named, items_match,
+  pieces_match, tree_matches,
+}
+import ./spec/names { Context, declares_nothing, is_name_part }
 import ./spec/pieces {
   count_children, count_keyed, counts_are_allowed, run_in_nodes, run_in_pieces, runs_match,
   without_text,
@@ -18,6 +22,8 @@ import ./value { Record, Value }
 import ./whitespace { Whitespace }
 
 pub fn write_tree(plan: Plan, record: Record) -> Element fails Error {
+  claim if succeeds { tree_matches(plan, result, record) }
+
   if write_with(plan.namespaces, plan, record) is some(root) { return root }
 
   prefixed = plan.namespaces.filter(namespace => not namespace.prefix.is_empty())
@@ -27,6 +33,7 @@ pub fn write_tree(plan: Plan, record: Record) -> Element fails Error {
 // Returns none if the record has a name that can't be spelled under the default namespace.
 fn write_with(namespaces: [Namespace], plan: Plan, record: Record) -> Element? fails Error {
   proved require can_be_declared(namespaces)
+  claim if succeeds and result is some(written) { tree_matches(plan, written, record) }
 
   var writer = Writer { layouts: plan.layouts, prefixes: Prefixes.new(namespaces) }
   root = writer.record(plan.root, plan.layouts[plan.root_layout], record) catch TooDeep(_) {
@@ -34,6 +41,14 @@ fn write_with(namespaces: [Namespace], plan: Plan, record: Record) -> Element? f
   }
 
   if writer.prefixes.clashes_with_default { return none }
+
+  proof joining.declarations_are_not_data(
+    plan.layouts[plan.root_layout].attributes,
+    writer.prefixes.declarations(),
+    root.attributes,
+    record,
+  )
+
   Element {
     name: root.name,
     attributes: writer.prefixes.declarations() + root.attributes,
@@ -48,8 +63,15 @@ type Writer { layouts: [Layout], prefixes: Prefixes }
 
 fn Writer.record(edit self, name: Name, layout: Layout, record: Record) -> Element {
   max_depth max_nesting
-  claim if succeeds and layout.body is :elements {
-    every slot in layout.children { is_as_declared(slot.occurs, record.get(slot.key)) }
+  proved require is_name_part(name.local.bytes)
+  claim if succeeds { declares_nothing(result.attributes) }
+  claim every context: Context {
+    if succeeds and @prefixes.hold_in(context) {
+      context.spells_element(result.name.bytes, name)
+        and attributes_match(context, layout.attributes, result.attributes, record)
+        and all_have_slots(context, layout.attributes, result.attributes)
+        and body_matches(@layouts, context, layout, result.children, record)
+    }
   }
 
   claim if succeeds and layout.body is :mixed(key, _) {
@@ -64,9 +86,40 @@ fn Writer.record(edit self, name: Name, layout: Layout, record: Record) -> Eleme
   spelled = @prefixes.element_name(name)
   attributes = @attributes(layout.attributes, record)
 
+  spec opened = @prefixes
   var children = List<Node>()
   match layout.body {
-    :elements => for slot in layout.children { @add_children(slot, record, edit children) }
+    :elements => for done, slot in layout.children {
+      invariant @prefixes.extends(opened)
+      invariant every context: Context {
+        if @prefixes.hold_in(context) {
+          children_have_slots(context, layout.children[..done], children)
+            and every earlier in layout.children[..done] {
+              field_matches(@layouts, context, earlier, children, record.get(earlier.key))
+            }
+        }
+      }
+
+      spec before = children
+      @add_children(slot, record, edit children)
+      prove every context: Context {
+        if @prefixes.hold_in(context) {
+          every each in layout.children[..done + 1] {
+            field_matches(@layouts, context, each, children, record.get(each.key))
+          }
+        }
+      } by {
+        joining.one_more_field(
+          @layouts,
+          context,
+          layout.children,
+          done,
+          before,
+          children[before.size..],
+          record,
+        )
+      }
+    }
     :text(key, scalar) => {
       field = required(record, key)
       push_text(edit children, scalar.write(field, edit @prefixes) catch e { fail e.inside(key) })
@@ -111,6 +164,16 @@ fn Writer.add_children(edit self, slot: ChildSlot, record: Record, edit children
   claim if succeeds { is_as_declared(slot.occurs, record.get(slot.key)) }
   claim if succeeds { allows(slot.occurs, children.size - (old children).size) }
 
+  // It only adds this slot's children, after those that were there.
+  claim (old children).is_prefix_of(children)
+  claim every context: Context {
+    added = children[(old children).size..]
+    if succeeds and @prefixes.hold_in(context) {
+      children_have_slots(context, [slot], added)
+        and field_matches(@layouts, context, slot, added, record.get(slot.key))
+    }
+  }
+
   if slot.occurs is :optional and not record.has(slot.key) { return }
 
   field = required(record, slot.key)
@@ -118,7 +181,18 @@ fn Writer.add_children(edit self, slot: ChildSlot, record: Record, edit children
 
   :list(items) = field else fail Error { path: slot.key, problem: :expected(:list) }
   slot.check_count(items.size)
-  for index, item in items { children.push(@child(slot, index, item)) }
+  for index, item in items {
+    invariant @prefixes.extends(old @prefixes) and (old children).is_prefix_of(children)
+    invariant every context: Context {
+      added = children[(old children).size..]
+      if @prefixes.hold_in(context) {
+        children_have_slots(context, [slot], added)
+          and items_match(@layouts, context, slot, added, items[..index])
+      }
+    }
+
+    children.push(@child(slot, index, item))
+  }
 }
 
 fn Writer.mixed(edit self, slots: [ChildSlot], whitespace: Whitespace, field: Value) -> List<Node> {
@@ -130,6 +204,12 @@ fn Writer.mixed(edit self, slots: [ChildSlot], whitespace: Whitespace, field: Va
       and count_children(result) == without_text(given).size
       and runs_match(:preserve, result, given)
       and runs_match(whitespace, result, given)
+  }
+
+  claim every context: Context {
+    if succeeds and @prefixes.hold_in(context) and field is :list(given) {
+      pieces_match(@layouts, context, slots, result, given)
+    }
   }
 
   :list(pieces) = field else fail Error { problem: :expected(:list) }
@@ -146,6 +226,11 @@ fn Writer.mixed(edit self, slots: [ChildSlot], whitespace: Whitespace, field: Va
       written = run_in_nodes(children, earlier)
       written == run_in_pieces(seen, earlier)
         and written == settled(whitespace, written, earlier == 0, false)
+    }
+
+    invariant @prefixes.extends(old @prefixes)
+    invariant every context: Context {
+      if @prefixes.hold_in(context) { pieces_match(@layouts, context, slots, children, seen) }
     }
 
     match piece {
@@ -171,13 +256,31 @@ fn Writer.mixed(edit self, slots: [ChildSlot], whitespace: Whitespace, field: Va
 
 // The index says which of the slot's children this is, for the path in an error.
 fn Writer.child(edit self, slot: ChildSlot, index: Size, value: Value) -> Node {
-  claim if succeeds { result is :element(_) and value is not :list(_) }
+  claim if succeeds {
+    result is :element(child) and declares_nothing(child.attributes) and value is not :list(_)
+  }
+
+  claim every context: Context {
+    if succeeds and @prefixes.hold_in(context) and result is :element(child) {
+      is_named(context, child, slot.name)
+        and child_matches(@layouts, context.enter(child.attributes), slot, child, value)
+    }
+  }
 
   :element(@element(slot, value) catch Error(e) { fail e.inside(slot.step(index)) })
 }
 
 fn Writer.element(edit self, slot: ChildSlot, value: Value) -> Element {
-  claim if succeeds { value is not :list(_) }
+  claim if succeeds {
+    value is not :list(_) and declares_nothing(result.attributes)
+  }
+
+  claim every context: Context {
+    if succeeds and @prefixes.hold_in(context) {
+      context.spells_element(result.name.bytes, slot.name)
+        and child_matches(@layouts, context, slot, result, value)
+    }
+  }
 
   if value is :null(attributes) { return @null(slot, attributes) }
 

@@ -137,6 +137,14 @@ pub spec fn is_named(outer: Context, child: Element, name: Name) -> Bool {
   outer.enter(child.attributes).spells_element(child.name.bytes, name)
 }
 
+pub spec fn children_have_slots(context: Context, slots: [ChildSlot], nodes: [Node]) -> Bool {
+  every node in nodes {
+    if node is :element(child) {
+      any slot in slots { is_named(context, child, slot.name) }
+    }
+  }
+}
+
 pub spec fn children_in(nodes: [Node]) -> [Element] {
   claim result.size == count_children(nodes)
   claim every child in result { weight(child.children) < weight(nodes) }
