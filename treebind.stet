@@ -8,6 +8,7 @@ import ./src/plan { Plan }
 import ./src/read { read_tree }
 import ./src/scalar
 import ./src/spec/matching { tree_matches }
+import ./src/spec/planning { plan_follows }
 import ./src/tree
 import ./src/typed
 import ./src/value
@@ -52,6 +53,8 @@ pub type Flaw = plan.Flaw
 pub type Binding { plan: Plan }
 
 pub fn Binding.new(described: Description) -> Binding fails InvalidDescription {
+  claim if succeeds { plan_follows(described, result.plan) }
+
   Binding { plan: Plan.new(described) }
 }
 

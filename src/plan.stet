@@ -8,6 +8,7 @@ import ./prefixes { can_be_declared }
 import ./scalar { Scalar }
 import ./scope { Scope, declaration, declared_prefix, nil_name, xml_namespace }
 import ./spec/names { can_name_attribute, declaring, is_name_part }
+import ./spec/planning { has_id, layout_follows, plan_follows, plan_follows_in }
 import ./tree { Name, is_local_name }
 import ./value { Record }
 
@@ -139,6 +140,8 @@ InvalidDescription is Shown {
 }
 
 pub fn Plan.new(description: Description) -> Plan fails InvalidDescription {
+  claim if succeeds { plan_follows(description, result) }
+
   namespaces = description.namespaces
   if not namespaces.all(can_be_written) { fail InvalidDescription { flaw: :invalid_namespaces } }
 
@@ -165,7 +168,7 @@ pub fn Plan.new(description: Description) -> Plan fails InvalidDescription {
     positions[shape.id] = position
   }
 
-  planner = Planner { scope, positions }
+  planner = Planner { scope, positions, shapes: proof_only(description.shapes) }
   layouts = description.shapes.map(shape => {
     planner.layout(shape) catch flaw { fail InvalidDescription { shape: shape.id, flaw } }
   })
@@ -175,7 +178,9 @@ pub fn Plan.new(description: Description) -> Plan fails InvalidDescription {
     fail InvalidDescription { flaw }
   }
 
-  Plan { namespaces, root, root_layout, layouts }
+  plan = Plan { namespaces, root, root_layout, layouts }
+  prove plan_follows_in(planner.scope.context, description, plan)
+  plan
 }
 
 // These declarations go into each tree that's written, so they have to suit any XML 1.0 parser.
@@ -189,16 +194,12 @@ fn can_be_written(namespace: Namespace) -> Bool {
 }
 
 // What the names and shape ids in one description refer to.
-type Planner { scope: Scope, positions: Map<Text, Size> }
+type Planner { scope: Scope, positions: Map<Text, Size>, shapes: ProofOnly<List<Shape>> }
+  claim every id, at in @positions { has_id(@shapes, at, id) }
+  claim @scope.context.namespace_of("xmlns".bytes).is_empty()
 
 fn Planner.layout(self, shape: Shape) -> Layout fails Flaw {
-  claim if succeeds {
-    result.body == shape.body and result.children.size == shape.children.size
-  }
-
-  claim if succeeds {
-    every at, field in shape.children { result.children[at].occurs == field.occurs }
-  }
+  claim if succeeds { layout_follows(@scope.context, @shapes, shape, result) }
 
   if shape.body is :text(_, _) and not shape.children.is_empty() { fail :text_with_children }
 
