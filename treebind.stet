@@ -61,14 +61,16 @@ pub fn Binding.new(described: Description) -> Binding fails InvalidDescription {
 // Reads a tree. With `unknown: :skip`, it leaves out the attributes and children that the
 // description doesn't mention, and otherwise it fails on them.
 pub fn Binding.read(self, root: Element, unknown: Unknown = :refuse) -> Record fails Error {
-  claim if succeeds { tree_matches(@plan, root, result) }
+  claim if succeeds {
+    tree_matches(@plan, root, result, may_skip: unknown is :skip)
+  }
 
   read_tree(@plan, root, unknown)
 }
 
 // Writes a tree that reads back as the same record, or fails if the record doesn't fit.
 pub fn Binding.write(self, record: Record) -> Element fails Error {
-  claim if succeeds { tree_matches(@plan, result, record) }
+  claim if succeeds { tree_matches(@plan, result, record, may_skip: false) }
 
   write_tree(@plan, record)
 }

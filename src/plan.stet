@@ -27,6 +27,7 @@ pub type Layout {
   pub readonly body: Body,
   pub readonly keys: Set<Text>,  // Every key that a record with this layout can have.
 }
+  claim every key in @keys { is_key_of(@attributes, @children, @body, key) }
   // No field can overwrite another.
   claim attributes_differ(@attributes)
   claim children_differ(@children)
@@ -57,6 +58,18 @@ pub type ChildSlot {
   claim is_name_part(@name.local.bytes)
 
 pub type Holds = scalar(Scalar) | layout(Size)
+
+pub spec fn is_key_of(
+  attributes: [AttributeSlot],
+  children: [ChildSlot],
+  body: Body,
+  key: Str,
+) -> Bool {
+  attributes.any(slot => slot.key == key) or match body {
+    :elements => children.any(slot => slot.key == key)
+    :text(body_key, _) | :mixed(body_key, _) => body_key == key
+  }
+}
 
 // Whether each child has a name and a key of its own.
 pub spec fn children_differ(slots: [ChildSlot]) -> Bool {

@@ -5,9 +5,12 @@ import ./errors { Error, max_nesting }
 import ./plan { AttributeSlot, ChildSlot, Layout, Plan, attributes_differ, children_differ }
 import ./scalar { read_bool }
 import ./scope { NameView, Scope, declared_prefix, nil_name, xsi_namespace }
-import ./spec/leaves { attributes_are_described, attributes_match, is_marked_null, text_in }
+import ./spec/leaves {
+  attributes_are_described, attributes_match, is_marked_null, text_in, text_is_blank,
+}
 import ./spec/matching {
-  body_matches, child_matches, field_matches, items_match, pieces_match, tree_matches,
+  Rules, body_matches, child_matches, children_have_slots, field_matches, head_matches, items_match,
+  keys_are_described, pieces_match, tree_matches,
 }
 import ./spec/pieces {
   count_children, count_keyed, counts_are_allowed, run_in_nodes, run_in_pieces, runs_match,
@@ -23,7 +26,7 @@ import ./whitespace { Whitespace, is_whitespace }
 pub type Unknown = refuse | skip
 
 pub fn read_tree(plan: Plan, root: Element, unknown: Unknown) -> Record fails Error {
-  claim if succeeds { tree_matches(plan, root, result) }
+  claim if succeeds { tree_matches(plan, root, result, may_skip: unknown is :skip) }
 
   outermost = Scope.outermost()
   scope = outermost.enter(root.attributes)
@@ -40,14 +43,16 @@ pub fn read_tree(plan: Plan, root: Element, unknown: Unknown) -> Record fails Er
 // Each method takes an element along with the scope inside it.
 type Reader { layouts: [Layout], unknown: Unknown }
 
+spec fn Reader.rules(self) -> Rules { Rules { layouts: @layouts, may_skip: @unknown is :skip } }
+
 fn Reader.record(self, layout: Layout, element: Element, scope: Scope) -> Record {
   max_depth max_nesting
   claim if succeeds {
-    attributes_match(scope.context, layout.attributes, element.attributes, result)
+    head_matches(@rules(), scope.context, layout.attributes, element.attributes, result)
   }
 
   claim if succeeds {
-    body_matches(@layouts, scope.context, layout, element.children, result)
+    body_matches(@rules(), scope.context, layout, element.children, result)
   }
 
   var record = @attributes(layout.attributes, element, scope)
@@ -57,9 +62,10 @@ fn Reader.record(self, layout: Layout, element: Element, scope: Scope) -> Record
     :elements => {
       for at, items in take @children(layout.children, element, scope) {
         invariant every slot in layout.children[..at] {
-          field_matches(@layouts, scope.context, slot, element.children, record.get(slot.key))
+          field_matches(@rules(), scope.context, slot, element.children, record.get(slot.key))
         }
 
+        invariant keys_are_described(layout, record)
         invariant attributes_match(scope.context, layout.attributes, element.attributes, record)
 
         invariant every slot in layout.children[at..] { not record.has(slot.key) }
@@ -132,10 +138,17 @@ fn is_schema_hint(name: NameView) -> Bool {
 // Returns the values of the children that fill each slot, in the tree's order.
 fn Reader.children(self, slots: [ChildSlot], element: Element, scope: Scope) -> List<List<Value>> {
   proved require children_differ(slots)
-  claim if succeeds { result.size == slots.size }
+  claim if succeeds {
+    result.size == slots.size and text_is_blank(element.children)
+  }
+
+  claim if succeeds and @unknown is :refuse {
+    children_have_slots(scope.context, slots, element.children)
+  }
+
   claim if succeeds {
     every at, slot in slots {
-      items_match(@layouts, scope.context, slot, element.children, result[at])
+      items_match(@rules(), scope.context, slot, element.children, result[at])
     }
   }
 
@@ -152,7 +165,7 @@ fn Reader.children(self, slots: [ChildSlot], element: Element, scope: Scope) -> 
   var groups = List.filled(slots.size, List<Value>())
   for done, node in element.children {
     invariant every at, slot in slots {
-      items_match(@layouts, scope.context, slot, element.children[..done], groups[at])
+      items_match(@rules(), scope.context, slot, element.children[..done], groups[at])
     }
 
     match node {
@@ -191,7 +204,7 @@ fn Reader.mixed(
 
   claim if succeeds { runs_match(whitespace, element.children, result) }
   claim if succeeds {
-    pieces_match(@layouts, scope.context, slots, element.children, result)
+    pieces_match(@rules(), scope.context, slots, element.children, result)
   }
 
   var pieces = List<Value>(), run = "", counts = List.filled(slots.size, Size(0))
@@ -200,7 +213,7 @@ fn Reader.mixed(
     spec gap = count_children(seen)
 
     invariant every at in 0..slots.size { counts[at] == count_keyed(pieces, slots[at].key) }
-    invariant pieces_match(@layouts, scope.context, slots, seen, pieces)
+    invariant pieces_match(@rules(), scope.context, slots, seen, pieces)
     invariant run == run_in_nodes(seen, gap) and run_in_pieces(pieces, gap).is_empty()
     invariant pieces.is_empty() == (gap == 0)
     invariant every earlier in 0..gap {
@@ -240,7 +253,7 @@ fn push_text(edit pieces: List<Value>, take text: Text) {
 
 fn Reader.child(self, slot: ChildSlot, element: Element, scope: Scope) -> Value {
   claim if succeeds {
-    child_matches(@layouts, scope.context, slot, element, result)
+    child_matches(@rules(), scope.context, slot, element, result)
   }
 
   claim if succeeds { result is not :list(_) }

@@ -6,10 +6,10 @@ import ./plan { AttributeSlot, ChildSlot, Layout, Plan, attributes_differ, child
 import ./prefixes { Prefixes, can_be_declared }
 import ./scope { nil_name }
 import ./spec/joining
-import ./spec/leaves { all_have_slots, attributes_match }
+import ./spec/leaves { all_have_slots, attributes_match, text_is_blank }
 import ./spec/matching {
-  body_matches, child_matches, children_have_slots, field_matches, is_named, items_match,
-  pieces_match, tree_matches,
+  Rules, body_matches, child_matches, children_have_slots, field_matches, is_named, items_match,
+  keys_are_described, pieces_match, tree_matches,
 }
 import ./spec/names { Context, declares_nothing, is_name_part }
 import ./spec/pieces {
@@ -22,7 +22,7 @@ import ./value { Record, Value }
 import ./whitespace { Whitespace }
 
 pub fn write_tree(plan: Plan, record: Record) -> Element fails Error {
-  claim if succeeds { tree_matches(plan, result, record) }
+  claim if succeeds { tree_matches(plan, result, record, may_skip: false) }
 
   if write_with(plan.namespaces, plan, record) is some(root) { return root }
 
@@ -33,7 +33,9 @@ pub fn write_tree(plan: Plan, record: Record) -> Element fails Error {
 // Returns none if the record has a name that can't be spelled under the default namespace.
 fn write_with(namespaces: [Namespace], plan: Plan, record: Record) -> Element? fails Error {
   proved require can_be_declared(namespaces)
-  claim if succeeds and result is some(written) { tree_matches(plan, written, record) }
+  claim if succeeds and result is some(written) {
+    tree_matches(plan, written, record, may_skip: false)
+  }
 
   var writer = Writer { layouts: plan.layouts, prefixes: Prefixes.new(namespaces) }
   root = writer.record(plan.root, plan.layouts[plan.root_layout], record) catch TooDeep(_) {
@@ -61,6 +63,8 @@ fn write_with(namespaces: [Namespace], plan: Plan, record: Record) -> Element? f
 type Writer { layouts: [Layout], prefixes: Prefixes }
   claim every method { @prefixes.extends(old @prefixes) }
 
+spec fn Writer.rules(self) -> Rules { Rules { layouts: @layouts } }
+
 fn Writer.record(edit self, name: Name, layout: Layout, record: Record) -> Element {
   max_depth max_nesting
   proved require is_name_part(name.local.bytes)
@@ -70,7 +74,7 @@ fn Writer.record(edit self, name: Name, layout: Layout, record: Record) -> Eleme
       context.spells_element(result.name.bytes, name)
         and attributes_match(context, layout.attributes, result.attributes, record)
         and all_have_slots(context, layout.attributes, result.attributes)
-        and body_matches(@layouts, context, layout, result.children, record)
+        and body_matches(@rules(), context, layout, result.children, record)
     }
   }
 
@@ -82,6 +86,7 @@ fn Writer.record(edit self, name: Name, layout: Layout, record: Record) -> Eleme
   }
 
   check_keys(record, key => layout.keys.has(key))
+  prove keys_are_described(layout, record)
   layout.check_required_attributes(record)
   spelled = @prefixes.element_name(name)
   attributes = @attributes(layout.attributes, record)
@@ -90,12 +95,12 @@ fn Writer.record(edit self, name: Name, layout: Layout, record: Record) -> Eleme
   var children = List<Node>()
   match layout.body {
     :elements => for done, slot in layout.children {
-      invariant @prefixes.extends(opened)
+      invariant @prefixes.extends(opened) and text_is_blank(children)
       invariant every context: Context {
         if @prefixes.hold_in(context) {
           children_have_slots(context, layout.children[..done], children)
             and every earlier in layout.children[..done] {
-              field_matches(@layouts, context, earlier, children, record.get(earlier.key))
+              field_matches(@rules(), context, earlier, children, record.get(earlier.key))
             }
         }
       }
@@ -105,12 +110,12 @@ fn Writer.record(edit self, name: Name, layout: Layout, record: Record) -> Eleme
       prove every context: Context {
         if @prefixes.hold_in(context) {
           every each in layout.children[..done + 1] {
-            field_matches(@layouts, context, each, children, record.get(each.key))
+            field_matches(@rules(), context, each, children, record.get(each.key))
           }
         }
       } by {
         joining.one_more_field(
-          @layouts,
+          @rules(),
           context,
           layout.children,
           done,
@@ -166,11 +171,12 @@ fn Writer.add_children(edit self, slot: ChildSlot, record: Record, edit children
 
   // It only adds this slot's children, after those that were there.
   claim (old children).is_prefix_of(children)
+  claim if succeeds and text_is_blank(old children) { text_is_blank(children) }
   claim every context: Context {
     added = children[(old children).size..]
     if succeeds and @prefixes.hold_in(context) {
       children_have_slots(context, [slot], added)
-        and field_matches(@layouts, context, slot, added, record.get(slot.key))
+        and field_matches(@rules(), context, slot, added, record.get(slot.key))
     }
   }
 
@@ -187,7 +193,7 @@ fn Writer.add_children(edit self, slot: ChildSlot, record: Record, edit children
       added = children[(old children).size..]
       if @prefixes.hold_in(context) {
         children_have_slots(context, [slot], added)
-          and items_match(@layouts, context, slot, added, items[..index])
+          and items_match(@rules(), context, slot, added, items[..index])
       }
     }
 
@@ -208,7 +214,7 @@ fn Writer.mixed(edit self, slots: [ChildSlot], whitespace: Whitespace, field: Va
 
   claim every context: Context {
     if succeeds and @prefixes.hold_in(context) and field is :list(given) {
-      pieces_match(@layouts, context, slots, result, given)
+      pieces_match(@rules(), context, slots, result, given)
     }
   }
 
@@ -230,7 +236,7 @@ fn Writer.mixed(edit self, slots: [ChildSlot], whitespace: Whitespace, field: Va
 
     invariant @prefixes.extends(old @prefixes)
     invariant every context: Context {
-      if @prefixes.hold_in(context) { pieces_match(@layouts, context, slots, children, seen) }
+      if @prefixes.hold_in(context) { pieces_match(@rules(), context, slots, children, seen) }
     }
 
     match piece {
@@ -263,7 +269,7 @@ fn Writer.child(edit self, slot: ChildSlot, index: Size, value: Value) -> Node {
   claim every context: Context {
     if succeeds and @prefixes.hold_in(context) and result is :element(child) {
       is_named(context, child, slot.name)
-        and child_matches(@layouts, context.enter(child.attributes), slot, child, value)
+        and child_matches(@rules(), context.enter(child.attributes), slot, child, value)
     }
   }
 
@@ -278,7 +284,7 @@ fn Writer.element(edit self, slot: ChildSlot, value: Value) -> Element {
   claim every context: Context {
     if succeeds and @prefixes.hold_in(context) {
       context.spells_element(result.name.bytes, slot.name)
-        and child_matches(@layouts, context, slot, result, value)
+        and child_matches(@rules(), context, slot, result, value)
     }
   }
 
@@ -302,7 +308,7 @@ fn Writer.null(edit self, slot: ChildSlot, record: Record) -> Element {
   claim every context: Context {
     if succeeds and @prefixes.hold_in(context) {
       context.spells_element(result.name.bytes, slot.name)
-        and child_matches(@layouts, context, slot, result, :null(record))
+        and child_matches(@rules(), context, slot, result, :null(record))
     }
   }
 
@@ -316,6 +322,10 @@ fn Writer.null(edit self, slot: ChildSlot, record: Record) -> Element {
 }
 
 fn check_keys(record: Record, is_known: fn(Text) -> Bool) fails Error {
+  claim if succeeds {
+    every key, _ in record { is_known(key) }
+  }
+
   for key, _ in record {
     if not is_known(key) { fail Error { path: key, problem: :unknown_field } }
   }

@@ -1,15 +1,15 @@
 // Lemmas for the writer, which joins parts of an element that it wrote separately.
 
-import ../plan { AttributeSlot, ChildSlot, Layout, children_differ }
+import ../plan { AttributeSlot, ChildSlot, children_differ }
 import ../tree { Attribute, Name, Node }
 import ../value { Record }
 import ./leaves { all_have_slots, attributes_match, attributes_named, is_marked_null }
-import ./matching { children_have_slots, children_named, field_matches }
+import ./matching { Rules, children_have_slots, children_named, field_matches }
 import ./names { Context, declares_nothing, is_declaration }
 
 // Adding one slot's children leaves the fields of the slots before it as they were.
 pub proof fn one_more_field(
-  layouts: [Layout],
+  rules: Rules,
   context: Context,
   slots: [ChildSlot],
   at: Int,
@@ -21,12 +21,12 @@ pub proof fn one_more_field(
   require children_have_slots(context, slots[..at], earlier)
   require children_have_slots(context, [slots[at]], added)
   require every slot in slots[..at] {
-    field_matches(layouts, context, slot, earlier, record.get(slot.key))
+    field_matches(rules, context, slot, earlier, record.get(slot.key))
   }
 
-  require field_matches(layouts, context, slots[at], added, record.get(slots[at].key))
+  require field_matches(rules, context, slots[at], added, record.get(slots[at].key))
   claim every slot in slots[..at + 1] {
-    field_matches(layouts, context, slot, earlier + added, record.get(slot.key))
+    field_matches(rules, context, slot, earlier + added, record.get(slot.key))
   }
 
   prove every before in 0..at {

@@ -5,7 +5,7 @@ import ../scalar { Scalar }
 import ../tree { Attribute, Name, Node }
 import ../value { Record, Value }
 import ./names { Context, is_declaration }
-import ./spacing { settled }
+import ./spacing { is_space, settled }
 
 const xsi = "http://www.w3.org/2001/XMLSchema-instance"
 pub const xsi_nil = Name { namespace: xsi, local: "nil" }
@@ -36,6 +36,12 @@ pub spec fn text_matches(context: Context, scalar: Scalar, nodes: [Node], value:
 pub spec fn text_in(nodes: [Node]) -> [u8] {
   last = nodes.last() else return []
   text_in(nodes[..nodes.size - 1]) + if last is :text(text) { text.bytes } else { [] }
+}
+
+pub spec fn text_is_blank(nodes: [Node]) -> Bool {
+  every node in nodes {
+    if node is :text(text) { text.bytes.all(byte => is_space(byte)) }
+  }
 }
 
 pub spec fn is_marked_null(context: Context, attributes: [Attribute]) -> Bool {

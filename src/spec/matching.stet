@@ -1,24 +1,42 @@
 // Says when a tree and a record stand for each other, at every depth.
 
 import ../description { is_as_declared }
-import ../plan { AttributeSlot, ChildSlot, Layout, Plan }
-import ../tree { Element, Name, Node }
+import ../plan { AttributeSlot, ChildSlot, Layout, Plan, is_key_of }
+import ../tree { Attribute, Element, Name, Node }
 import ../value { Record, Value }
-import ./leaves { attributes_match, is_marked_null, text_matches }
+import ./leaves {
+  attributes_are_described, attributes_match, is_marked_null, text_is_blank, text_matches,
+}
 import ./names { Context }
 import ./pieces { count_children, counts_are_allowed, runs_match, without_text }
 
-pub spec fn tree_matches(plan: Plan, root: Element, record: Record) -> Bool {
+// What stays the same all the way down a tree.
+pub spec data Rules { layouts: List<Layout>, may_skip: Bool = false }
+
+// With `may_skip`, the tree may have attributes and children that the description doesn't mention.
+pub spec fn tree_matches(plan: Plan, root: Element, record: Record, may_skip: Bool) -> Bool {
+  rules = Rules { layouts: plan.layouts, may_skip }
   context = Context {}.enter(root.attributes)
   context.spells_element(root.name.bytes, plan.root)
     and not is_marked_null(context, root.attributes)
     and plan.layouts.get(plan.root_layout) is some(layout)
-    and attributes_match(context, layout.attributes, root.attributes, record)
-    and body_matches(plan.layouts, context, layout, root.children, record)
+    and head_matches(rules, context, layout.attributes, root.attributes, record)
+    and body_matches(rules, context, layout, root.children, record)
+}
+
+pub spec fn head_matches(
+  rules: Rules,
+  context: Context,
+  slots: [AttributeSlot],
+  attributes: [Attribute],
+  record: Record,
+) -> Bool {
+  attributes_match(context, slots, attributes, record)
+    and (rules.may_skip or attributes_are_described(context, slots, attributes))
 }
 
 pub spec fn body_matches(
-  layouts: [Layout],
+  rules: Rules,
   context: Context,
   layout: Layout,
   nodes: [Node],
@@ -26,22 +44,26 @@ pub spec fn body_matches(
 ) -> Bool {
   decreases (weight(nodes), 2)
 
+  if not keys_are_described(layout, record) { return false }
+
   match layout.body {
-    :elements => every slot in layout.children {
-      field_matches(layouts, context, slot, nodes, record.get(slot.key))
-    }
+    :elements => text_is_blank(nodes)
+      and (rules.may_skip or children_have_slots(context, layout.children, nodes))
+      and every slot in layout.children {
+        field_matches(rules, context, slot, nodes, record.get(slot.key))
+      }
     :text(key, scalar) =>
       record.get(key) is some(value) and text_matches(context, scalar, nodes, value)
     :mixed(key, rule) => record.get(key) is some(:list(pieces))
       and counts_are_allowed(layout.children, pieces)
       and runs_match(rule, nodes, pieces)
-      and pieces_match(layouts, context, layout.children, nodes, pieces)
+      and pieces_match(rules, context, layout.children, nodes, pieces)
   }
 }
 
 // The field is none if the record lacks it.
 pub spec fn field_matches(
-  layouts: [Layout],
+  rules: Rules,
   context: Context,
   slot: ChildSlot,
   nodes: [Node],
@@ -49,13 +71,13 @@ pub spec fn field_matches(
 ) -> Bool {
   decreases (weight(nodes), 1)
 
-  is_as_declared(slot.occurs, field) and items_match(layouts, context, slot, nodes, items_in(field))
+  is_as_declared(slot.occurs, field) and items_match(rules, context, slot, nodes, items_in(field))
 }
 
 // The items are the children that have the slot's resolved name, in the tree's order, and no
 // others.
 pub spec fn items_match(
-  layouts: [Layout],
+  rules: Rules,
   context: Context,
   slot: ChildSlot,
   nodes: [Node],
@@ -65,13 +87,13 @@ pub spec fn items_match(
 
   children = children_named(context, nodes, slot.name)
   children.size == items.size and every at, child in children {
-    child_matches(layouts, context.enter(child.attributes), slot, child, items[at])
+    child_matches(rules, context.enter(child.attributes), slot, child, items[at])
   }
 }
 
 // The pieces that aren't text are the tree's children, one for one and in the same order.
 pub spec fn pieces_match(
-  layouts: [Layout],
+  rules: Rules,
   context: Context,
   slots: [ChildSlot],
   nodes: [Node],
@@ -82,12 +104,12 @@ pub spec fn pieces_match(
   children = children_in(nodes)
   keyed = without_text(pieces)
   children.size == keyed.size
-    and every at, child in children { piece_matches(layouts, context, slots, child, keyed[at]) }
+    and every at, child in children { piece_matches(rules, context, slots, child, keyed[at]) }
 }
 
 // A piece has the key of the slot that has its child's resolved name.
 pub spec fn piece_matches(
-  layouts: [Layout],
+  rules: Rules,
   outer: Context,
   slots: [ChildSlot],
   child: Element,
@@ -99,13 +121,13 @@ pub spec fn piece_matches(
   any slot in slots {
     slot.key == key
       and is_named(outer, child, slot.name)
-      and child_matches(layouts, outer.enter(child.attributes), slot, child, value)
+      and child_matches(rules, outer.enter(child.attributes), slot, child, value)
   }
 }
 
 // A value is null just when its element is marked so. The context is the one inside the child.
 pub spec fn child_matches(
-  layouts: [Layout],
+  rules: Rules,
   context: Context,
   slot: ChildSlot,
   child: Element,
@@ -113,18 +135,29 @@ pub spec fn child_matches(
 ) -> Bool {
   decreases (weight(child.children), 3)
 
-  attributes = attribute_slots(layouts, slot)
+  attributes = attribute_slots(rules.layouts, slot)
   if is_marked_null(context, child.attributes) {
     return value is :null(record)
-      and attributes_match(context, attributes, child.attributes, record)
+      and slot.is_nullable
+      and count_children(child.children) == 0
+      and text_is_blank(child.children)
+      and head_matches(rules, context, attributes, child.attributes, record)
+      and every key, _ in record { attributes.any(attribute => attribute.key == key) }
   }
 
   match slot.holds {
     :scalar(scalar) => text_matches(context, scalar, child.children, value)
-    :layout(at) => layouts.get(at) is some(layout)
+      and (rules.may_skip or attributes_are_described(context, [], child.attributes))
+    :layout(at) => rules.layouts.get(at) is some(layout)
       and value is :record(record)
-      and attributes_match(context, attributes, child.attributes, record)
-      and body_matches(layouts, context, layout, child.children, record)
+      and head_matches(rules, context, attributes, child.attributes, record)
+      and body_matches(rules, context, layout, child.children, record)
+  }
+}
+
+pub spec fn keys_are_described(layout: Layout, record: Record) -> Bool {
+  every key, _ in record {
+    is_key_of(layout.attributes, layout.children, layout.body, key)
   }
 }
 
