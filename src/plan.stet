@@ -169,8 +169,6 @@ pub fn Plan.new(description: Description) -> Plan fails InvalidDescription {
   }
 
   prove every at, each in namespaces { declared_prefix(declarations[at]) == each.prefix }
-  prove every each in namespaces { scope.context.namespace_of(each.prefix.bytes) == each.uri }
-  prove can_be_declared(namespaces)
 
   var positions = Map<Text, Size>()
   for position, shape in description.shapes {

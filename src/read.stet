@@ -108,9 +108,6 @@ fn Reader.attributes(self, slots: [AttributeSlot], element: Element, scope: Scop
   var record = Record()
   for done, attribute in element.attributes {
     invariant attributes_match(scope.context, slots, element.attributes[..done], record)
-    invariant if @unknown is :refuse {
-      attributes_are_described(scope.context, slots, element.attributes[..done])
-    }
 
     if declared_prefix(attribute) is not none { continue }
 
@@ -287,9 +284,7 @@ fn is_null(element: Element, scope: Scope) -> Bool fails Error {
   claim if succeeds { result == is_marked_null(scope.context, element.attributes) }
 
   var nil: Bool? = none
-  for done, attribute in element.attributes {
-    invariant (nil else false) == is_marked_null(scope.context, element.attributes[..done])
-
+  for attribute in element.attributes {
     if declared_prefix(attribute) is not none { continue }
     if not scope.attribute_name(attribute.name).is_same(nil_name) { continue }
     if nil is not none { fail Error { problem: :duplicate_attribute(nil_name) } }

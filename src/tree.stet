@@ -22,7 +22,6 @@ pub fn is_local_name(text: Str) -> Bool {
 
   var rest = text
   first = rest.next_char() else return false
-  prove utf8_chars(text.bytes) == [Int(first)] + utf8_chars(rest.bytes)
   prove every at, byte in text.bytes {
     if byte < 128 { utf8_chars(text.bytes).has(Int(byte)) }
   } by {
@@ -50,5 +49,4 @@ proof fn ascii_is_a_character(bytes: [u8], at: Int) {
   claim utf8_chars(bytes).has(Int(bytes[at]))
 
   utf8_chars_cut(bytes, at)
-  prove utf8_chars(bytes[at..]).first() == Int(bytes[at])
 }

@@ -37,8 +37,9 @@ pub proof fn one_more_field(
     none_are_named(context, [slots[at]], added, slots[before].name)
   }
 
+  // And the earlier children add nothing to the new field.
   named_in_both(context, earlier, added, slots[at].name)
-  none_are_named(context, slots[..at], earlier, slots[at].name)
+  none_are_named(context, slots[..at], earlier, slots[at].name)  // Their names all differ from it.
 }
 
 proof fn named_in_both(context: Context, earlier: [Node], added: [Node], name: Name) {

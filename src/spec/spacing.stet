@@ -74,8 +74,5 @@ pub proof fn word_is_kept(earlier: [u8], word: [u8]) {
   decreases word.size
   claim single_spaced(earlier + word) == single_spaced(earlier) + word
 
-  if word.size > 0 {
-    word_is_kept(earlier, word[..word.size - 1])
-    prove (earlier + word)[..earlier.size + word.size - 1] == earlier + word[..word.size - 1]
-  }
+  if word.size > 0 { word_is_kept(earlier, word[..word.size - 1]) }
 }
