@@ -28,6 +28,7 @@ test "a bool is spelled as in XML Schema" {
 test "a name loses its prefix and keeps its namespace" {
   expect read(:name, " a:größe-2 ") == :name(Name { namespace: "urn:a", local: "größe-2" })
   expect read(:name, "x") == :name(Name { namespace: "urn:default", local: "x" })
+  expect read(:name, "a:_V1.0") == :name(Name { namespace: "urn:a", local: "_V1.0" })
   expect read(:name, "b:x") fails Error { problem: :undeclared_prefix("b"), .. }
   expect read(:name, each("", "a b", "a:2x", "<x>")) fails Error { problem: :malformed_name(_), .. }
 }

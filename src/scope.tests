@@ -38,6 +38,13 @@ test "xml is the only prefix that needs no declaration" {
   expect top.attribute_name("xsi:nil") fails Error { problem: :undeclared_prefix("xsi"), .. }
 }
 
+test "xml may be declared, with its own namespace" {
+  attributes = [declare("xmlns:xml", xml_namespace)]
+  top = Scope.outermost()
+  scope = top.enter(attributes)
+  expect scope.attribute_name("xml:lang").namespace == xml_namespace
+}
+
 test "a name has at most one colon, with something on each side" {
   written = each("", ":", ":a", "a:", "a:b:c")
   top = Scope.outermost()

@@ -85,6 +85,23 @@ test "the default namespace is given up for a name that's in none" {
     == "<ns1:letter xmlns:ns1='urn:mail' id='7' kind='bill'><ns1:to>Al</ns1:to></ns1:letter>"
 }
 
+test "the other prefixes are kept when the default namespace is given up" {
+  binding = Binding.new(Description {
+    namespaces: [Namespace { uri: "urn:mail" }, Namespace { prefix: "m", uri: "urn:mail" }],
+    root: "kind",
+    root_shape: "Kind",
+    shapes: [Shape { id: "Kind", body: :text("name", :name) }],
+  })
+
+  expect markup_of(binding.write(one("name", :name(Name { local: "bill" }))))
+    == "<m:kind xmlns:m='urn:mail'>bill</m:kind>"
+}
+
+test "a name is refused if no prefix may stand for its namespace" {
+  name = Name { namespace: "http://www.w3.org/2000/xmlns/", local: "bill" }
+  expect written_with("kind", :name(name)) == "kind: \"{name}\" isn't a valid name"
+}
+
 test "counts are checked" {
   expect written_with("to", :list([])) == "to: found 0, but the least allowed is 1"
   expect written_with("to", :list(List.filled(3, Value.text("x"))))
