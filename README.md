@@ -98,23 +98,33 @@ prefix, took 7 s to read.
 
 ## What's proved, and what's tested
 
-These are proved of each element's `Record`, for every call that succeeds:
+One relation, [`tree_matches`](src/spec/matching.stet), says when a tree and a `Record` stand for
+each other. It's proved of every `read` and every `write` that succeeds, and `Binding.new` is proved
+to keep the names, keys and settings that you described. So these hold both ways, at every depth:
 
-- **Lists.** In an `:elements` body, a declared list is a list, even with one item or none, and a
-  single child is never one. That holds for what's read, and for what's accepted for writing.
-- **Counts.** In a record that's read or written, each kind of child occurs as often as its `occurs`
-  allows, in mixed content too. Unless you skip unknown ones, the counts for an `:elements` body add
-  up to the number of its children. Matching each child to its field and shape is only tested.
-- **Order.** Mixed text keeps every byte, and its place between the children, when it's written, and
-  when it's read with `:preserve`. The other whitespace rules, and the order of the children among
-  themselves, are only tested.
-- **Prefixes.** A prefix in an element's name gets the namespace of its nearest declaration. Telling
-  which attributes are declarations, and using the right element's, are only tested.
-- **Nulls.** A child is read as null exactly when it's found to be marked so. Finding the mark, and
-  putting the value in its field, are only tested.
+- **Fields.** Each child and attribute goes with the field that has its resolved name. A prefix
+  means what its nearest declaration in the tree says, including the prefixes that writing makes up.
+- **Lists.** A declared list is a list, even with one item or none, and has the tree's order. A
+  single child is never a list. In mixed content, all the children are in the body's one list.
+- **Counts.** Each kind of child occurs as often as its `occurs` allows, in mixed content too.
+- **Empty, absent and null.** A child has a value just when its element is there, and that value is
+  null just when the element has a true `xsi:nil`.
+- **Mixed content.** The children keep their order. The text before, between and after them keeps
+  its place, and is exactly what the whitespace rule leaves of the tree's. No rule changes anything
+  but whitespace, or closes the gap between two children.
+- **Values.** Each text, int, bool and name is the one that the tree spells.
+- **Nothing is dropped.** Every field of the record is accounted for in the tree. So is all of the
+  tree in the record, apart from what you skip, declarations, a false `xsi:nil`, a schema's location
+  that isn't described, and whitespace that isn't data.
 
-The rest is only tested, on examples and on generated descriptions and documents, both sound and
-damaged: that a valid tree or record is accepted, that changing prefixes never changes the record,
-that empty, absent and null stay apart, that what's written reads back the same, and that nothing is
-dropped. Your own types are tested mostly by example. The nesting limit and the lookups of shapes
-are checked at run time.
+The proofs stop there. These are only tested, on examples and mostly also on generated descriptions
+and documents, both sound and damaged:
+
+- That a valid description, tree or record is accepted, and which error an invalid one gets.
+- That changing prefixes gives an equal record, and that what's written reads back equal. The
+  relation only looks at resolved names, but no claim compares two calls.
+- That a missing required attribute, or a name that XML doesn't allow, is refused.
+- That neighboring pieces of mixed text are joined, and empty ones go.
+
+Converting to and from your own types, in `read_as` and `write_from`, is only tested, mostly by
+example. The nesting limit and the lookups of shapes are checked at run time.
