@@ -170,6 +170,12 @@ pub fn Plan.new(description: Description) -> Plan fails InvalidDescription {
 
   prove every at, each in namespaces { declared_prefix(declarations[at]) == each.prefix }
 
+  // The scope gives each prefix one meaning, so no two of the namespaces disagree.
+  prove every each in namespaces { scope.context.namespace_of(each.prefix.bytes) == each.uri }
+
+  // This is much quicker to prove here than at the end.
+  prove can_be_declared(namespaces)
+
   var positions = Map<Text, Size>()
   for position, shape in description.shapes {
     if positions.has(shape.id) {

@@ -55,7 +55,8 @@ pub spec fn Prefixes.extends(self, earlier: Prefixes) -> Bool {
   }
 }
 
-pub fn Prefixes.new(preferred: [Namespace]) -> Prefixes {
+// If this were `pub`, its `proved require` would make each importer run the package's proofs again.
+internal fn Prefixes.new(preferred: [Namespace]) -> Prefixes {
   proved require can_be_declared(preferred)
 
   var prefixes = Prefixes { declared: Map(), by_namespace: Map() }
