@@ -1,7 +1,9 @@
 // A small tree never makes a huge record.
 
-import treebind { Binding, ChildField, Shape }
+import random
+import treebind { Binding, ChildField, Element, Shape, Value }
 import ./helpers { bind, outcome }
+import ./samples { any_description, any_document, pick }
 
 fn kinds() -> Binding {
   kind = ChildField { name: "k", content: :scalar(:name), occurs: :list }
@@ -11,4 +13,51 @@ fn kinds() -> Binding {
 test "a huge namespace isn't copied into each name that uses it" {
   markup = "<r xmlns:p='{"u".repeat(10_000)}'>{"<k>p:x</k>".repeat(1000)}</r>"
   expect outcome(kinds(), markup).size < 100 * markup.size
+}
+
+// Adds padding to each declaration of a namespace, at every depth.
+fn stretch(edit element: Element, uri: Str, padding: Str) {
+  for edit attribute in element.attributes {
+    if attribute.value == uri { attribute.value.add(padding) }
+  }
+
+  for edit node in element.children {
+    if edit node is :element(child) { stretch(edit child, uri, padding) }
+  }
+}
+
+// Returns the most bytes that any one scalar in a value holds.
+fn largest_scalar(value: Value) -> Int {
+  match value {
+    :text(text) => text.size
+    :int(_) | :bool(_) => 8
+    :name(name) => name.namespace.size + name.local.size
+    :record(record) | :null(record) => record.values().map(largest_scalar).max() else 0
+    :list(items) => items.map(largest_scalar).max() else 0
+    :element(_, inner) => largest_scalar(inner)
+  }
+}
+
+// A declaration is written once, and can be used any number of times.
+test "no value is much larger than its own text, whatever is declared around it" (seed: u64) {
+  var rng = random.new(seed)
+  for _ in 0..5 {
+    var description = any_description(edit rng)
+    var root = any_document(edit rng, description).0
+    uri = pick<Text>(edit rng, ["urn:a", "urn:b", "urn:c"])
+    size = pick(edit rng, [100, 1000, 1001, 5000])
+    padding = "u".repeat(size - uri.size)
+    stretch(edit root, uri, padding)
+    for edit namespace in description.namespaces {
+      if namespace.uri == uri { namespace.uri.add(padding) }
+    }
+
+    record = Binding.new(description).read(root) catch _ {
+      expect size > 1000
+      continue
+    }
+
+    // The samples spell each value in under 50 bytes.
+    expect largest_scalar(:record(record)) <= 50 + 1000
+  }
 }
