@@ -73,6 +73,7 @@ any others. `Binding.new` fails with `InvalidDescription` if the description is 
 | A field's `key` | Its name without the prefix, or any text |
 | A scalar | `:text(whitespace)`, `:int`, `:bool`, or `:name` for a value such as `soap:Server` |
 | Whitespace | `:preserve`, `:trim` the ends, `:squeeze` each run to one space, or `:collapse` to do both |
+| `max_namespace_size` | 1,000 bytes, or any size. A `:name` value in a longer namespace is refused, since each holds a copy |
 
 ## The record
 

@@ -10,6 +10,10 @@ pub data Description {
   root: Text,        // The name of the root element.
   root_shape: Text,  // The id of its shape.
   shapes: List<Shape>,
+
+  // The most bytes in the namespace of a `:name` value. Each value has its own copy, so without a
+  // limit a small tree could fill the memory.
+  max_namespace_size: Size = 1000,
 }
 
 // The prefix "" is the default namespace, which applies to elements and not to attributes.

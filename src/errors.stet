@@ -20,6 +20,7 @@ pub type Problem =
   | too_few(found: Size, min: Size)
   | too_many(found: Size, max: Size)
   | too_deep
+  | namespace_too_long(found: Size, max: Size)
   | not_nullable
   | null_with_content
   | unknown_field
@@ -46,6 +47,8 @@ Problem is Shown {
       :too_few(found, min) => "found {found}, but the least allowed is {min}"
       :too_many(found, max) => "found {found}, but the most allowed is {max}"
       :too_deep => "records are nested more than {max_nesting} deep"
+      :namespace_too_long(found, max) =>
+        "its namespace has {found} bytes, but max_namespace_size is {max}"
       :not_nullable => "it can't be null"
       :null_with_content => "it's null, but has content"
       :unknown_field => "there's no such field"

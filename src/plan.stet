@@ -17,6 +17,7 @@ pub type Plan {
   pub readonly root: Name,
   pub readonly root_layout: Size,
   pub readonly layouts: List<Layout>,
+  pub readonly max_namespace_size: Size,
 }
   claim can_be_declared(@namespaces) and is_name_part(@root.local.bytes)
 
@@ -195,7 +196,8 @@ pub fn Plan.new(description: Description) -> Plan fails InvalidDescription {
     fail InvalidDescription { flaw }
   }
 
-  plan = Plan { namespaces, root, root_layout, layouts }
+  max_namespace_size = description.max_namespace_size
+  plan = Plan { namespaces, root, root_layout, layouts, max_namespace_size }
   prove plan_follows_in(planner.scope.context, description, plan)
   plan
 }

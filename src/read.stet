@@ -34,14 +34,14 @@ pub fn read_tree(plan: Plan, root: Element, unknown: Unknown) -> Record fails Er
   if not name.is_same(plan.root) { fail Error { problem: :wrong_root(name.to_name()) } }
   if is_null(root, scope) { fail Error { problem: :not_nullable } }
 
-  reader = Reader { layouts: plan.layouts, unknown }
+  reader = Reader { layouts: plan.layouts, max_namespace_size: plan.max_namespace_size, unknown }
   reader.record(plan.layouts[plan.root_layout], root, scope) catch TooDeep(_) {
     fail Error { problem: :too_deep }
   }
 }
 
 // Each method takes an element along with the scope inside it.
-type Reader { layouts: [Layout], unknown: Unknown }
+type Reader { layouts: [Layout], max_namespace_size: Size, unknown: Unknown }
 
 spec fn Reader.rules(self) -> Rules { Rules { layouts: @layouts, may_skip: @unknown is :skip } }
 
@@ -75,7 +75,8 @@ fn Reader.record(self, layout: Layout, element: Element, scope: Scope) -> Record
       }
     }
     :text(key, scalar) => {
-      record[key] = scalar.read(only_text(element, scope), scope) catch e { fail e.inside(key) }
+      text = only_text(element, scope) catch e { fail e.inside(key) }
+      record[key] = scalar.read(text, scope, @max_namespace_size) catch e { fail e.inside(key) }
     }
     :mixed(key, whitespace) => {
       pieces = @mixed(layout.children, whitespace, element, scope) catch Error(e) {
@@ -121,7 +122,9 @@ fn Reader.attributes(self, slots: [AttributeSlot], element: Element, scope: Scop
 
     // Two prefixes for one namespace can hide a repeat from the parser.
     if record.has(slot.key) { fail Error { problem: :duplicate_attribute(slot.name) } }
-    record[slot.key] = slot.scalar.read(attribute.value, scope) catch e { fail e.inside(slot.key) }
+    record[slot.key] = slot.scalar.read(attribute.value, scope, @max_namespace_size) catch e {
+      fail e.inside(slot.key)
+    }
   }
 
   record
@@ -264,7 +267,7 @@ fn Reader.child(self, slot: ChildSlot, element: Element, scope: Scope) -> Value 
     :layout(at) => :record(@record(@layouts[at], element, scope))
     :scalar(scalar) => {
       _ = @attributes([], element, scope)  // A scalar has nowhere to keep any.
-      scalar.read(only_text(element, scope), scope)
+      scalar.read(only_text(element, scope), scope, @max_namespace_size)
     }
   }
 }

@@ -13,7 +13,8 @@ import ./whitespace { Whitespace }
 // Whitespace around an int, a bool or a name is ignored.
 pub type Scalar = text(Whitespace) | int | bool | name
 
-internal fn Scalar.read(self, text: Str, scope: Scope) -> Value fails Error {
+internal fn Scalar.read(self, text: Str, scope: Scope, max_namespace_size: Size) -> Value
+    fails Error {
   claim if succeeds { spells_value(scope.context, self, text.bytes, result) }
 
   match self {
@@ -24,12 +25,18 @@ internal fn Scalar.read(self, text: Str, scope: Scope) -> Value fails Error {
       written = Whitespace.trim.apply(text)
       name = scope.element_name(written)
       if not is_local_name(name.local) { fail Error { problem: :malformed_name(written) } }
+      check_size(name.namespace, max_namespace_size)
       :name(name.to_name())
     }
   }
 }
 
-internal fn Scalar.write(self, value: Value, edit prefixes: Prefixes) -> Text fails Error {
+internal fn Scalar.write(
+  self,
+  value: Value,
+  edit prefixes: Prefixes,
+  max_namespace_size: Size,
+) -> Text fails Error {
   claim prefixes.extends(old prefixes)
   claim every context: Context {
     if succeeds and prefixes.hold_in(context) { spells_value(context, self, result.bytes, value) }
@@ -49,8 +56,15 @@ internal fn Scalar.write(self, value: Value, edit prefixes: Prefixes) -> Text fa
         fail Error { problem: :malformed_name("{name}") }
       }
 
+      check_size(name.namespace, max_namespace_size)
       prefixes.element_name(name)
     }
+  }
+}
+
+fn check_size(namespace: Str, max: Size) fails Error {
+  if namespace.size > max {
+    fail Error { problem: :namespace_too_long(namespace.size, max) }
   }
 }
 

@@ -7,7 +7,7 @@ fn read(scalar: Scalar, text: Str) -> Value {
   ]
 
   top = Scope.outermost()
-  scalar.read(text, top.enter(declarations))
+  scalar.read(text, top.enter(declarations), max_namespace_size: 1000)
 }
 
 expect read(:text(:trim), " 007 ") == :text("007")

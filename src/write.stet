@@ -37,7 +37,12 @@ fn write_with(namespaces: [Namespace], plan: Plan, record: Record) -> Element? f
     tree_matches(plan, written, record, may_skip: false)
   }
 
-  var writer = Writer { layouts: plan.layouts, prefixes: Prefixes.new(namespaces) }
+  var writer = Writer {
+    layouts: plan.layouts,
+    max_namespace_size: plan.max_namespace_size,
+    prefixes: Prefixes.new(namespaces),
+  }
+
   root = writer.record(plan.root, plan.layouts[plan.root_layout], record) catch TooDeep(_) {
     fail Error { problem: :too_deep }
   }
@@ -60,7 +65,7 @@ fn write_with(namespaces: [Namespace], plan: Plan, record: Record) -> Element? f
 
 // The root's declarations aren't known until the end. So the claims are about every context in
 // which the prefixes that have been used so far hold, and the root's turns out to be one of those.
-type Writer { layouts: [Layout], prefixes: Prefixes }
+type Writer { layouts: [Layout], max_namespace_size: Size, prefixes: Prefixes }
   claim every method { @prefixes.extends(old @prefixes) }
 
 spec fn Writer.rules(self) -> Rules { Rules { layouts: @layouts } }
@@ -127,7 +132,8 @@ fn Writer.record(edit self, name: Name, layout: Layout, record: Record) -> Eleme
     }
     :text(key, scalar) => {
       field = required(record, key)
-      push_text(edit children, scalar.write(field, edit @prefixes) catch e { fail e.inside(key) })
+      text = scalar.write(field, edit @prefixes, @max_namespace_size) catch e { fail e.inside(key) }
+      push_text(edit children, text)
     }
     :mixed(key, whitespace) => {
       field = required(record, key)
@@ -158,7 +164,10 @@ fn Writer.attributes(edit self, slots: [AttributeSlot], record: Record) -> List<
     }
 
     field = record.get(slot.key) else continue
-    value = slot.scalar.write(field, edit @prefixes) catch e { fail e.inside(slot.key) }
+    value = slot.scalar.write(field, edit @prefixes, @max_namespace_size) catch e {
+      fail e.inside(slot.key)
+    }
+
     attributes.push(Attribute { name: @prefixes.attribute_name(slot.name), value })
   }
 
@@ -297,7 +306,7 @@ fn Writer.element(edit self, slot: ChildSlot, value: Value) -> Element {
     }
     :scalar(scalar) => {
       var element = Element { name: @prefixes.element_name(slot.name) }
-      push_text(edit element.children, scalar.write(value, edit @prefixes))
+      push_text(edit element.children, scalar.write(value, edit @prefixes, @max_namespace_size))
       element
     }
   }

@@ -1,18 +1,37 @@
 // A small tree never makes a huge record.
 
 import random
-import treebind { Binding, ChildField, Element, Shape, Value }
-import ./helpers { bind, outcome }
+import treebind { Binding, ChildField, Description, Element, Error, Shape, Value }
+import ./helpers { outcome, tree }
 import ./samples { any_description, any_document, pick }
 
-fn kinds() -> Binding {
+fn kinds() -> Description {
   kind = ChildField { name: "k", content: :scalar(:name), occurs: :list }
-  bind([Shape { id: "R", children: [kind] }])
+  Description { root: "r", root_shape: "R", shapes: [Shape { id: "R", children: [kind] }] }
 }
 
 test "a huge namespace isn't copied into each name that uses it" {
   markup = "<r xmlns:p='{"u".repeat(10_000)}'>{"<k>p:x</k>".repeat(1000)}</r>"
-  expect outcome(kinds(), markup).size < 100 * markup.size
+  expect outcome(Binding.new(kinds()), markup)
+    == "k[0]: its namespace has 10000 bytes, but max_namespace_size is 1000"
+}
+
+test "reading and writing have the same limit, which the description sets" {
+  max = each(Size(5), 1000, 3000)
+  binding = Binding.new(Description { ..kinds(), max_namespace_size: max })
+  roomier = Binding.new(Description { ..kinds(), max_namespace_size: max + 1 })
+  root = tree("<r xmlns:ns1='{"u".repeat(max + 1)}'><k>ns1:x</k></r>")
+  record = roomier.read(root)
+  expect roomier.write(record) == root
+
+  refused = Error { path: "k[0]", problem: :namespace_too_long(max + 1, max) }
+  expect binding.read(root) fails refused
+  expect binding.write(record) fails refused
+}
+
+test "a long namespace is accepted if no value is in it" {
+  markup = "<r xmlns:p='{"u".repeat(10_000)}'><k>x</k></r>"
+  expect outcome(Binding.new(kinds()), markup) == "(k: [x])"
 }
 
 // Adds padding to each declaration of a namespace, at every depth.

@@ -14,6 +14,7 @@ pub spec fn plan_follows_in(context: Context, description: Description, plan: Pl
   shapes = description.shapes
   declares_just(context, description.namespaces)
     and plan.namespaces == description.namespaces
+    and plan.max_namespace_size == description.max_namespace_size
     and context.spells_element(description.root.bytes, plan.root)
     and has_id(shapes, plan.root_layout, description.root_shape)
     and plan.layouts.size == shapes.size
