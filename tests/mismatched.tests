@@ -87,3 +87,9 @@ test "a none in a case isn't written as an empty child" {
   refused = Error { path: "v[0].br", problem: :missing }
   expect mixed().write_from(Holder<List<Unsure>> { v: [:br(none)] }) fails refused
 }
+
+test "a tuple's values aren't written over each other, or read from one field" {
+  binding = bind([Shape { id: "R", body: :text("", :int) }])
+  expect binding.write_from((1, 2)) fails Error { .. }
+  expect binding.read_as<(Int, Int)>(tree("<r>2</r>")) fails Error { .. }
+}
