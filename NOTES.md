@@ -35,7 +35,7 @@
 - The default namespace is given up for a prefix if the record has a `:name` value that's in no namespace.
 
 ### Your own types
-- A type needs a field for every key that the record has.
+- A type needs a field for every key that the record has. A tuple of several values is refused, since they have no names.
 - A field's default isn't used for an absent element. Only an optional field may be absent, or one that wraps an optional, as a `Box<T?>` does.
 - A `none` in a list is refused. So is a `none` or a null inside a `Nullable`'s `:value`.
 - A variant's case `text` is for text. It's refused if it holds anything else, and a child of mixed content can't have that key.

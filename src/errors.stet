@@ -29,6 +29,7 @@ pub type Problem =
   | breaks_rule(Text)
   | no_such_case(Text)
   | child_keyed_text
+  | unnamed_fields
 
 Problem is Shown {
   fn text(self) -> Text {
@@ -57,6 +58,7 @@ Problem is Shown {
       :breaks_rule(rule) => "it breaks its type's rule, {rule}"
       :no_such_case(key) => "its type needs a case for \"{key}\" that holds one value"
       :child_keyed_text => "a variant's case \"text\" is for text, so a child needs another key"
+      :unnamed_fields => "a tuple has no names to use as keys, so it should be a record"
     }
   }
 }

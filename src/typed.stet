@@ -99,7 +99,13 @@ pub List<T: Bindable> is Bindable {
 }
 
 every record of Bindable is Bindable {
+  // A tuple has this shape too, but its values would all have the key "".
+  fn check_names() fails Error {
+    if Self.facts.is_tuple and Self.facts.size > 1 { fail Error { problem: :unnamed_fields } }
+  }
+
   fn from_value(value: Value) -> Self {
+    check_names()
     :record(record) = value else fail Error { problem: :expected(:record) }
     for key, _ in record {
       var is_known = false
@@ -115,6 +121,7 @@ every record of Bindable is Bindable {
   fn to_value(self) -> Value? {
     max_depth max_nesting
 
+    check_names()
     var record = Record()
     for part in Self {
       field = self[part].to_value() catch Error(e) { fail e.inside(part.name) }

@@ -90,6 +90,7 @@ test "a none in a case isn't written as an empty child" {
 
 test "a tuple's values aren't written over each other, or read from one field" {
   binding = bind([Shape { id: "R", body: :text("", :int) }])
-  expect binding.write_from((1, 2)) fails Error { .. }
-  expect binding.read_as<(Int, Int)>(tree("<r>2</r>")) fails Error { .. }
+  refused = Error { problem: :unnamed_fields }
+  expect binding.write_from((1, 2)) fails refused
+  expect binding.read_as<(Int, Int)>(tree("<r>2</r>")) fails refused
 }
