@@ -105,6 +105,7 @@ to keep the names, keys and settings that you described. So these hold both ways
 
 - **Fields.** Each child and attribute goes with the field that has its resolved name. A prefix
   means what its nearest declaration in the tree says, including the prefixes that writing makes up.
+  A name whose prefix isn't declared never fills a field.
 - **Lists.** A declared list is a list, even with one item or none, and has the tree's order. A
   single child is never a list. In mixed content, all the children are in the body's one list.
 - **Counts.** Each kind of child occurs as often as its `occurs` allows, in mixed content too.

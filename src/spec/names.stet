@@ -40,11 +40,13 @@ spec fn last_declared(declarations: [Attribute], prefix: [u8]) -> [u8] {
   last_declared(declarations[..declarations.size - 1], prefix)
 }
 
-// Whether an element's name, as it's written, stands for this name.
+// Whether an element's name, as it's written, stands for this name. With a prefix that isn't
+// declared, it stands for none.
 pub spec fn Context.spells_element(self, written: [u8], name: Name) -> Bool {
   (before, after) = written.cut(':')
   name.local == (after else before)
     and name.namespace == @namespace_of(if after is none { [] } else { before })
+    and (after is none or not (before.is_empty() or name.namespace.is_empty()))
 }
 
 // The same for an attribute, which the default namespace doesn't apply to.
