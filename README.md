@@ -110,7 +110,8 @@ to keep the names, keys and settings that you described. So these hold both ways
   single child is never a list. In mixed content, all the children are in the body's one list.
 - **Counts.** Each kind of child occurs as often as its `occurs` allows, in mixed content too.
 - **Empty, absent and null.** A child has a value just when its element is there, and that value is
-  null just when the element has a true `xsi:nil`.
+  null just when the element has a true `xsi:nil`. A bound element's `xsi:nil` is refused if it
+  isn't a bool, or if another contradicts it.
 - **Mixed content.** The children keep their order. The text before, between and after them keeps
   its place, and is exactly what the whitespace rule leaves of the tree's. No rule changes anything
   but whitespace, or closes the gap between two children.

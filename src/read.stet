@@ -6,7 +6,8 @@ import ./plan { AttributeSlot, ChildSlot, Layout, Plan, attributes_differ, child
 import ./scalar { read_bool }
 import ./scope { NameView, Scope, declared_prefix, nil_name, xsi_namespace }
 import ./spec/leaves {
-  attributes_are_described, attributes_match, is_marked_null, text_in, text_is_blank,
+  attributes_are_described, attributes_match, is_marked_null, null_mark_is_clear, spells_bool,
+  text_in, text_is_blank,
 }
 import ./spec/matching {
   Rules, body_matches, child_matches, children_have_slots, field_matches, head_matches, items_match,
@@ -285,9 +286,16 @@ fn Reader.null(self, slot: ChildSlot, element: Element, scope: Scope) -> Value {
 
 fn is_null(element: Element, scope: Scope) -> Bool fails Error {
   claim if succeeds { result == is_marked_null(scope.context, element.attributes) }
+  claim if succeeds { null_mark_is_clear(scope.context, element.attributes) }
 
   var nil: Bool? = none
-  for attribute in element.attributes {
+  for done, attribute in element.attributes {
+    invariant every earlier in element.attributes[..done] {
+      if scope.context.spells_attribute(earlier.name.bytes, nil_name) {
+        nil is some(flag) and spells_bool(earlier.value.bytes, flag)
+      }
+    }
+
     if declared_prefix(attribute) is not none { continue }
     if not scope.attribute_name(attribute.name).is_same(nil_name) { continue }
     if nil is not none { fail Error { problem: :duplicate_attribute(nil_name) } }

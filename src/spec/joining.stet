@@ -3,7 +3,9 @@
 import ../plan { AttributeSlot, ChildSlot, children_differ }
 import ../tree { Attribute, Name, Node }
 import ../value { Record }
-import ./leaves { all_have_slots, attributes_match, attributes_named, is_marked_null }
+import ./leaves {
+  all_have_slots, attributes_match, attributes_named, is_marked_null, null_mark_is_clear,
+}
 import ./matching { Rules, children_have_slots, children_named, field_matches }
 import ./names { Context, declares_nothing, is_declaration }
 
@@ -76,4 +78,5 @@ pub proof fn declarations_are_not_data(
   claim Context {}.enter(declarations + attributes) == context
   claim attributes_match(context, slots, declarations + attributes, record)
   claim not is_marked_null(context, declarations + attributes)
+  claim null_mark_is_clear(context, declarations + attributes)
 }

@@ -51,6 +51,15 @@ pub spec fn is_marked_null(context: Context, attributes: [Attribute]) -> Bool {
   }
 }
 
+// Whether each xsi:nil is a bool, and they all agree.
+pub spec fn null_mark_is_clear(context: Context, attributes: [Attribute]) -> Bool {
+  every attribute in attributes {
+    if context.spells_attribute(attribute.name.bytes, xsi_nil) {
+      spells_bool(attribute.value.bytes, is_marked_null(context, attributes))
+    }
+  }
+}
+
 // Whether the record has a field for just those slots that an attribute fills, with its value.
 pub spec fn attributes_match(
   context: Context,

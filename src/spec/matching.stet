@@ -5,7 +5,8 @@ import ../plan { AttributeSlot, ChildSlot, Layout, Plan, is_key_of }
 import ../tree { Attribute, Element, Name, Node }
 import ../value { Record, Value }
 import ./leaves {
-  attributes_are_described, attributes_match, is_marked_null, text_is_blank, text_matches,
+  attributes_are_described, attributes_match, is_marked_null, null_mark_is_clear, text_is_blank,
+  text_matches,
 }
 import ./names { Context }
 import ./pieces { count_children, counts_are_allowed, runs_match, without_text }
@@ -18,6 +19,7 @@ pub spec fn tree_matches(plan: Plan, root: Element, record: Record, may_skip: Bo
   rules = Rules { layouts: plan.layouts, may_skip }
   context = Context {}.enter(root.attributes)
   context.spells_element(root.name.bytes, plan.root)
+    and null_mark_is_clear(context, root.attributes)
     and not is_marked_null(context, root.attributes)
     and plan.layouts.get(plan.root_layout) is some(layout)
     and head_matches(rules, context, layout.attributes, root.attributes, record)
@@ -134,6 +136,8 @@ pub spec fn child_matches(
   value: Value,
 ) -> Bool {
   decreases (weight(child.children), 3)
+
+  if not null_mark_is_clear(context, child.attributes) { return false }
 
   attributes = attribute_slots(rules.layouts, slot)
   if is_marked_null(context, child.attributes) {
