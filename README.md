@@ -109,6 +109,7 @@ to keep the names, keys and settings that you described. So these hold both ways
 - **Lists.** A declared list is a list, even with one item or none, and has the tree's order. A
   single child is never a list. In mixed content, all the children are in the body's one list.
 - **Counts.** Each kind of child occurs as often as its `occurs` allows, in mixed content too.
+  Each required attribute is there, unless its element is null.
 - **Empty, absent and null.** A child has a value just when its element is there, and that value is
   null just when the element has a true `xsi:nil`. A bound element's `xsi:nil` is refused if it
   isn't a bool, or if another contradicts it.
@@ -126,7 +127,7 @@ and documents, both sound and damaged:
 - That a valid description, tree or record is accepted, and which error an invalid one gets.
 - That changing prefixes gives an equal record, and that what's written reads back equal. The
   relation only looks at resolved names, but no claim compares two calls.
-- That a missing required attribute, or a name that XML doesn't allow, is refused.
+- That a name that XML doesn't allow is refused.
 - That neighboring pieces of mixed text are joined, and empty ones go.
 
 Converting to and from your own types, in `read_as` and `write_from`, is only tested, mostly by

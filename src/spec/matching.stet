@@ -47,6 +47,7 @@ pub spec fn body_matches(
   decreases (weight(nodes), 2)
 
   if not keys_are_described(layout, record) { return false }
+  if not has_required_attributes(layout, record) { return false }
 
   match layout.body {
     :elements => text_is_blank(nodes)
@@ -163,6 +164,10 @@ pub spec fn keys_are_described(layout: Layout, record: Record) -> Bool {
   every key, _ in record {
     is_key_of(layout.attributes, layout.children, layout.body, key)
   }
+}
+
+pub spec fn has_required_attributes(layout: Layout, record: Record) -> Bool {
+  every slot in layout.attributes { slot.is_optional or record.has(slot.key) }
 }
 
 pub spec fn attribute_slots(layouts: [Layout], slot: ChildSlot) -> [AttributeSlot] {
