@@ -115,7 +115,8 @@ to keep the names, keys and settings that you described. So these hold both ways
   isn't a bool, or if another contradicts it.
 - **Mixed content.** The children keep their order. The text before, between and after them keeps
   its place, and is exactly what the whitespace rule leaves of the tree's. No rule changes anything
-  but whitespace, or closes the gap between two children.
+  but whitespace, or closes the gap between two children. Reading gives each run of text as one
+  piece, and no empty ones.
 - **Values.** Each text, int, bool and name is the one that the tree spells.
 - **Nothing is dropped.** Every field of the record is accounted for in the tree. So is all of the
   tree in the record, apart from what you skip, declarations, a false `xsi:nil`, a schema's location
@@ -128,7 +129,6 @@ and documents, both sound and damaged:
 - That changing prefixes gives an equal record, and that what's written reads back equal. The
   relation only looks at resolved names, but no claim compares two calls.
 - That a name that XML doesn't allow is refused.
-- That neighboring pieces of mixed text are joined, and empty ones go.
 
 Converting to and from your own types, in `read_as` and `write_from`, is only tested, mostly by
 example. The nesting limit and the lookups of shapes are checked at run time.

@@ -62,7 +62,7 @@ pub fn Binding.new(described: Description) -> Binding fails InvalidDescription {
 // description doesn't mention, and otherwise it fails on them.
 pub fn Binding.read(self, root: Element, unknown: Unknown = :refuse) -> Record fails Error {
   claim if succeeds {
-    tree_matches(@plan, root, result, may_skip: unknown is :skip)
+    tree_matches(@plan, root, result, may_skip: unknown is :skip, is_joined: true)
   }
 
   read_tree(@plan, root, unknown)
@@ -70,7 +70,9 @@ pub fn Binding.read(self, root: Element, unknown: Unknown = :refuse) -> Record f
 
 // Writes a tree that reads back as the same record, or fails if the record doesn't fit.
 pub fn Binding.write(self, record: Record) -> Element fails Error {
-  claim if succeeds { tree_matches(@plan, result, record, may_skip: false) }
+  claim if succeeds {
+    tree_matches(@plan, result, record, may_skip: false, is_joined: false)
+  }
 
   write_tree(@plan, record)
 }

@@ -15,7 +15,7 @@ import ./spec/matching {
 }
 import ./spec/pieces {
   count_children, count_keyed, counts_are_allowed, run_in_nodes, run_in_pieces, runs_match,
-  without_text,
+  text_is_joined, without_text,
 }
 import ./spec/spacing { settled }
 import ./tree { Element }
@@ -27,7 +27,9 @@ import ./whitespace { Whitespace, is_whitespace }
 pub type Unknown = refuse | skip
 
 pub fn read_tree(plan: Plan, root: Element, unknown: Unknown) -> Record fails Error {
-  claim if succeeds { tree_matches(plan, root, result, may_skip: unknown is :skip) }
+  claim if succeeds {
+    tree_matches(plan, root, result, may_skip: unknown is :skip, is_joined: true)
+  }
 
   outermost = Scope.outermost()
   scope = outermost.enter(root.attributes)
@@ -44,7 +46,9 @@ pub fn read_tree(plan: Plan, root: Element, unknown: Unknown) -> Record fails Er
 // Each method takes an element along with the scope inside it.
 type Reader { layouts: [Layout], max_namespace_size: Size, unknown: Unknown }
 
-spec fn Reader.rules(self) -> Rules { Rules { layouts: @layouts, may_skip: @unknown is :skip } }
+spec fn Reader.rules(self) -> Rules {
+  Rules { layouts: @layouts, may_skip: @unknown is :skip, is_joined: true }
+}
 
 fn Reader.record(self, layout: Layout, element: Element, scope: Scope) -> Record {
   max_depth max_nesting
@@ -202,6 +206,7 @@ fn Reader.mixed(
 ) -> List<Value> {
   proved require children_differ(slots)
   claim if succeeds { counts_are_allowed(slots, result) }
+  claim if succeeds { text_is_joined(result) }
 
   claim if succeeds { runs_match(whitespace, element.children, result) }
   claim if succeeds {
@@ -217,6 +222,7 @@ fn Reader.mixed(
     invariant pieces_match(@rules(), scope.context, slots, seen, pieces)
     invariant run == run_in_nodes(seen, gap) and run_in_pieces(pieces, gap).is_empty()
     invariant pieces.is_empty() == (gap == 0)
+    invariant text_is_joined(pieces) and pieces.last() is not some(:text(_))
     invariant every earlier in 0..gap {
       run_in_pieces(pieces, earlier)
         == settled(whitespace, run_in_nodes(seen, earlier), earlier == 0, false)

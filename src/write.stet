@@ -22,7 +22,9 @@ import ./value { Record, Value }
 import ./whitespace { Whitespace }
 
 pub fn write_tree(plan: Plan, record: Record) -> Element fails Error {
-  claim if succeeds { tree_matches(plan, result, record, may_skip: false) }
+  claim if succeeds {
+    tree_matches(plan, result, record, may_skip: false, is_joined: false)
+  }
 
   if write_with(plan.namespaces, plan, record) is some(root) { return root }
 
@@ -34,7 +36,7 @@ pub fn write_tree(plan: Plan, record: Record) -> Element fails Error {
 fn write_with(namespaces: [Namespace], plan: Plan, record: Record) -> Element? fails Error {
   proved require can_be_declared(namespaces)
   claim if succeeds and result is some(written) {
-    tree_matches(plan, written, record, may_skip: false)
+    tree_matches(plan, written, record, may_skip: false, is_joined: false)
   }
 
   var writer = Writer {

@@ -9,14 +9,21 @@ import ./leaves {
   text_matches,
 }
 import ./names { Context }
-import ./pieces { count_children, counts_are_allowed, runs_match, without_text }
+import ./pieces { count_children, counts_are_allowed, runs_match, text_is_joined, without_text }
 
 // What stays the same all the way down a tree.
-pub spec data Rules { layouts: List<Layout>, may_skip: Bool = false }
+pub spec data Rules { layouts: List<Layout>, may_skip: Bool = false, is_joined: Bool = false }
 
 // With `may_skip`, the tree may have attributes and children that the description doesn't mention.
-pub spec fn tree_matches(plan: Plan, root: Element, record: Record, may_skip: Bool) -> Bool {
-  rules = Rules { layouts: plan.layouts, may_skip }
+// With `is_joined`, the record has each run of mixed text as one piece, and none that's empty.
+pub spec fn tree_matches(
+  plan: Plan,
+  root: Element,
+  record: Record,
+  may_skip: Bool,
+  is_joined: Bool,
+) -> Bool {
+  rules = Rules { layouts: plan.layouts, may_skip, is_joined }
   context = Context {}.enter(root.attributes)
   context.spells_element(root.name.bytes, plan.root)
     and null_mark_is_clear(context, root.attributes)
@@ -60,6 +67,7 @@ pub spec fn body_matches(
     :mixed(key, rule) => record.get(key) is some(:list(pieces))
       and counts_are_allowed(layout.children, pieces)
       and runs_match(rule, nodes, pieces)
+      and (not rules.is_joined or text_is_joined(pieces))
       and pieces_match(rules, context, layout.children, nodes, pieces)
   }
 }

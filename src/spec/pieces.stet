@@ -15,6 +15,15 @@ pub spec fn runs_match(rule: Whitespace, nodes: [Node], pieces: [Value]) -> Bool
   }
 }
 
+// Whether no piece of text is empty, or beside another.
+pub spec fn text_is_joined(pieces: [Value]) -> Bool {
+  every at, piece in pieces {
+    if piece is :text(text) {
+      not text.is_empty() and (at == 0 or pieces[at - 1] is not :text(_))
+    }
+  }
+}
+
 // Returns all the text that has exactly `gap` children before it.
 pub spec fn run_in_nodes(nodes: [Node], gap: Int) -> [u8] {
   claim if gap > count_children(nodes) { result.is_empty() }
