@@ -94,3 +94,13 @@ test "a tuple's values aren't written over each other, or read from one field" {
   expect binding.write_from((1, 2)) fails refused
   expect binding.read_as<(Int, Int)>(tree("<r>2</r>")) fails refused
 }
+
+type Numbered = text(Text) | u(Int)
+
+test "a variant is only read from a piece that its case can hold" {
+  expect refusal<Numbered>("<v i:nil='true'/>") == "v: expected text or an element"
+  expect mixed().read_as<Holder<List<Numbered>>>(tree("<r>a<u>1</u></r>")) fails Error {
+    path: "v[1].u",
+    problem: :expected(:int),
+  }
+}
