@@ -4,6 +4,9 @@
 - **How is an explicit null written?** The spec doesn't say. It's taken to be XML Schema's `xsi:nil="true"`.
 - **Does the order of an element's children matter outside mixed content?** It's taken not to. Each list keeps its own order, and children are written in the description's order. Content whose order matters across fields has to be described as mixed.
 - **May a document override the description's whitespace rule?** It's taken that it can't, so `xml:space` is an attribute like any other.
+- **Does "changing prefixes never changes the record" cover a prefix inside text?** It's taken not to. So an `xsi:type` that's described with the default scalar, `:text`, keeps the document's prefix. The alternative is to refuse a description whose `xsi:type` isn't a `:name`.
+- **How deep must a tree be able to nest?** The limit is 1,000, which is more than the stack holds in Wasm, and lets a hostile tree slow reading down (see README.md). A limit of 256 would fit, and cut that time to a quarter, but refuse trees that are read today.
+- **May the namespace of a `:name` value be limited?** It is, to 1,000 bytes unless the description says otherwise. The alternative is for names to share their namespaces, which would change the type `Name`.
 
 ## Rules that must always hold
 1. What I declared as a list is a list, even with one item or none, and what I declared as single is never a list.
@@ -26,7 +29,7 @@
 - `unknown: :skip` never skips text, or an element inside text or mixed content. Those are still refused.
 - A prefix in a value is only resolved if the field is a `:name`. In a `:text` field it's just text.
 - `xmlns:p=""` undoes an outer declaration of `p`.
-- Records nest at most 1,000 deep, for reading and for writing, so that a hostile tree can't overflow the stack.
+- Records nest at most 1,000 deep, for reading and for writing, so that a hostile tree can't overflow a native stack.
 
 ### Writing
 - A record is refused if it has a key that isn't described, or lacks a declared list, even an empty one.

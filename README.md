@@ -93,9 +93,12 @@ Anything that doesn't fit fails with an `Error`, which has a `problem` and a `pa
 `lines[2].price`. That includes attributes and children that the description doesn't mention, unless
 you read with `unknown: :skip`. [NOTES.md](NOTES.md) has the finer rules.
 
-Time grows in line with the tree's size. [bench/main.stet](bench/main.stet) read two million
-elements in 0.6 s and wrote them in 0.4 s. Its worst case, under 998 levels that each declare a
-prefix, took 7 s to read.
+For a given description, time and memory grow in line with the tree's size.
+[bench/main.stet](bench/main.stet) read two million elements in 0.6 s and wrote them in 0.4 s.
+
+If you read trees from strangers, have your parser limit their depth. Finding a prefix takes a step
+for each ancestor that declares any, so 100,000 attributes under 998 such levels took 3 s to read.
+And in Wasm, the stack can run out some way past 500 levels, which is a panic.
 
 ## What's proved, and what's tested
 
@@ -111,8 +114,8 @@ to keep the names, keys and settings that you described. So these hold both ways
 - **Counts.** Each kind of child occurs as often as its `occurs` allows, in mixed content too.
   Each required attribute is there, unless its element is null.
 - **Empty, absent and null.** A child has a value just when its element is there, and that value is
-  null just when the element has a true `xsi:nil`. A bound element's `xsi:nil` is refused if it
-  isn't a bool, or if another contradicts it.
+  null just when the element has a true `xsi:nil`. Unless its element is skipped, an `xsi:nil` is
+  refused if it isn't a bool, or if another contradicts it.
 - **Mixed content.** The children keep their order. The text before, between and after them keeps
   its place, and is exactly what the whitespace rule leaves of the tree's. No rule changes anything
   but whitespace, or closes the gap between two children. Reading gives each run of text as one
@@ -132,5 +135,6 @@ and documents, both sound and damaged:
   value. The characters of a tree's prefixes, and of the names that you skip, are left to your
   parser.
 
-Converting to and from your own types, in `read_as` and `write_from`, is only tested, mostly by
-example. The nesting limit and the lookups of shapes are checked at run time.
+Converting to and from your own types, in `read_as` and `write_from`, is only tested, by example and
+on generated values. The limits on nesting and on a namespace's size, and the lookups of shapes, are
+checked at run time.
