@@ -165,6 +165,7 @@ pub fn Plan.new(description: Description) -> Plan fails InvalidDescription {
     fail InvalidDescription { flaw: :invalid_namespaces }
   }
 
+  // The scope's declarations are the description's namespaces, one for one.
   prove every at, each in namespaces {
     declarations[at].name == declaring(each.prefix.bytes) and declarations[at].value == each.uri
   }
