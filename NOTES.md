@@ -1,12 +1,8 @@
 # Notes
 
 ## Open questions about the spec
-- **How is an explicit null written?** The spec doesn't say. It's taken to be XML Schema's `xsi:nil="true"`.
-- **Does the order of an element's children matter outside mixed content?** It's taken not to. Each list keeps its own order, and children are written in the description's order. Content whose order matters across fields has to be described as mixed.
-- **May a document override the description's whitespace rule?** It's taken that it can't, so `xml:space` is an attribute like any other.
 - **Does "changing prefixes never changes the record" cover a prefix inside text?** It's taken not to. So an `xsi:type` that's described with the default scalar, `:text`, keeps the document's prefix. The alternative is to refuse a description whose `xsi:type` isn't a `:name`.
 - **How deep must a tree be able to nest?** The limit is 1,000, which is more than the stack holds in Wasm, and lets a hostile tree slow reading down (see README.md). A limit of 256 would fit, and cut that time to a quarter, but refuse trees that are read today.
-- **May the namespace of a `:name` value be limited?** It is, to 1,000 bytes unless the description says otherwise. The alternative is for names to share their namespaces, which would change the type `Name`.
 
 ## Rules that must always hold
 1. What I declared as a list is a list, even with one item or none, and what I declared as single is never a list.
@@ -19,12 +15,17 @@
 
 ## Other rules
 
+### Limits
+- A `:name` value is refused if its namespace has more bytes than `max_namespace_size`, for reading and for writing. Each `Name` holds its own copy of its namespace.
+
 ### Reading
 - An empty element or attribute is refused as an int, a bool or a name. It isn't taken as absent.
 - An int is decimal and fits in 64 bits. A bool is `true`, `false`, `1` or `0`. Whitespace around an int, a bool or a name is ignored.
 - Whitespace is the space, tab, carriage return and line feed. A no-break space is ordinary text.
+- `xml:space` doesn't override the description's whitespace rule. It's an attribute like any other.
+- An `:elements` body keeps each list's own order, and no order across fields. Content whose order matters across fields has to be described as mixed.
 - In mixed content, only the ends of the whole element are trimmed, so a space beside a child stays.
-- A null keeps its attributes, and none of them is required. It may hold whitespace and nothing else. The root can't be null.
+- An explicit null is `xsi:nil="true"`. It keeps its attributes, and none of them is required. It may hold whitespace and nothing else. The root can't be null.
 - `xsi:schemaLocation` and `xsi:noNamespaceSchemaLocation` are ignored unless they're described. `xsi:type` is an ordinary attribute.
 - `unknown: :skip` never skips text, or an element inside text or mixed content. Those are still refused.
 - A prefix in a value is only resolved if the field is a `:name`. In a `:text` field it's just text.
@@ -33,6 +34,7 @@
 
 ### Writing
 - A record is refused if it has a key that isn't described, or lacks a declared list, even an empty one.
+- The children of an `:elements` body are written in the description's order.
 - Text is refused if its field's whitespace rule would change it.
 - Every namespace is declared on the root, with the description's prefix. One that has none gets `xsi`, or `ns1`, `ns2` and so on.
 - The default namespace is given up for a prefix if the record has a `:name` value that's in no namespace.
