@@ -9,6 +9,7 @@ import ./spacing { is_space, settled }
 
 const xsi = "http://www.w3.org/2001/XMLSchema-instance"
 pub const xsi_nil = Name { namespace: xsi, local: "nil" }
+const xsi_type = Name { namespace: xsi, local: "type" }
 const xsi_location = Name { namespace: xsi, local: "schemaLocation" }
 const xsi_bare_location = Name { namespace: xsi, local: "noNamespaceSchemaLocation" }
 
@@ -81,6 +82,21 @@ pub spec fn attribute_matches(
   named = attributes_named(context, attributes, slot.name)
   value = field else return named.is_empty()
   named.size == 1 and spells_value(context, slot.scalar, named[0].value.bytes, value)
+}
+
+// An xsi:type in a record is the name that its element's resolves to, whatever the prefixes are.
+// `tree_matches` asks `attribute_matches` of each attribute, so this holds at every depth.
+pub proof fn xsi_type_is_resolved(
+  context: Context,
+  slot: AttributeSlot,
+  attributes: [Attribute],
+  value: Value,
+) {
+  require slot.name == xsi_type, attribute_matches(context, slot, attributes, value)
+  claim value is :name(name)
+    and every attribute in attributes_named(context, attributes, xsi_type) {
+      context.spells_element(trimmed(attribute.value.bytes), name)
+    }
 }
 
 pub spec fn attributes_named(context: Context, attributes: [Attribute], name: Name) -> [Attribute] {
