@@ -1,12 +1,11 @@
 # Notes
 
 ## Open questions about the spec
-- **Does "changing prefixes never changes the record" cover a prefix inside text?** It's taken not to. So an `xsi:type` that's described with the default scalar, `:text`, keeps the document's prefix. The alternative is to refuse a description whose `xsi:type` isn't a `:name`.
 - **How deep must a tree be able to nest?** The limit is 1,000, which is more than the stack holds in Wasm, and lets a hostile tree slow reading down (see README.md). A limit of 256 would fit, and cut that time to a quarter, but refuse trees that are read today.
 
 ## Rules that must always hold
 1. What I declared as a list is a list, even with one item or none, and what I declared as single is never a list.
-2. Changing a document's namespace prefixes never changes the record that I get.
+2. Changing a document's namespace prefixes never changes the record that I get, including its `xsi:type`. A prefix inside any other text is just text.
 3. An empty element, an absent one and a null one never turn into each other.
 4. Text that's mixed with children keeps its order.
 5. An element that occurs too often or too seldom is refused, whether I read or write.
@@ -26,7 +25,7 @@
 - An `:elements` body keeps each list's own order, and no order across fields. Content whose order matters across fields has to be described as mixed.
 - In mixed content, only the ends of the whole element are trimmed, so a space beside a child stays.
 - An explicit null is `xsi:nil="true"`. It keeps its attributes, and none of them is required. It may hold whitespace and nothing else. The root can't be null.
-- `xsi:schemaLocation` and `xsi:noNamespaceSchemaLocation` are ignored unless they're described. `xsi:type` is an ordinary attribute.
+- `xsi:schemaLocation` and `xsi:noNamespaceSchemaLocation` are ignored unless they're described. An `xsi:type` that isn't described is an unknown attribute like any other.
 - `unknown: :skip` never skips text, or an element inside text or mixed content. Those are still refused.
 - A prefix in a value is only resolved if the field is a `:name`. In a `:text` field it's just text.
 - `xmlns:p=""` undoes an outer declaration of `p`.

@@ -62,6 +62,7 @@ processing instructions. Escaping what's written is your serializer's job.
 A `Shape` says how one kind of element becomes a record. Shapes name each other by id, so they can
 be recursive. Names use the prefixes in the description's own `namespaces`, and a document may use
 any others. `Binding.new` fails with `InvalidDescription` if the description is ambiguous or broken.
+That includes any shape whose attribute `xsi:type`, under whatever prefix, isn't a `:name`.
 
 | Setting | Choices, with the default first |
 |-|-|
@@ -120,7 +121,8 @@ to keep the names, keys and settings that you described. So these hold both ways
   its place, and is exactly what the whitespace rule leaves of the tree's. No rule changes anything
   but whitespace, or closes the gap between two children. Reading gives each run of text as one
   piece, and no empty ones.
-- **Values.** Each text, int, bool and name is the one that the tree spells.
+- **Values.** Each text, int, bool and name is the one that the tree spells. An `xsi:type`
+  attribute in a record is always the resolved name, so it never holds a prefix.
 - **Nothing is dropped.** Every field of the record is accounted for in the tree. So is all of the
   tree in the record, apart from what you skip, declarations, a false `xsi:nil`, a schema's location
   that isn't described, and whitespace that isn't data.

@@ -6,7 +6,7 @@ import ./description {
 import ./errors { Error }
 import ./prefixes { can_be_declared }
 import ./scalar { Scalar }
-import ./scope { Scope, declaration, declared_prefix, nil_name, xml_namespace }
+import ./scope { Scope, declaration, declared_prefix, nil_name, type_name, xml_namespace }
 import ./spec/names { can_name_attribute, declaring, is_name_part }
 import ./spec/planning { has_id, layout_follows, plan_follows, plan_follows_in }
 import ./tree { Name, is_local_name }
@@ -48,6 +48,7 @@ pub type AttributeSlot {
   pub readonly is_optional: Bool,
 }
   claim can_name_attribute(@name) and @name != nil_name
+  claim if @name == type_name { @scalar is :name }
 
 pub type ChildSlot {
   pub readonly name: Name,
@@ -135,6 +136,7 @@ pub type Flaw =
   | duplicate_key(Text)
   | impossible_count(Text)
   | text_with_children
+  | xsi_type_not_a_name
 
 InvalidDescription is Shown {
   fn text(self) -> Text {
@@ -147,6 +149,7 @@ InvalidDescription is Shown {
       :duplicate_key(key) => "the key \"{key}\" is already in use"
       :impossible_count(key) => "\"{key}\" has a minimum that's above its maximum"
       :text_with_children => "a text body can't have children, so it should be mixed"
+      :xsi_type_not_a_name => "xsi:type has to be a :name"
     }
 
     if @shape.is_empty() { reason } else { "shape {@shape}: {reason}" }
@@ -243,6 +246,9 @@ fn Planner.attribute_slot(self, field: AttributeField) -> AttributeSlot fails Fl
   name = @scope.attribute_name(field.name).to_name() catch _ { fail :invalid_name(field.name) }
   is_reserved = field.name == "xmlns" or name == nil_name
   if is_reserved or not is_local_name(name.local) { fail :invalid_name(field.name) }
+
+  // Any other scalar would leave the value's prefix unresolved.
+  if name == type_name and field.scalar is not :name { fail :xsi_type_not_a_name }
 
   key = field.key else name.local
   AttributeSlot { name, key, scalar: field.scalar, is_optional: field.is_optional }

@@ -11,6 +11,9 @@ pub const xsi_namespace = "http://www.w3.org/2001/XMLSchema-instance"
 // The attribute that marks an element as null.
 pub const nil_name = Name { namespace: xsi_namespace, local: "nil" }
 
+// The attribute whose value is the name of an element's type.
+pub const type_name = Name { namespace: xsi_namespace, local: "type" }
+
 // A resolved name that borrows from the tree, so that a namespace isn't copied for each element.
 pub data NameView { namespace: Str, local: Str }
 
