@@ -1,7 +1,11 @@
 // However deep a tree or a record is, each call gives an answer or an Error.
 
-import treebind { Bindable, Binding, ChildField, Element, Error, Record, Shape, Value }
-import ./helpers { bind }
+import random { Rng }
+import treebind {
+  Attribute, Bindable, Binding, ChildField, Element, Error, Name, Nullable, Record, Shape, Value,
+}
+import ./helpers { bind, tree, xsi }
+import ./samples { pick }
 
 const too_deep = Error { problem: :too_deep }
 
@@ -64,4 +68,84 @@ test "a piece of mixed content isn't a level of its own" {
   for _ in 1..256 { prose = Prose { pieces: [:text("a"), :em(prose)] } }
   expect binding.read_as<Prose>(binding.write_from(prose)) == prose
   expect binding.write_from(Prose { pieces: [:text("a"), :em(prose)] }) fails too_deep
+}
+
+data Block { many: List<Block> = [], only: Nullable<Box<Block>>? = none, flow: Flow? = none }
+data Flow { pieces: List<Piece> }
+type Piece = kind(Name) | block(Nullable<Block>)
+
+fn blocks() -> Binding {
+  bind([
+    Shape {
+      id: "Block",
+      children: [
+        ChildField { name: "many", content: :record("Block"), occurs: :list },
+        ChildField {
+          name: "only",
+          content: :record("Block"),
+          occurs: :optional,
+          is_nullable: true,
+        },
+        ChildField { name: "flow", content: :record("Flow"), occurs: :optional },
+      ],
+    },
+    Shape {
+      id: "Flow",
+      children: [
+        ChildField { name: "kind", content: :scalar(:name), occurs: :list },
+        ChildField { name: "block", content: :record("Block"), occurs: :list, is_nullable: true },
+      ],
+      body: :mixed("pieces", :preserve),
+    },
+  ])
+}
+
+// Each parent declares a prefix, so finding the root's takes a step for every level.
+fn parent_of(take child: Element, name: Str) -> Element {
+  Element {
+    name: "r",
+    attributes: [Attribute { name: "xmlns:p", value: "urn:p" }],
+    children: [:element(Element { ..child, name })],
+  }
+}
+
+// The innermost record holds a name and a null, neither of which is a level.
+fn any_blocks(edit rng: Rng, depth: Int) -> Forms<Block> {
+  var root = tree("<r><flow><kind>k</kind><block xmlns:i='{xsi}' i:nil='true'/></flow></r>")
+  var record = blocks().read(root), typed = blocks().read_as<Block>(root), levels = 2
+  favorite = rng.below(3)
+  while levels < depth {
+    match if rng.below(2) == 0 { favorite } else { rng.below(3) } {
+      0 if levels + 2 <= depth => {
+        root = parent_of(parent_of(root, "block"), "flow")
+        record = one("flow", :record(one("pieces", :list([:element("block", :record(record))]))))
+        typed = Block { flow: Flow { pieces: [:block(:value(typed))] } }
+        levels += 2
+      }
+      1 => {
+        root = parent_of(root, "only")
+        record = one("only", :record(record))
+        typed = Block { only: :value(Box.of(typed)) }
+        levels += 1
+      }
+      else => {
+        root = parent_of(root, "many")
+        record = one("many", :list([:record(record)]))
+        typed = Block { many: [typed] }
+        levels += 1
+      }
+    }
+
+    if not record.has("many") { record["many"] = :list([]) }
+  }
+
+  Forms { root, record, typed }
+}
+
+test "the limit is the same through any mix of lists, single children and mixed content" (
+  seed: u64,
+) {
+  var rng = random.new(seed)
+  depth = pick(edit rng, [256, 257, 2 + rng.below(1200)])
+  expect_limit(blocks(), any_blocks(edit rng, depth), depth)
 }
