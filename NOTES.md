@@ -1,7 +1,7 @@
 # Notes
 
 ## Open questions about the spec
-- **How deep must a tree be able to nest?** The limit is 1,000, which is more than the stack holds in Wasm, and lets a hostile tree slow reading down (see README.md). A limit of 256 would fit, and cut that time to a quarter, but refuse trees that are read today.
+None.
 
 ## Rules that must always hold
 1. What I declared as a list is a list, even with one item or none, and what I declared as single is never a list.
@@ -11,10 +11,12 @@
 5. An element that occurs too often or too seldom is refused, whether I read or write.
 6. A tree that was written from my record reads back as that record, except that neighboring pieces of mixed text are joined, and empty ones go.
 7. Nothing in my tree or my record is dropped unless I asked for that. Prefixes, a schema's location and the whitespace between the children of an `:elements` body aren't data.
+8. However deep my tree or record is, I get an answer or an `Error`, the same one on every target, and never a panic.
 
 ## Other rules
 
 ### Limits
+- Records nest at most 256 deep, for reading and for writing, with the root's as the first. A scalar, a null, a list, a piece of mixed content and a skipped element aren't levels.
 - A `:name` value is refused if its namespace has more bytes than `max_namespace_size`, for reading and for writing. Each `Name` holds its own copy of its namespace.
 
 ### Reading
@@ -29,7 +31,6 @@
 - `unknown: :skip` never skips text, or an element inside text or mixed content. Those are still refused.
 - A prefix in a value is only resolved if the field is a `:name`. In a `:text` field it's just text.
 - `xmlns:p=""` undoes an outer declaration of `p`.
-- Records nest at most 1,000 deep, for reading and for writing, so that a hostile tree can't overflow a native stack.
 
 ### Writing
 - A record is refused if it has a key that isn't described, or lacks a declared list, even an empty one.

@@ -95,11 +95,12 @@ Anything that doesn't fit fails with an `Error`, which has a `problem` and a `pa
 you read with `unknown: :skip`. [NOTES.md](NOTES.md) has the finer rules.
 
 For a given description, time and memory grow in line with the tree's size.
-[bench/main.stet](bench/main.stet) read two million elements in 0.6 s and wrote them in 0.4 s.
+[bench/main.stet](bench/main.stet) read two million elements in 0.3 s and wrote them in 0.2 s.
 
-If you read trees from strangers, have your parser limit their depth. Finding a prefix takes a step
-for each ancestor that declares any, so 100,000 attributes under 998 such levels took 3 s to read.
-And in Wasm, the stack can run out some way past 500 levels, which is a panic.
+Records nest at most 256 deep, counting the root's. Anything deeper fails with `:too_deep`, whether
+you read or write, and on every target. Finding a prefix takes a step for each ancestor that
+declares any, so under 254 such levels the same two million elements took 2.1 s to read. 100,000
+prefixed attributes under 255 took 0.2 s, or 0.5 s if each level declared eight prefixes.
 
 ## What's proved, and what's tested
 
@@ -139,4 +140,5 @@ and documents, both sound and damaged:
 
 Converting to and from your own types, in `read_as` and `write_from`, is only tested, by example and
 on generated values. The limits on nesting and on a namespace's size, and the lookups of shapes, are
-checked at run time.
+checked at run time. That 256 levels fit on the stack is only tested, and
+[test/wasm.sh](test/wasm.sh) runs the tests again as Wasm, whose stack is the smallest.

@@ -66,7 +66,7 @@ fn many_namespaces(count: Int) -> Element {
 fn deep_declarations(count: Int) -> Element {
   var root = long_list(count)
   root.attributes.clear()
-  for level in 0..998 {
+  for level in 0..254 {
     root.attributes.push(Attribute { name: "xmlns:p{level}", value: "urn:unused" })
     root = Element { name: "item", children: [:element(root)] }
   }

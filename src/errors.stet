@@ -3,7 +3,8 @@
 import ./tree { Name }
 
 // Each level of records takes some of the stack, which a hostile tree could otherwise overflow.
-pub const max_nesting = 1000
+// Wasm has the least, and holds about 700 levels of the simplest shape.
+pub const max_nesting = 256
 
 pub type Problem =
   | malformed_name(Text)

@@ -151,11 +151,11 @@ test "only a wrapper that holds an optional may be absent" {
 
 data Folder { r: List<Folder> }
 
-test "a type that holds itself nests 1,000 deep, and no deeper" {
+test "a type that holds itself nests 256 deep, and no deeper" {
   inner = ChildField { name: "r", content: :record("R"), occurs: :list }
   binding = bind([Shape { id: "R", children: [inner] }])
   var folder = Folder { r: [] }
-  for _ in 1..1000 { folder = Folder { r: [folder] } }
+  for _ in 1..256 { folder = Folder { r: [folder] } }
   expect binding.read_as<Folder>(binding.write_from(folder)) == folder
   expect binding.write_from(Folder { r: [folder] }) fails Error { problem: :too_deep, .. }
 }
