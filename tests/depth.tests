@@ -149,3 +149,12 @@ test "the limit is the same through any mix of lists, single children and mixed 
   depth = pick(edit rng, [256, 257, 2 + rng.below(1200)])
   expect_limit(blocks(), any_blocks(edit rng, depth), depth)
 }
+
+data Holder<T> { r: T }
+type Lists = distinct List<Lists>
+
+test "a list that holds itself is refused before the stack runs out" {
+  var lists = Lists([])
+  for _ in 1..100_000 { lists = Lists([lists]) }
+  expect folders().write_from(Holder { r: lists }) fails too_deep
+}
