@@ -158,3 +158,32 @@ test "a list that holds itself is refused before the stack runs out" {
   for _ in 1..100_000 { lists = Lists([lists]) }
   expect folders().write_from(Holder { r: lists }) fails too_deep
 }
+
+type Boxes = distinct Box<Nullable<Boxes>?>
+type Cases = r(Cases) | end
+data Shared { r: List<Frozen<Shared>> }
+
+fn expect_refused<T: Bindable>(depth: Int, take innermost: T, wrap: fn(take T) -> T) {
+  var value = take innermost
+  for _ in 1..depth { value = wrap(value) }
+  expect folders().write_from(Holder { r: value }) fails too_deep
+}
+
+test "a deep value is refused before the stack runs out, however its type holds itself" {
+  depth = each(100_000, 700, 257)
+  expect_refused(depth, Folder { r: [] }, inner => Folder { r: [inner] })
+  expect_refused(depth, Shared { r: [] }, inner => Shared { r: [Frozen.of(inner)] })
+  expect_refused(depth, Block {}, inner => Block { only: :value(Box.of(inner)) })
+  expect_refused(depth, Prose { pieces: [] }, inner => Prose { pieces: [:em(inner)] })
+  expect_refused(depth, Cases.end, inner => :r(inner))
+  expect_refused(depth, Value.list([]), inner => :list([:record(one("r", inner))]))
+  expect_refused(depth, Lists([]), inner => Lists([inner]))
+  expect_refused(depth, Boxes(Box.of(none)), inner => Boxes(Box.of(:value(inner))))
+}
+
+test "a type that only wraps itself isn't read until the stack runs out" {
+  expect folders().read_as<Holder<Boxes>>(Element { name: "r" }) fails Error {
+    path: "r",
+    problem: :too_deep,
+  }
+}
