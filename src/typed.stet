@@ -15,6 +15,10 @@ pub trait Bindable: Owned reads, builds {
   // Only an optional has a value for an absent field. A field's default isn't used, since an absent
   // element would then look like one that was there.
   when_absent() -> Self? { none }
+
+  // Fails for a type that unwraps only to itself, as `type T = distinct Box<T?>` does. Converting
+  // one never reaches a record, a variant or a list, which are what count the depth.
+  internal check_unwraps() fails TooDeep {}
 }
 
 // The type of a nullable child. Make it optional too if the child may be absent.
@@ -65,6 +69,7 @@ pub Optional<T: Bindable> is Bindable {
   }
 
   fn when_absent() -> T?? { some(none) }
+  fn check_unwraps() { T.check_unwraps() }
 }
 
 pub Nullable<T: Bindable> is Bindable {
@@ -83,6 +88,8 @@ pub Nullable<T: Bindable> is Bindable {
       }
     }
   }
+
+  fn check_unwraps() { T.check_unwraps() }
 }
 
 pub List<T: Bindable> is Bindable {
@@ -92,6 +99,8 @@ pub List<T: Bindable> is Bindable {
   }
 
   fn to_value(self) -> Value? {
+    max_depth max_nesting  // What can be written has at most one list for each level.
+
     :list(List.filled_by(@size, at => {
       present_value(self[at]) catch Error(e) { fail e.inside("[{at}]") }
     }))
@@ -183,12 +192,14 @@ const no_fields: Value = :record(Record())
 // This covers a type with a `where`, a distinct type, a Box and a Frozen.
 every wrapper of Bindable is Bindable {
   fn from_value(value: Value) -> Self {
+    Self.check_unwraps() catch TooDeep(_) { fail Error { problem: :too_deep } }
     Self { for part<F> => F.from_value(value) } catch Unmet(unmet) {
       fail Error { problem: :breaks_rule(Self.facts.rules[unmet.rule].source) }
     }
   }
 
   fn to_value(self) -> Value? {
+    Self.check_unwraps()
     var value: Value? = none
     for part in Self { value = self[part].to_value() }
     value
@@ -197,6 +208,12 @@ every wrapper of Bindable is Bindable {
   // A wrapped none is written as absent, so it has to be read back from that.
   fn when_absent() -> Self? {
     Self { for part<F> => try F.when_absent() } catch Unmet(_) { return none }
+  }
+
+  fn check_unwraps() {
+    max_depth max_nesting
+
+    for part<F> in Self { F.check_unwraps() }
   }
 }
 
