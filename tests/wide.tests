@@ -1,6 +1,6 @@
 // A type with many fields nests as deep as a narrow one. That's only in doubt in Wasm.
 
-import treebind { Bindable, ChildField, Element, Shape }
+import treebind { Bindable, ChildField, Element, Nullable, Shape }
 import ./helpers { bind }
 
 fn expect_nests<T: Bindable>(shape: Shape) {
@@ -16,6 +16,17 @@ type Listed = distinct Wide<List<Listed>>
 
 test "a wide type nests 256 deep through a list" {
   expect_nests<Listed>(Shape { id: "R", children: [inner] })
+}
+
+type Single = distinct Wide<Nullable<Box<Single>>?>
+type Piece = text(Text) | r(Nullable<Wide<List<Piece>>>)
+
+test "a wide type nests 256 deep through a single child" {
+  expect_nests<Single>(Shape { id: "R", children: [ChildField { ..inner, occurs: :optional }] })
+}
+
+test "a wide type nests 256 deep through mixed content" {
+  expect_nests<Wide<List<Piece>>>(Shape { id: "R", children: [inner], body: :mixed("r", :trim) })
 }
 
 data Wide<T> {
