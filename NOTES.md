@@ -1,7 +1,7 @@
 # Notes
 
 ## Open questions about the spec
-None.
+- **Must rule 8 hold in Wasm and JavaScript for every possible type of yours?** It's taken to cover types of ordinary bulk. The stack that one level takes depends on your type, so `read_as` and `write_from` can still run out within 256 levels for an extreme one (README.md gives the sizes). Ruling that out would need a conversion with no recursion, which would change the trait `Bindable`.
 
 ## Rules that must always hold
 1. What I declared as a list is a list, even with one item or none, and what I declared as single is never a list.

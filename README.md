@@ -102,6 +102,12 @@ you read or write, and on every target. Finding a prefix takes a step for each a
 declares any, so under 254 such levels the same two million elements took 2.1 s to read. 100,000
 prefixed attributes under 255 took 0.2 s, or 0.5 s if each level declared eight prefixes.
 
+In Wasm or JavaScript, an extreme type of your own can still use up the stack within 256 levels,
+which is a panic. As a nullable child of mixed content, the costliest kind, a record of 100 fields
+fit, but one of 200 didn't in Wasm, nor one of 400 in JavaScript. In Wasm, three layers such as
+`Box`, `Nullable` and `?` around each such child fit, and six didn't. `read` and `write` aren't
+affected.
+
 ## What's proved, and what's tested
 
 One relation, [`tree_matches`](src/spec/matching.stet), says when a tree and a `Record` stand for

@@ -1,6 +1,6 @@
 // Converts between plain values and a user's own record types, whose fields are named by the keys.
 
-import type_parts { Optional, Unmet }
+import type_parts { Each, Optional, Unmet }
 import ./errors { Error, max_nesting }
 import ./tree { Name }
 import ./value { Record, Value }
@@ -122,7 +122,14 @@ every record of Bindable is Bindable {
       if not is_known { fail Error { path: key, problem: :unknown_field } }
     }
 
-    Self { for part<F> => field_from<F>(record, part.name) } catch Unmet(unmet) {
+    // The fields wait on the heap, or a wide type's would fill the stack as deeper ones are read.
+    var fields = Box.of(Each<Self, Optional> { for _ => none })
+    for part<F> in Self { fields.value[part] = some(field_from<F>(record, part.name)) }
+    from_fields(edit fields.value)
+  }
+
+  fn from_fields(edit fields: Each<Self, Optional>) -> Self fails Error {
+    Self { for part => fields[part].take() else panic("every field was read") } catch Unmet(unmet) {
       fail Error { problem: :breaks_rule(Self.facts.rules[unmet.rule].source) }
     }
   }
