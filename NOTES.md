@@ -9,7 +9,7 @@
 3. An empty element, an absent one and a null one never turn into each other.
 4. Text that's mixed with children keeps its order.
 5. An element that occurs too often or too seldom is refused, whether I read or write.
-6. A tree that was written from my record reads back as that record, except that neighboring pieces of mixed text are joined, and empty ones go.
+6. A tree that was written from my record is never refused by the same description. It reads back as that record, except that neighboring pieces of mixed text are joined, and empty ones go.
 7. Nothing in my tree or my record is dropped unless I asked for that. Prefixes, a schema's location and the whitespace between the children of an `:elements` body aren't data.
 8. However deep my tree or record is, I get an answer or an `Error`, the same one on every target, and never a panic.
 

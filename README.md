@@ -140,6 +140,8 @@ and documents, both sound and damaged:
 - That a valid description, tree or record is accepted, and which error an invalid one gets.
 - That changing prefixes gives an equal record, and that what's written reads back equal. The
   relation only looks at resolved names, but no claim compares two calls.
+- That reading and writing have the same limits on nesting and on a namespace's size, so that a tree
+  that was written is never refused.
 - That a name that XML doesn't allow is refused in a description, or as the local part of a `:name`
   value. The characters of a tree's prefixes, and of the names that you skip, are left to your
   parser.

@@ -1,7 +1,9 @@
-// A small tree never makes a huge record.
+// A small tree never makes a huge record, and what reading would refuse for that isn't written.
 
 import random
-import treebind { Binding, ChildField, Description, Element, Error, Shape, Value }
+import treebind {
+  AttributeField, Binding, ChildField, Description, Element, Error, Name, Record, Shape, Value,
+}
 import ./helpers { outcome, tree }
 import ./samples { any_description, any_document, pick }
 
@@ -27,6 +29,44 @@ test "reading and writing have the same limit, which the description sets" {
   refused = Error { path: "k[0]", problem: :namespace_too_long(max + 1, max) }
   expect binding.read(root) fails refused
   expect binding.write(record) fails refused
+}
+
+fn named(namespace_size: Size) -> Record {
+  var record = Record()
+  record["k"] = :name(Name { namespace: "u".repeat(namespace_size), local: "x" })
+  record
+}
+
+test "an attribute and a text body are written up to the default limit, and no further" {
+  shape = each(
+    Shape { id: "R", attributes: [AttributeField { name: "k", scalar: :name }] },
+    Shape { id: "R", body: :text("k", :name) },
+  )
+
+  binding = Binding.new(Description { root: "r", root_shape: "R", shapes: [shape] })
+  expect binding.read(binding.write(named(1000))) == named(1000)
+  expect binding.write(named(1001)) fails Error {
+    path: "k",
+    problem: :namespace_too_long(1001, 1000),
+  }
+}
+
+// The samples' values are in namespaces of 0, 5 and 41 bytes.
+test "wherever a name is, writing refuses it just when reading does" (seed: u64) {
+  var rng = random.new(seed)
+  for _ in 0..5 {
+    max = pick<Size>(edit rng, [0, 4, 5, 40, 41])
+    description = Description { ..any_description(edit rng), max_namespace_size: max }
+    binding = Binding.new(description)
+    (root, record) = any_document(edit rng, description)
+    _ = binding.read(root) catch e {
+      expect e.problem is :namespace_too_long(found, limit) and limit == max and found > max
+      expect binding.write(record) fails Error { problem: :namespace_too_long(_, _), .. }
+      continue
+    }
+
+    expect binding.read(binding.write(record)) == record
+  }
 }
 
 test "a long namespace is accepted if no value is in it" {
