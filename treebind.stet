@@ -36,6 +36,7 @@ pub type Whitespace = whitespace.Whitespace
 // Records.
 pub type Record = value.Record
 pub type Value = value.Value
+pub type KeptAttribute = value.KeptAttribute
 pub type Nullable<T> = typed.Nullable<T>
 pub trait Bindable = typed.Bindable
 
@@ -59,7 +60,7 @@ pub fn Binding.new(described: Description) -> Binding fails InvalidDescription {
 }
 
 // Reads a tree. With `unknown: :skip`, it leaves out the attributes and children that the
-// description doesn't mention, and otherwise it fails on them.
+// description neither mentions nor keeps, and otherwise it fails on them.
 pub fn Binding.read(self, root: Element, unknown: Unknown = :refuse) -> Record fails Error {
   claim if succeeds {
     tree_matches(@plan, root, result, may_skip: unknown is :skip, is_joined: true)

@@ -11,8 +11,8 @@ pub data Description {
   root_shape: Text,  // The id of its shape.
   shapes: List<Shape>,
 
-  // The most bytes in the namespace of a `:name` value. Each value has its own copy, so without a
-  // limit a small tree could fill the memory.
+  // The most bytes in the namespace of a `:name` value or a kept name. Each has its own copy, so
+  // without a limit a small tree could fill the memory.
   max_namespace_size: Size = 1000,
 }
 
@@ -26,6 +26,9 @@ pub data Shape {
   attributes: List<AttributeField> = [],
   children: List<ChildField> = [],
   body: Body = :elements,
+
+  // The key of a list that keeps the attributes which aren't described.
+  other_attributes: Text? = none,
 }
 
 pub type Body =

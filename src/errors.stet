@@ -31,6 +31,8 @@ pub type Problem =
   | no_such_case(Text)
   | child_keyed_text
   | unnamed_fields
+  | described_name(Name)
+  | reserved_attribute(Name)
 
 Problem is Shown {
   fn text(self) -> Text {
@@ -60,19 +62,22 @@ Problem is Shown {
       :no_such_case(key) => "its type needs a case for \"{key}\" that holds one value"
       :child_keyed_text => "a variant's case \"text\" is for text, so a child needs another key"
       :unnamed_fields => "a tuple has no names to use as keys, so it should be a record"
+      :described_name(name) => "{name} is in the description, so it can't be kept"
+      :reserved_attribute(name) => "the attribute {name} is reserved, so it can't be kept"
     }
   }
 }
 
 // What a value should have been.
-pub table Kind | phrase: Str {
-  text         | "text"
-  int          | "a whole number"
-  bool         | "true or false"
-  name         | "a name"
-  record       | "a record"
-  list         | "a list"
-  piece        | "text or an element"
+pub table Kind   | phrase: Str {
+  text           | "text"
+  int            | "a whole number"
+  bool           | "true or false"
+  name           | "a name"
+  record         | "a record"
+  list           | "a list"
+  piece          | "text or an element"
+  kept_attribute | "a kept attribute"
 }
 
 // The path is made of the record's keys, as in "lines[2].price", and is empty at the root.

@@ -26,9 +26,12 @@ pub type Layout {
   pub readonly attributes: List<AttributeSlot>,
   pub readonly children: List<ChildSlot>,
   pub readonly body: Body,
+  pub readonly other_attributes: Text?,
   pub readonly keys: Set<Text>,  // Every key that a record with this layout can have.
 }
-  claim every key in @keys { is_key_of(@attributes, @children, @body, key) }
+  claim every key in @keys {
+    is_key_of(@attributes, @children, @body, key) or @other_attributes == key
+  }
   // No field can overwrite another.
   claim attributes_differ(@attributes)
   claim children_differ(@children)
@@ -117,6 +120,11 @@ pub fn ChildSlot.attributes_in(self, layouts: [Layout]) -> [AttributeSlot] {
     :layout(at) => layouts[at].attributes
     :scalar(_) => []
   }
+}
+
+// Returns the key under which a child in this slot keeps its other attributes, if it does.
+pub fn ChildSlot.other_attributes_in(self, layouts: [Layout]) -> Text? {
+  if @holds is :layout(at) { layouts[at].other_attributes } else { none }
 }
 
 // Returns the part of an error's path that leads to one of this slot's children.
@@ -237,9 +245,16 @@ fn Planner.layout(self, shape: Shape) -> Layout fails Flaw {
     :text(key, _) | :mixed(key, _) => [key]
   }
 
-  keys = attributes.map(slot => slot.key) + body_keys
+  var keys = attributes.map(slot => slot.key) + body_keys
+  if shape.other_attributes is some(key) { keys.push(key) }
   if first_repeat(keys) is some(key) { fail :duplicate_key(key) }
-  Layout { attributes, children, body: shape.body, keys: Set.of(keys) }
+  Layout {
+    attributes,
+    children,
+    body: shape.body,
+    other_attributes: shape.other_attributes,
+    keys: Set.of(keys),
+  }
 }
 
 fn Planner.attribute_slot(self, field: AttributeField) -> AttributeSlot fails Flaw {

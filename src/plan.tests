@@ -96,3 +96,15 @@ test "the children of mixed content have keys of their own" {
   expect flaw_with([AttributeField { name: "id" }], children[..1], body) is none
   expect flaw_with([], children, body) == :duplicate_key("id")
 }
+
+test "the key for other attributes clashes as an attribute's does" {
+  shape = each(
+    Shape { id: "S", attributes: [AttributeField { name: "more" }] },
+    Shape { id: "S", children: [ChildField { name: "more" }] },
+    Shape { id: "S", body: :text("more", :int) },
+    Shape { id: "S", body: :mixed("more", :trim) },
+  )
+
+  expect flaw_in(describe(Shape { ..shape, other_attributes: "more" })) == :duplicate_key("more")
+  expect flaw_in(describe(Shape { ..shape, other_attributes: "other" })) is none
+}

@@ -2,6 +2,7 @@
 
 import ./description { allows, is_as_declared }
 import ./errors { Error, max_nesting }
+import ./kept { read_other_attributes }
 import ./plan { AttributeSlot, ChildSlot, Layout, Plan, attributes_differ, children_differ }
 import ./scalar { read_bool }
 import ./scope { NameView, Scope, declared_prefix, nil_name, xsi_namespace }
@@ -22,7 +23,7 @@ import ./tree { Element }
 import ./value { Record, Value }
 import ./whitespace { Whitespace, is_whitespace }
 
-// What to do with an attribute or a child that the description doesn't mention. Text is never
+// What to do with an attribute or a child that's neither described nor kept. Text is never
 // skipped, and nor is an element inside text, which would leave a hole in it.
 pub type Unknown = refuse | skip
 
@@ -60,7 +61,7 @@ fn Reader.record(self, layout: Layout, element: Element, scope: Scope) -> Record
     body_matches(@rules(), scope.context, layout, element.children, result)
   }
 
-  var record = @attributes(layout.attributes, element, scope)
+  var record = @head(layout.attributes, layout.other_attributes, element, scope)
   layout.check_required_attributes(record)
 
   match layout.body {
@@ -95,13 +96,38 @@ fn Reader.record(self, layout: Layout, element: Element, scope: Scope) -> Record
   record
 }
 
-fn Reader.attributes(self, slots: [AttributeSlot], element: Element, scope: Scope) -> Record {
+// Returns the fields for all of an element's attributes. The key is for those that have no slot.
+fn Reader.head(
+  self,
+  slots: [AttributeSlot],
+  other_key: Text?,
+  element: Element,
+  scope: Scope,
+) -> Record {
+  key = other_key else return @attributes(slots, element, scope, @unknown)
+
+  var record = @attributes(slots, element, scope, :skip)
+  others = read_other_attributes(slots, element.attributes, scope, @max_namespace_size) catch e {
+    fail e.inside(key)
+  }
+
+  record[key] = :list(others)
+  record
+}
+
+fn Reader.attributes(
+  self,
+  slots: [AttributeSlot],
+  element: Element,
+  scope: Scope,
+  unknown: Unknown,
+) -> Record {
   proved require attributes_differ(slots)
   claim if succeeds {
     attributes_match(scope.context, slots, element.attributes, result)
   }
 
-  claim if succeeds and @unknown is :refuse {
+  claim if succeeds and unknown is :refuse {
     attributes_are_described(scope.context, slots, element.attributes)
   }
 
@@ -121,7 +147,7 @@ fn Reader.attributes(self, slots: [AttributeSlot], element: Element, scope: Scop
     if name.is_same(nil_name) { continue }
 
     slot = slots.first_where(slot => name.is_same(slot.name)) else {
-      if @unknown is :skip or is_schema_hint(name) { continue }
+      if unknown is :skip or is_schema_hint(name) { continue }
       fail Error { problem: :unknown_attribute(name.to_name()) }
     }
 
@@ -273,7 +299,7 @@ fn Reader.child(self, slot: ChildSlot, element: Element, scope: Scope) -> Value 
   match slot.holds {
     :layout(at) => :record(@record(@layouts[at], element, scope))
     :scalar(scalar) => {
-      _ = @attributes([], element, scope)  // A scalar has nowhere to keep any.
+      _ = @attributes([], element, scope, @unknown)  // A scalar has nowhere to keep any.
       scalar.read(only_text(element, scope), scope, @max_namespace_size)
     }
   }
@@ -287,7 +313,7 @@ fn Reader.null(self, slot: ChildSlot, element: Element, scope: Scope) -> Value {
     fail Error { problem: :null_with_content }
   }
 
-  :null(@attributes(slot.attributes_in(@layouts), element, scope))
+  :null(@head(slot.attributes_in(@layouts), slot.other_attributes_in(@layouts), element, scope))
 }
 
 fn is_null(element: Element, scope: Scope) -> Bool fails Error {

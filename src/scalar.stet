@@ -2,10 +2,10 @@
 
 import ./errors { Error }
 import ./prefixes { Prefixes }
-import ./scope { Scope, xmlns_namespace }
+import ./scope { NameView, Scope, xmlns_namespace }
 import ./spec/leaves { spells_bool, spells_value }
 import ./spec/names { Context }
-import ./tree { is_local_name }
+import ./tree { Name, is_local_name }
 import ./value { Value }
 import ./whitespace { Whitespace }
 
@@ -24,9 +24,7 @@ internal fn Scalar.read(self, text: Str, scope: Scope, max_namespace_size: Size)
     :name => {
       written = Whitespace.trim.apply(text)
       name = scope.element_name(written)
-      if not is_local_name(name.local) { fail Error { problem: :malformed_name(written) } }
-      check_size(name.namespace, max_namespace_size)
-      :name(name.to_name())
+      :name(read_name(name, written, max_namespace_size))
     }
   }
 }
@@ -52,14 +50,26 @@ internal fn Scalar.write(
     :bool => if value is :bool(flag) { "{flag}" } else { fail Error { problem: :expected(:bool) } }
     :name => {
       :name(name) = value else fail Error { problem: :expected(:name) }
-      if not is_local_name(name.local) or name.namespace == xmlns_namespace {
-        fail Error { problem: :malformed_name("{name}") }
-      }
-
-      check_size(name.namespace, max_namespace_size)
+      check_name(name, max_namespace_size)
       prefixes.element_name(name)
     }
   }
+}
+
+// Returns a copy of a name for a record to hold. It fails if the name couldn't be written back.
+internal fn read_name(name: NameView, written: Str, max_namespace_size: Size) -> Name fails Error {
+  if not is_local_name(name.local) { fail Error { problem: :malformed_name(written) } }
+  check_size(name.namespace, max_namespace_size)
+  name.to_name()
+}
+
+// Fails if a name that's about to be written wouldn't be read back.
+internal fn check_name(name: Name, max_namespace_size: Size) fails Error {
+  if not is_local_name(name.local) or name.namespace == xmlns_namespace {
+    fail Error { problem: :malformed_name("{name}") }
+  }
+
+  check_size(name.namespace, max_namespace_size)
 }
 
 fn check_size(namespace: Str, max: Size) fails Error {

@@ -3,7 +3,7 @@
 import type_parts { Each, Optional, Unmet }
 import ./errors { Error, max_nesting }
 import ./tree { Name }
-import ./value { Record, Value }
+import ./value { KeptAttribute, Record, Value }
 
 // A type that a value can be converted to and from. Any `data` record of such types is one.
 pub trait Bindable: Owned reads, builds {
@@ -59,6 +59,15 @@ pub Name is Bindable {
   }
 
   fn to_value(self) -> Value? { :name(self) }
+}
+
+pub KeptAttribute is Bindable {
+  fn from_value(value: Value) -> KeptAttribute {
+    :kept_attribute(kept) = value else fail Error { problem: :expected(:kept_attribute) }
+    kept
+  }
+
+  fn to_value(self) -> Value? { :kept_attribute(self) }
 }
 
 pub Optional<T: Bindable> is Bindable {

@@ -14,3 +14,8 @@ pub type Value =
   | list(List<Value>)
   | null(Record)  // An element that's marked as null. The record has any attributes that it had.
   | element(Text, Value)  // A child and its key. It's only found in a list of mixed content.
+  | kept_attribute(KeptAttribute)
+
+// An attribute that the description doesn't mention. Its value is a `:name` if it's xsi:type, and
+// otherwise a `:text`.
+pub data KeptAttribute { name: Name, value: Value }

@@ -2,6 +2,7 @@
 
 import ./description { Namespace, allows, is_as_declared }
 import ./errors { Error, max_nesting }
+import ./kept { write_other_attributes }
 import ./plan { AttributeSlot, ChildSlot, Layout, Plan, attributes_differ, children_differ }
 import ./prefixes { Prefixes, can_be_declared }
 import ./scope { nil_name }
@@ -96,7 +97,7 @@ fn Writer.record(edit self, name: Name, layout: Layout, record: Record) -> Eleme
   prove keys_are_described(layout, record)
   layout.check_required_attributes(record)
   spelled = @prefixes.element_name(name)
-  attributes = @attributes(layout.attributes, record)
+  attributes = @head(layout.attributes, layout.other_attributes, record)
 
   spec opened = @prefixes
   var children = List<Node>()
@@ -144,6 +145,25 @@ fn Writer.record(edit self, name: Name, layout: Layout, record: Record) -> Eleme
   }
 
   Element { name: spelled, attributes, children }
+}
+
+// Returns all of an element's attributes. The key is for those that have no slot.
+fn Writer.head(
+  edit self,
+  slots: [AttributeSlot],
+  other_key: Text?,
+  record: Record,
+) -> List<Attribute> {
+  var attributes = @attributes(slots, record)
+  key = other_key else return attributes
+
+  field = required(record, key)
+  others = write_other_attributes(slots, field, edit @prefixes, @max_namespace_size) catch e {
+    fail e.inside(key)
+  }
+
+  attributes.append(others)
+  attributes
 }
 
 fn Writer.attributes(edit self, slots: [AttributeSlot], record: Record) -> List<Attribute> {
@@ -326,10 +346,11 @@ fn Writer.null(edit self, slot: ChildSlot, record: Record) -> Element {
   if not slot.is_nullable { fail Error { problem: :not_nullable } }
 
   slots = slot.attributes_in(@layouts)
-  check_keys(record, key => slots.any(attribute => attribute.key == key))
+  other_key = slot.other_attributes_in(@layouts)
+  check_keys(record, key => other_key == key or slots.any(attribute => attribute.key == key))
   name = @prefixes.element_name(slot.name)
   nil = Attribute { name: @prefixes.attribute_name(nil_name), value: "true" }
-  Element { name, attributes: @attributes(slots, record) + [nil] }
+  Element { name, attributes: @head(slots, other_key, record) + [nil] }
 }
 
 fn check_keys(record: Record, is_known: fn(Text) -> Bool) fails Error {

@@ -2,7 +2,7 @@
 
 import scan
 import treebind {
-  Attribute, Binding, Description, Element, Namespace, Record, Shape, Unknown, Value,
+  Attribute, Binding, Description, Element, KeptAttribute, Namespace, Record, Shape, Unknown, Value,
 }
 
 pub const xsi = "http://www.w3.org/2001/XMLSchema-instance"
@@ -73,8 +73,11 @@ fn show_value(value: Value) -> Text {
     :null(attributes) => if attributes.is_empty() { "null" } else { "null{show(attributes)}" }
     :element(key, content) => "<{key}>{show_value(content)}"
     :list(items) => "[{items.map(show_value).join(", ")}]"
+    :kept_attribute(kept) => show_attribute(kept)
   }
 }
+
+fn show_attribute(kept: KeptAttribute) -> Text { "{kept.name}={show_value(kept.value)}" }
 
 // Returns the record that markup is read as, or the message that it's refused with.
 pub fn outcome(binding: Binding, markup: Str, unknown: Unknown = :refuse) -> Text {

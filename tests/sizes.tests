@@ -94,6 +94,7 @@ fn largest_scalar(value: Value) -> Int {
     :record(record) | :null(record) => record.values().map(largest_scalar).max() else 0
     :list(items) => items.map(largest_scalar).max() else 0
     :element(_, inner) => largest_scalar(inner)
+    :kept_attribute(kept) => max(largest_scalar(:name(kept.name)), largest_scalar(kept.value))
   }
 }
 
