@@ -53,7 +53,7 @@ None.
 - Reading and writing both refuse a kept name whose local part XML doesn't allow, and two kept attributes of one element that have the same resolved name.
 - Kept attributes are written after the described ones. A null's `xsi:nil` comes last.
 - Writing refuses a missing list, a kept attribute or child whose name its shape describes, `xsi:nil` among a shape's kept attributes, an attribute that would be a declaration, an `xsi:type` that isn't a name, and any other attribute that isn't text.
-- An error's path goes on into kept content, as in `extra[0].content[2].attributes[1]`. That of `:too_deep` is empty, as it is for records.
+- An error's path goes on into kept content, as in `extra[0].children[2].attributes[1]`. That of `:too_deep` is empty, as it is for records.
 
 ### Your own types
 - A type needs a field for every key that the record has. A tuple of several values is refused, since they have no names.

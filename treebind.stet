@@ -28,6 +28,7 @@ pub type Shape = description.Shape
 pub type Body = description.Body
 pub type AttributeField = description.AttributeField
 pub type ChildField = description.ChildField
+pub type OtherChildren = description.OtherChildren
 pub type Content = description.Content
 pub type Occurs = description.Occurs
 pub type Scalar = scalar.Scalar
@@ -37,6 +38,8 @@ pub type Whitespace = whitespace.Whitespace
 pub type Record = value.Record
 pub type Value = value.Value
 pub type KeptAttribute = value.KeptAttribute
+pub type KeptElement = value.KeptElement
+pub type KeptNode = value.KeptNode
 pub type Nullable<T> = typed.Nullable<T>
 pub trait Bindable = typed.Bindable
 

@@ -29,6 +29,15 @@ pub data Shape {
 
   // The key of a list that keeps the attributes which aren't described.
   other_attributes: Text? = none,
+  other_children: OtherChildren? = none,
+}
+
+// Where a shape keeps the children that aren't described.
+pub data OtherChildren {
+  key: Text,
+
+  // The key of the child that an `:elements` body writes them before. By default, they come last.
+  before: Text? = none,
 }
 
 pub type Body =

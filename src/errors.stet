@@ -2,8 +2,8 @@
 
 import ./tree { Name }
 
-// Each level of records takes some of the stack, which a hostile tree could otherwise overflow.
-// Wasm has the least, and holds about 700 levels of the simplest shape.
+// Each level of records or kept elements takes some of the stack, which a hostile tree could
+// otherwise overflow. Wasm has the least, and holds about 700 levels of the simplest shape.
 pub const max_nesting = 256
 
 pub type Problem =
@@ -78,6 +78,7 @@ pub table Kind   | phrase: Str {
   list           | "a list"
   piece          | "text or an element"
   kept_attribute | "a kept attribute"
+  kept_element   | "a kept element"
 }
 
 // The path is made of the record's keys, as in "lines[2].price", and is empty at the root.

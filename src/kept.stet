@@ -1,12 +1,12 @@
 // Reads and writes the content that a shape keeps without describing it.
 
-import ./errors { Error }
-import ./plan { AttributeSlot }
+import ./errors { Error, max_nesting }
+import ./plan { AttributeSlot, ChildSlot }
 import ./prefixes { Prefixes }
 import ./scalar { Scalar, check_name, read_name }
 import ./scope { Scope, declared_prefix, nil_name, type_name, xmlns_namespace }
-import ./tree { Attribute, Name }
-import ./value { KeptAttribute, Value }
+import ./tree { Attribute, Element, Name, Node, push_text }
+import ./value { KeptAttribute, KeptElement, KeptNode, Value }
 
 // Only an xsi:type is known to hold a name, so a prefix in any other attribute is just text.
 fn scalar_of(attribute: Name) -> Scalar {
@@ -17,6 +17,11 @@ fn scalar_of(attribute: Name) -> Scalar {
 fn check_unseen(name: Name, edit seen: Set<Name>) fails Error {
   if seen.has(name) { fail Error { problem: :duplicate_attribute(name) } }
   seen.add(name)
+}
+
+// The records around a kept element count toward its depth, so `max_depth` can't do this.
+fn check_depth(depth: Int) fails TooDeep {
+  if depth > max_nesting { fail TooDeep {} }
 }
 
 // Returns the attributes of a described element that have no slot, in the tree's order.
@@ -53,6 +58,89 @@ fn read_attribute(
   check_unseen(name, edit seen)
   value = scalar_of(name).read(attribute.value, scope, max_namespace_size)
   KeptAttribute { name, value }
+}
+
+// Returns the children of a described element that have no slot, in the tree's order.
+internal fn read_other_children(
+  slots: [ChildSlot],
+  nodes: [Node],
+  scope: Scope,
+  max_namespace_size: Size,
+) -> List<Value> fails Error | TooDeep {
+  var items = List<Value>()
+  for node in nodes {
+    :element(child) = node else continue
+    inner = scope.enter(child.attributes)
+    name = inner.element_name(child.name)
+    if slots.any(slot => name.is_same(slot.name)) { continue }
+
+    kept = read_element(child, inner, max_namespace_size) catch Error(e) {
+      fail e.inside("[{items.size}]")
+    }
+
+    items.push(:kept_element(Box.of(kept)))
+  }
+
+  items
+}
+
+// The scope is the one inside the element.
+fn read_element(element: Element, scope: Scope, max_namespace_size: Size) -> KeptElement
+    fails Error | TooDeep {
+  check_depth(scope.depth)
+  name = read_name(scope.element_name(element.name), element.name, max_namespace_size)
+  attributes = read_attributes(element.attributes, scope, max_namespace_size)
+  children = read_children(element.children, scope, max_namespace_size)
+  KeptElement { name, attributes, children }
+}
+
+fn read_attributes(
+  attributes: [Attribute],
+  scope: Scope,
+  max_namespace_size: Size,
+) -> List<KeptAttribute> fails Error {
+  var items = List<KeptAttribute>(), seen = Set<Name>()
+  for attribute in attributes {
+    if declared_prefix(attribute) is not none { continue }
+
+    kept = read_attribute(attribute, scope, edit seen, max_namespace_size) catch e {
+      fail e.inside("attributes[{items.size}]")
+    }
+
+    items.push(kept)
+  }
+
+  items
+}
+
+// Each run of text is one piece, however the parser split it, and no piece of text is empty.
+fn read_children(nodes: [Node], scope: Scope, max_namespace_size: Size) -> List<KeptNode>
+    fails Error | TooDeep {
+  var pieces = List<KeptNode>(), run = ""
+  for node in nodes {
+    match node {
+      :text(text) => run.add(text)
+      :element(child) => {
+        push_kept_text(edit pieces, replace(edit run, ""))
+        kept = read_element(
+          child,
+          scope.enter(child.attributes),
+          max_namespace_size,
+        ) catch Error(e) {
+          fail e.inside("children[{pieces.size}]")
+        }
+
+        pieces.push(:element(kept))
+      }
+    }
+  }
+
+  push_kept_text(edit pieces, run)
+  pieces
+}
+
+fn push_kept_text(edit pieces: List<KeptNode>, take text: Text) {
+  if not text.is_empty() { pieces.push(:text(text)) }
 }
 
 // Writes the list in which a described element keeps the attributes that have no slot.
@@ -112,4 +200,104 @@ fn write_attribute(
 fn would_declare(attribute: Name) -> Bool {
   attribute.namespace == xmlns_namespace
     or (attribute.namespace.is_empty() and attribute.local == "xmlns")
+}
+
+// Writes the list in which a described element keeps the children that have no slot. The depth is
+// theirs.
+internal fn write_other_children(
+  slots: [ChildSlot],
+  field: Value,
+  depth: Int,
+  edit prefixes: Prefixes,
+  max_namespace_size: Size,
+) -> List<Node> fails Error | TooDeep {
+  :list(items) = field else fail Error { problem: :expected(:list) }
+
+  var children = List<Node>()
+  for at, item in items {
+    child = write_other_child(
+      slots,
+      item,
+      depth,
+      edit prefixes,
+      max_namespace_size,
+    ) catch Error(e) {
+      fail e.inside("[{at}]")
+    }
+
+    children.push(:element(child))
+  }
+
+  children
+}
+
+fn write_other_child(
+  slots: [ChildSlot],
+  item: Value,
+  depth: Int,
+  edit prefixes: Prefixes,
+  max_namespace_size: Size,
+) -> Element fails Error | TooDeep {
+  :kept_element(kept) = item else fail Error { problem: :expected(:kept_element) }
+  if slots.any(slot => slot.name == kept.name) {
+    fail Error { problem: :described_name(kept.name) }
+  }
+
+  write_element(kept.value, depth, edit prefixes, max_namespace_size)
+}
+
+fn write_element(
+  kept: KeptElement,
+  depth: Int,
+  edit prefixes: Prefixes,
+  max_namespace_size: Size,
+) -> Element fails Error | TooDeep {
+  check_depth(depth)
+  check_name(kept.name, max_namespace_size)
+  name = prefixes.element_name(kept.name)
+  attributes = write_attributes(kept.attributes, edit prefixes, max_namespace_size)
+  children = write_children(kept.children, depth + 1, edit prefixes, max_namespace_size)
+  Element { name, attributes, children }
+}
+
+fn write_attributes(
+  items: [KeptAttribute],
+  edit prefixes: Prefixes,
+  max_namespace_size: Size,
+) -> List<Attribute> fails Error {
+  var attributes = List<Attribute>(), seen = Set<Name>()
+  for at, kept in items {
+    attribute = write_attribute(kept, edit seen, edit prefixes, max_namespace_size) catch e {
+      fail e.inside("attributes[{at}]")
+    }
+
+    attributes.push(attribute)
+  }
+
+  attributes
+}
+
+fn write_children(
+  pieces: [KeptNode],
+  depth: Int,
+  edit prefixes: Prefixes,
+  max_namespace_size: Size,
+) -> List<Node> fails Error | TooDeep {
+  var children = List<Node>(), run = ""
+  for at, piece in pieces {
+    match piece {
+      :text(text) => run.add(text)
+      :element(kept) => {
+        push_text(edit children, replace(edit run, ""))
+        child = write_element(kept, depth, edit prefixes, max_namespace_size) catch Error(e) {
+          fail e.inside("children[{at}]")
+        }
+
+        children.push(:element(child))
+      }
+    }
+  }
+
+  push_text(edit children, run)
+  children
 }

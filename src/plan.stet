@@ -1,7 +1,7 @@
 // Checks a description, and resolves its names and shape ids once for all reads and writes.
 
 import ./description {
-  AttributeField, Body, ChildField, Description, Namespace, Occurs, Shape, allows,
+  AttributeField, Body, ChildField, Description, Namespace, Occurs, OtherChildren, Shape, allows,
 }
 import ./errors { Error }
 import ./prefixes { can_be_declared }
@@ -27,10 +27,13 @@ pub type Layout {
   pub readonly children: List<ChildSlot>,
   pub readonly body: Body,
   pub readonly other_attributes: Text?,
+  pub readonly other_children: OtherSlot?,
   pub readonly keys: Set<Text>,  // Every key that a record with this layout can have.
 }
   claim every key in @keys {
-    is_key_of(@attributes, @children, @body, key) or @other_attributes == key
+    is_key_of(@attributes, @children, @body, key)
+      or @other_attributes == key
+      or @other_children?.key == key
   }
   // No field can overwrite another.
   claim attributes_differ(@attributes)
@@ -61,6 +64,9 @@ pub type ChildSlot {
   pub readonly is_nullable: Bool,
 }
   claim is_name_part(@name.local.bytes)
+
+// The place is the number of child slots that are written before the kept children.
+pub data OtherSlot { key: Text, place: Size }
 
 pub type Holds = scalar(Scalar) | layout(Size)
 
@@ -145,6 +151,7 @@ pub type Flaw =
   | impossible_count(Text)
   | text_with_children
   | xsi_type_not_a_name
+  | unknown_child(Text)
 
 InvalidDescription is Shown {
   fn text(self) -> Text {
@@ -158,6 +165,7 @@ InvalidDescription is Shown {
       :impossible_count(key) => "\"{key}\" has a minimum that's above its maximum"
       :text_with_children => "a text body can't have children, so it should be mixed"
       :xsi_type_not_a_name => "xsi:type has to be a :name"
+      :unknown_child(key) => "no child has the key \"{key}\""
     }
 
     if @shape.is_empty() { reason } else { "shape {@shape}: {reason}" }
@@ -232,16 +240,20 @@ type Planner { scope: Scope, positions: Map<Text, Size>, shapes: ProofOnly<List<
 fn Planner.layout(self, shape: Shape) -> Layout fails Flaw {
   claim if succeeds { layout_follows(@scope.context, @shapes, shape, result) }
 
-  if shape.body is :text(_, _) and not shape.children.is_empty() { fail :text_with_children }
+  has_children = not shape.children.is_empty() or shape.other_children is not none
+  if shape.body is :text(_, _) and has_children { fail :text_with_children }
 
   attributes = shape.attributes.map(field => @attribute_slot(field))
   children = shape.children.map(field => @child_slot(field))
   if first_repeat(attributes.map(slot => slot.name)) is some(name) { fail :duplicate_name(name) }
   if first_repeat(children.map(slot => slot.name)) is some(name) { fail :duplicate_name(name) }
-  if first_repeat(children.map(slot => slot.key)) is some(key) { fail :duplicate_key(key) }
+
+  var child_keys = children.map(slot => slot.key)
+  if shape.other_children is some(other) { child_keys.push(other.key) }
+  if first_repeat(child_keys) is some(key) { fail :duplicate_key(key) }
 
   body_keys: List<Text> = match shape.body {
-    :elements => children.map(slot => slot.key)
+    :elements => child_keys
     :text(key, _) | :mixed(key, _) => [key]
   }
 
@@ -253,6 +265,7 @@ fn Planner.layout(self, shape: Shape) -> Layout fails Flaw {
     children,
     body: shape.body,
     other_attributes: shape.other_attributes,
+    other_children: shape.other_children.map(other => other_slot(other, children)),
     keys: Set.of(keys),
   }
 }
@@ -280,6 +293,12 @@ fn Planner.child_slot(self, field: ChildField) -> ChildSlot fails Flaw {
   }
 
   ChildSlot { name, key, holds, occurs: field.occurs, is_nullable: field.is_nullable }
+}
+
+fn other_slot(other: OtherChildren, children: [ChildSlot]) -> OtherSlot fails Flaw {
+  before = other.before else return OtherSlot { key: other.key, place: children.size }
+  place = children.find_where(slot => slot.key == before) else fail :unknown_child(before)
+  OtherSlot { key: other.key, place }
 }
 
 fn Planner.element_name(self, written: Str) -> Name fails Flaw {

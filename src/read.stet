@@ -2,7 +2,7 @@
 
 import ./description { allows, is_as_declared }
 import ./errors { Error, max_nesting }
-import ./kept { read_other_attributes }
+import ./kept { read_other_attributes, read_other_children }
 import ./plan { AttributeSlot, ChildSlot, Layout, Plan, attributes_differ, children_differ }
 import ./scalar { read_bool }
 import ./scope { NameView, Scope, declared_prefix, nil_name, xsi_namespace }
@@ -66,7 +66,8 @@ fn Reader.record(self, layout: Layout, element: Element, scope: Scope) -> Record
 
   match layout.body {
     :elements => {
-      for at, items in take @children(layout.children, element, scope) {
+      unknown = if layout.other_children is none { @unknown } else { :skip }
+      for at, items in take @children(layout.children, element, scope, unknown) {
         invariant every slot in layout.children[..at] {
           field_matches(@rules(), scope.context, slot, element.children, record.get(slot.key))
         }
@@ -78,6 +79,16 @@ fn Reader.record(self, layout: Layout, element: Element, scope: Scope) -> Record
 
         slot = layout.children[at]
         if field_value(slot, items) is some(value) { record[slot.key] = value }
+      }
+
+      if layout.other_children is some(other) {
+        others = read_other_children(
+          layout.children, element.children, scope, @max_namespace_size,
+        ) catch Error(e) {
+          fail e.inside(other.key)
+        }
+
+        record[other.key] = :list(others)
       }
     }
     :text(key, scalar) => {
@@ -167,13 +178,19 @@ fn is_schema_hint(name: NameView) -> Bool {
 }
 
 // Returns the values of the children that fill each slot, in the tree's order.
-fn Reader.children(self, slots: [ChildSlot], element: Element, scope: Scope) -> List<List<Value>> {
+fn Reader.children(
+  self,
+  slots: [ChildSlot],
+  element: Element,
+  scope: Scope,
+  unknown: Unknown,
+) -> List<List<Value>> {
   proved require children_differ(slots)
   claim if succeeds {
     result.size == slots.size and text_is_blank(element.children)
   }
 
-  claim if succeeds and @unknown is :refuse {
+  claim if succeeds and unknown is :refuse {
     children_have_slots(scope.context, slots, element.children)
   }
 
@@ -183,7 +200,7 @@ fn Reader.children(self, slots: [ChildSlot], element: Element, scope: Scope) -> 
     }
   }
 
-  claim if succeeds and @unknown is :refuse {
+  claim if succeeds and unknown is :refuse {
     result.sum(group => group.size) == element.children.count(node => node is :element(_))
   }
 
@@ -205,7 +222,7 @@ fn Reader.children(self, slots: [ChildSlot], element: Element, scope: Scope) -> 
         inner = scope.enter(child.attributes)
         name = inner.element_name(child.name)
         at = slots.find_where(slot => name.is_same(slot.name)) else {
-          if @unknown is :skip { continue }
+          if unknown is :skip { continue }
           fail Error { problem: :unknown_element(name.to_name()) }
         }
 

@@ -7,6 +7,10 @@ pub data Element { name: Text, attributes: List<Attribute> = [], children: List<
 pub data Attribute { name: Text, value: Text }
 pub type Node = element(Element) | text(Text)
 
+internal fn push_text(edit children: List<Node>, take text: Text) {
+  if not text.is_empty() { children.push(:text(text)) }
+}
+
 // A name whose prefix has been resolved. The namespace is "" if the name isn't in one.
 pub data Name { namespace: Text = "", local: Text }
 

@@ -3,7 +3,7 @@
 import type_parts { Each, Optional, Unmet }
 import ./errors { Error, max_nesting }
 import ./tree { Name }
-import ./value { KeptAttribute, Record, Value }
+import ./value { KeptAttribute, KeptElement, Record, Value }
 
 // A type that a value can be converted to and from. Any `data` record of such types is one.
 pub trait Bindable: Owned reads, builds {
@@ -68,6 +68,15 @@ pub KeptAttribute is Bindable {
   }
 
   fn to_value(self) -> Value? { :kept_attribute(self) }
+}
+
+pub KeptElement is Bindable {
+  fn from_value(value: Value) -> KeptElement {
+    :kept_element(kept) = value else fail Error { problem: :expected(:kept_element) }
+    kept.value
+  }
+
+  fn to_value(self) -> Value? { :kept_element(Box.of(self)) }
 }
 
 pub Optional<T: Bindable> is Bindable {

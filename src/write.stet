@@ -2,7 +2,7 @@
 
 import ./description { Namespace, allows, is_as_declared }
 import ./errors { Error, max_nesting }
-import ./kept { write_other_attributes }
+import ./kept { write_other_attributes, write_other_children }
 import ./plan { AttributeSlot, ChildSlot, Layout, Plan, attributes_differ, children_differ }
 import ./prefixes { Prefixes, can_be_declared }
 import ./scope { nil_name }
@@ -18,7 +18,7 @@ import ./spec/pieces {
   without_text,
 }
 import ./spec/spacing { settled }
-import ./tree { Attribute, Element, Name, Node }
+import ./tree { Attribute, Element, Name, Node, push_text }
 import ./value { Record, Value }
 import ./whitespace { Whitespace }
 
@@ -46,7 +46,7 @@ fn write_with(namespaces: [Namespace], plan: Plan, record: Record) -> Element? f
     prefixes: Prefixes.new(namespaces),
   }
 
-  root = writer.record(plan.root, plan.layouts[plan.root_layout], record) catch TooDeep(_) {
+  root = writer.record(plan.root, plan.layouts[plan.root_layout], record, 1) catch TooDeep(_) {
     fail Error { problem: :too_deep }
   }
 
@@ -73,7 +73,8 @@ type Writer { layouts: [Layout], max_namespace_size: Size, prefixes: Prefixes }
 
 spec fn Writer.rules(self) -> Rules { Rules { layouts: @layouts } }
 
-fn Writer.record(edit self, name: Name, layout: Layout, record: Record) -> Element {
+// Here and below, the depth is that of the elements that are returned or added. The root's is 1.
+fn Writer.record(edit self, name: Name, layout: Layout, record: Record, depth: Int) -> Element {
   max_depth max_nesting
   proved require is_name_part(name.local.bytes)
   claim if succeeds { declares_nothing(result.attributes) }
@@ -99,40 +100,9 @@ fn Writer.record(edit self, name: Name, layout: Layout, record: Record) -> Eleme
   spelled = @prefixes.element_name(name)
   attributes = @head(layout.attributes, layout.other_attributes, record)
 
-  spec opened = @prefixes
   var children = List<Node>()
   match layout.body {
-    :elements => for done, slot in layout.children {
-      invariant @prefixes.extends(opened) and text_is_blank(children)
-      invariant every context: Context {
-        if @prefixes.hold_in(context) {
-          children_have_slots(context, layout.children[..done], children)
-            and every earlier in layout.children[..done] {
-              field_matches(@rules(), context, earlier, children, record.get(earlier.key))
-            }
-        }
-      }
-
-      spec before = children
-      @add_children(slot, record, edit children)
-      prove every context: Context {
-        if @prefixes.hold_in(context) {
-          every each in layout.children[..done + 1] {
-            field_matches(@rules(), context, each, children, record.get(each.key))
-          }
-        }
-      } by {
-        joining.one_more_field(
-          @rules(),
-          context,
-          layout.children,
-          done,
-          before,
-          children[before.size..],
-          record,
-        )
-      }
-    }
+    :elements => children = @elements(layout, record, depth + 1)
     :text(key, scalar) => {
       field = required(record, key)
       text = scalar.write(field, edit @prefixes, @max_namespace_size) catch e { fail e.inside(key) }
@@ -140,7 +110,9 @@ fn Writer.record(edit self, name: Name, layout: Layout, record: Record) -> Eleme
     }
     :mixed(key, whitespace) => {
       field = required(record, key)
-      children = @mixed(layout.children, whitespace, field) catch Error(e) { fail e.inside(key) }
+      children = @mixed(layout.children, whitespace, field, depth + 1) catch Error(e) {
+        fail e.inside(key)
+      }
     }
   }
 
@@ -196,7 +168,70 @@ fn Writer.attributes(edit self, slots: [AttributeSlot], record: Record) -> List<
   attributes
 }
 
-fn Writer.add_children(edit self, slot: ChildSlot, record: Record, edit children: List<Node>) {
+// Returns the children of an `:elements` body, with any that are kept together at their place.
+fn Writer.elements(edit self, layout: Layout, record: Record, depth: Int) -> List<Node> {
+  other = layout.other_children else return @fields(layout.children, record, depth)
+
+  var children = @fields(layout.children[..other.place], record, depth)
+  field = required(record, other.key)
+  others = write_other_children(
+    layout.children,
+    field,
+    depth,
+    edit @prefixes,
+    @max_namespace_size,
+  ) catch Error(e) {
+    fail e.inside(other.key)
+  }
+
+  children.append(others)
+  children.append(@fields(layout.children[other.place..], record, depth))
+  children
+}
+
+fn Writer.fields(edit self, slots: [ChildSlot], record: Record, depth: Int) -> List<Node> {
+  var children = List<Node>()
+  for done, slot in slots {
+    invariant @prefixes.extends(old @prefixes) and text_is_blank(children)
+    invariant every context: Context {
+      if @prefixes.hold_in(context) {
+        children_have_slots(context, slots[..done], children) and every earlier in slots[..done] {
+          field_matches(@rules(), context, earlier, children, record.get(earlier.key))
+        }
+      }
+    }
+
+    spec before = children
+    @add_children(slot, record, depth, edit children)
+    prove every context: Context {
+      if @prefixes.hold_in(context) {
+        every each in slots[..done + 1] {
+          field_matches(@rules(), context, each, children, record.get(each.key))
+        }
+      }
+    } by {
+      joining.one_more_field(
+        @rules(),
+        context,
+        slots,
+        done,
+        before,
+        children[before.size..],
+        record,
+      )
+    }
+  }
+
+  children
+}
+
+fn Writer.add_children(
+  edit self,
+  slot: ChildSlot,
+  record: Record,
+  depth: Int,
+  edit children: List<Node>,
+) {
   claim if succeeds { is_as_declared(slot.occurs, record.get(slot.key)) }
   claim if succeeds { allows(slot.occurs, children.size - (old children).size) }
 
@@ -214,7 +249,7 @@ fn Writer.add_children(edit self, slot: ChildSlot, record: Record, edit children
   if slot.occurs is :optional and not record.has(slot.key) { return }
 
   field = required(record, slot.key)
-  if not slot.occurs.is_list() { return children.push(@child(slot, 0, field)) }
+  if not slot.occurs.is_list() { return children.push(@child(slot, 0, field, depth)) }
 
   :list(items) = field else fail Error { path: slot.key, problem: :expected(:list) }
   slot.check_count(items.size)
@@ -228,11 +263,17 @@ fn Writer.add_children(edit self, slot: ChildSlot, record: Record, edit children
       }
     }
 
-    children.push(@child(slot, index, item))
+    children.push(@child(slot, index, item, depth))
   }
 }
 
-fn Writer.mixed(edit self, slots: [ChildSlot], whitespace: Whitespace, field: Value) -> List<Node> {
+fn Writer.mixed(
+  edit self,
+  slots: [ChildSlot],
+  whitespace: Whitespace,
+  field: Value,
+  depth: Int,
+) -> List<Node> {
   proved require children_differ(slots)
   claim if succeeds and field is :list(given) { counts_are_allowed(slots, given) }
 
@@ -278,7 +319,7 @@ fn Writer.mixed(edit self, slots: [ChildSlot], whitespace: Whitespace, field: Va
 
         at = slots.find_where(slot => slot.key == key)
           else fail Error { path: key, problem: :unknown_field }
-        children.push(@child(slots[at], counts[at], value))
+        children.push(@child(slots[at], counts[at], value, depth))
         counts[at] += 1
       }
       else => fail Error { problem: :expected(:piece) }
@@ -292,7 +333,7 @@ fn Writer.mixed(edit self, slots: [ChildSlot], whitespace: Whitespace, field: Va
 }
 
 // The index says which of the slot's children this is, for the path in an error.
-fn Writer.child(edit self, slot: ChildSlot, index: Size, value: Value) -> Node {
+fn Writer.child(edit self, slot: ChildSlot, index: Size, value: Value, depth: Int) -> Node {
   claim if succeeds {
     result is :element(child) and declares_nothing(child.attributes) and value is not :list(_)
   }
@@ -304,10 +345,10 @@ fn Writer.child(edit self, slot: ChildSlot, index: Size, value: Value) -> Node {
     }
   }
 
-  :element(@element(slot, value) catch Error(e) { fail e.inside(slot.step(index)) })
+  :element(@element(slot, value, depth) catch Error(e) { fail e.inside(slot.step(index)) })
 }
 
-fn Writer.element(edit self, slot: ChildSlot, value: Value) -> Element {
+fn Writer.element(edit self, slot: ChildSlot, value: Value, depth: Int) -> Element {
   claim if succeeds {
     value is not :list(_) and declares_nothing(result.attributes)
   }
@@ -324,7 +365,7 @@ fn Writer.element(edit self, slot: ChildSlot, value: Value) -> Element {
   match slot.holds {
     :layout(at) => {
       :record(record) = value else fail Error { problem: :expected(:record) }
-      @record(slot.name, @layouts[at], record)
+      @record(slot.name, @layouts[at], record, depth)
     }
     :scalar(scalar) => {
       var element = Element { name: @prefixes.element_name(slot.name) }
@@ -367,8 +408,4 @@ fn required(record: Record, key: Str) -> read Value fails Error {
   from record
 
   record.get(key) else fail Error { path: key, problem: :missing }
-}
-
-fn push_text(edit children: List<Node>, take text: Text) {
-  if not text.is_empty() { children.push(:text(text)) }
 }

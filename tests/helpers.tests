@@ -2,7 +2,8 @@
 
 import scan
 import treebind {
-  Attribute, Binding, Description, Element, KeptAttribute, Namespace, Record, Shape, Unknown, Value,
+  Attribute, Binding, Description, Element, KeptAttribute, KeptElement, Namespace, Record, Shape,
+  Unknown, Value,
 }
 
 pub const xsi = "http://www.w3.org/2001/XMLSchema-instance"
@@ -74,7 +75,18 @@ fn show_value(value: Value) -> Text {
     :element(key, content) => "<{key}>{show_value(content)}"
     :list(items) => "[{items.map(show_value).join(", ")}]"
     :kept_attribute(kept) => show_attribute(kept)
+    :kept_element(kept) => show_element(kept.value)
   }
+}
+
+fn show_element(kept: KeptElement) -> Text {
+  attributes = kept.attributes.map(each => " {show_attribute(each)}").join("")
+  children: List<Text> = kept.children.map(node => match node {
+    :text(text) => "'{text}'"
+    :element(child) => show_element(child)
+  })
+
+  "<{kept.name}{attributes}>[{children.join(", ")}]"
 }
 
 fn show_attribute(kept: KeptAttribute) -> Text { "{kept.name}={show_value(kept.value)}" }

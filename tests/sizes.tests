@@ -95,6 +95,15 @@ fn largest_scalar(value: Value) -> Int {
     :list(items) => items.map(largest_scalar).max() else 0
     :element(_, inner) => largest_scalar(inner)
     :kept_attribute(kept) => max(largest_scalar(:name(kept.name)), largest_scalar(kept.value))
+    :kept_element(kept) => {
+      attributes = kept.attributes.map(each => Value.kept_attribute(each))
+      children: List<Value> = kept.children.map(node => match node {
+        :text(text) => :text(text)
+        :element(child) => :kept_element(Box.of(child))
+      })
+
+      largest_scalar(:list([Value.name(kept.name)] + attributes + children))
+    }
   }
 }
 
