@@ -74,17 +74,22 @@ internal fn read_other_children(
     name = inner.element_name(child.name)
     if slots.any(slot => name.is_same(slot.name)) { continue }
 
-    kept = read_element(child, inner, max_namespace_size) catch Error(e) {
+    item = read_other_child(child, inner, max_namespace_size) catch Error(e) {
       fail e.inside("[{items.size}]")
     }
 
-    items.push(:kept_element(Box.of(kept)))
+    items.push(item)
   }
 
   items
 }
 
-// The scope is the one inside the element.
+// Here and below, the scope is the one inside the element.
+internal fn read_other_child(child: Element, scope: Scope, max_namespace_size: Size) -> Value
+    fails Error | TooDeep {
+  :kept_element(Box.of(read_element(child, scope, max_namespace_size)))
+}
+
 fn read_element(element: Element, scope: Scope, max_namespace_size: Size) -> KeptElement
     fails Error | TooDeep {
   check_depth(scope.depth)
@@ -231,7 +236,7 @@ internal fn write_other_children(
   children
 }
 
-fn write_other_child(
+internal fn write_other_child(
   slots: [ChildSlot],
   item: Value,
   depth: Int,

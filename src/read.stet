@@ -2,8 +2,10 @@
 
 import ./description { allows, is_as_declared }
 import ./errors { Error, max_nesting }
-import ./kept { read_other_attributes, read_other_children }
-import ./plan { AttributeSlot, ChildSlot, Layout, Plan, attributes_differ, children_differ }
+import ./kept { read_other_attributes, read_other_child, read_other_children }
+import ./plan {
+  AttributeSlot, ChildSlot, Layout, OtherSlot, Plan, attributes_differ, children_differ,
+}
 import ./scalar { read_bool }
 import ./scope { NameView, Scope, declared_prefix, nil_name, xsi_namespace }
 import ./spec/leaves {
@@ -96,7 +98,9 @@ fn Reader.record(self, layout: Layout, element: Element, scope: Scope) -> Record
       record[key] = scalar.read(text, scope, @max_namespace_size) catch e { fail e.inside(key) }
     }
     :mixed(key, whitespace) => {
-      pieces = @mixed(layout.children, whitespace, element, scope) catch Error(e) {
+      pieces = @mixed(
+        layout.children, layout.other_children, whitespace, element, scope,
+      ) catch Error(e) {
         fail e.inside(key)
       }
 
@@ -243,6 +247,7 @@ fn Reader.children(
 fn Reader.mixed(
   self,
   slots: [ChildSlot],
+  other: OtherSlot?,
   whitespace: Whitespace,
   element: Element,
   scope: Scope,
@@ -257,6 +262,7 @@ fn Reader.mixed(
   }
 
   var pieces = List<Value>(), run = "", counts = List.filled(slots.size, Size(0))
+  var kept_count = 0
   for done, node in element.children {
     spec seen = element.children[..done]
     spec gap = count_children(seen)
@@ -279,8 +285,16 @@ fn Reader.mixed(
 
         inner = scope.enter(child.attributes)
         name = inner.element_name(child.name)
-        at = slots.find_where(slot => name.is_same(slot.name))
-          else fail Error { problem: :unknown_element(name.to_name()) }
+        at = slots.find_where(slot => name.is_same(slot.name)) else {
+          key = other?.key else fail Error { problem: :unknown_element(name.to_name()) }
+          kept = read_other_child(child, inner, @max_namespace_size) catch Error(e) {
+            fail e.inside("{key}[{kept_count}]")
+          }
+
+          pieces.push(:element(key, kept))
+          kept_count += 1
+          continue
+        }
 
         value = @child(slots[at], child, inner) catch Error(e) {
           fail e.inside(slots[at].step(counts[at]))

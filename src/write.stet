@@ -2,8 +2,10 @@
 
 import ./description { Namespace, allows, is_as_declared }
 import ./errors { Error, max_nesting }
-import ./kept { write_other_attributes, write_other_children }
-import ./plan { AttributeSlot, ChildSlot, Layout, Plan, attributes_differ, children_differ }
+import ./kept { write_other_attributes, write_other_child, write_other_children }
+import ./plan {
+  AttributeSlot, ChildSlot, Layout, OtherSlot, Plan, attributes_differ, children_differ,
+}
 import ./prefixes { Prefixes, can_be_declared }
 import ./scope { nil_name }
 import ./spec/joining
@@ -110,7 +112,13 @@ fn Writer.record(edit self, name: Name, layout: Layout, record: Record, depth: I
     }
     :mixed(key, whitespace) => {
       field = required(record, key)
-      children = @mixed(layout.children, whitespace, field, depth + 1) catch Error(e) {
+      children = @mixed(
+        layout.children,
+        layout.other_children,
+        whitespace,
+        field,
+        depth + 1,
+      ) catch Error(e) {
         fail e.inside(key)
       }
     }
@@ -270,6 +278,7 @@ fn Writer.add_children(
 fn Writer.mixed(
   edit self,
   slots: [ChildSlot],
+  other: OtherSlot?,
   whitespace: Whitespace,
   field: Value,
   depth: Int,
@@ -293,6 +302,7 @@ fn Writer.mixed(
   :list(pieces) = field else fail Error { problem: :expected(:list) }
 
   var children = List<Node>(), run = "", counts = List.filled(slots.size, Size(0))
+  var kept_count = 0
   for done, piece in pieces {
     spec seen = pieces[..done]
     spec gap = count_children(children)
@@ -317,8 +327,23 @@ fn Writer.mixed(
         whitespace.check_run(run, children.is_empty(), false)
         push_text(edit children, replace(edit run, ""))
 
-        at = slots.find_where(slot => slot.key == key)
-          else fail Error { path: key, problem: :unknown_field }
+        at = slots.find_where(slot => slot.key == key) else {
+          if other?.key != key { fail Error { path: key, problem: :unknown_field } }
+          kept = write_other_child(
+            slots,
+            value,
+            depth,
+            edit @prefixes,
+            @max_namespace_size,
+          ) catch Error(e) {
+            fail e.inside("{key}[{kept_count}]")
+          }
+
+          children.push(:element(kept))
+          kept_count += 1
+          continue
+        }
+
         children.push(@child(slots[at], counts[at], value, depth))
         counts[at] += 1
       }
