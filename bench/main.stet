@@ -1,7 +1,8 @@
 // Times reading and writing on large trees. Its argument is the number of items in each.
 
 import treebind {
-  Attribute, AttributeField, Binding, ChildField, Description, Element, Namespace, Node, Shape,
+  Attribute, AttributeField, Binding, ChildField, Description, Element, Namespace, Node,
+  OtherChildren, Shape,
 }
 
 const catalog = Description {
@@ -24,6 +25,16 @@ const catalog = Description {
       children: [ChildField { name: "b", occurs: :list }],
       body: :mixed("pieces", :collapse),
     },
+  ],
+}
+
+// The same trees are all kept under this one.
+const keeper = Description {
+  namespaces: [Namespace { uri: "urn:catalog" }],
+  root: "item",
+  root_shape: "Item",
+  shapes: [
+    Shape { id: "Item", other_attributes: "more", other_children: OtherChildren { key: "extra" } },
   ],
 }
 
@@ -57,6 +68,16 @@ fn many_namespaces(count: Int) -> Element {
   var root = root_of(List.filled_by(count, id => item(id, leaf("kind", "p{id}:x"))))
   for id in 0..count {
     root.attributes.push(Attribute { name: "xmlns:p{id}", value: "urn:{id}" })
+  }
+
+  root
+}
+
+fn many_attributes(count: Int) -> Element {
+  var root = root_of([])
+  for id in 0..count {
+    root.attributes.push(Attribute { name: "xmlns:p{id}", value: "urn:{id}" })
+    root.attributes.push(Attribute { name: "p{id}:x", value: "{id}" })
   }
 
   root
@@ -97,6 +118,10 @@ fn main() -> u8 {
   time("long prose", binding, long_prose(count))
   time("many namespaces", binding, many_namespaces(count))
   time("deep declarations", binding, deep_declarations(count))
+
+  keeping = Binding.new(keeper)
+  time("a long list, kept", keeping, long_list(count))
+  time("many attributes, kept", keeping, many_attributes(count))
   0
 }
 

@@ -2,8 +2,10 @@
 
 import random { Rng }
 import treebind {
-  Attribute, Bindable, Binding, ChildField, Element, Error, Name, Nullable, Record, Shape, Value,
+  Attribute, Bindable, Binding, ChildField, Element, Error, KeptAttribute, KeptElement, Name,
+  Nullable, OtherChildren, Record, Shape, Value,
 }
+import ./feeds { Feed, feed_tree, feeds, media }
 import ./helpers { bind, tree, xsi }
 import ./samples { pick }
 
@@ -186,4 +188,74 @@ test "a type that only wraps itself isn't read until the stack runs out" {
     path: "r",
     problem: :too_deep,
   }
+}
+
+// Returns this many m:x elements, each inside the last, as a tree and as they're kept.
+fn nested_extensions(count: Int) -> (Element, KeptElement) {
+  var element = Element { name: "m:x" }, kept = KeptElement { name: media("x") }
+  for _ in 1..count {
+    element = Element { name: "m:x", children: [:element(element)] }
+    kept = KeptElement { name: media("x"), children: [:element(kept)] }
+  }
+
+  (element, kept)
+}
+
+test "each kept element is a level" {
+  count = each(255, 256, 100_000)
+  (element, kept) = nested_extensions(count)
+  var root = feed_tree("<title>T</title>")
+  var record = feeds().read(root)
+  root.children.push(:element(element))
+  record["extra"] = :list([:kept_element(Box.of(kept))])
+  expect_limit(feeds(), Forms { root, record, typed: Feed { extra: [kept] } }, 1 + count)
+}
+
+data Keeper { pieces: List<KeeperPiece> }
+type KeeperPiece = r(Keeper) | other(KeptElement)
+
+test "records and kept elements count toward the same limit" {
+  inner = ChildField { name: "r", content: :record("R"), occurs: :list }
+  other_children = OtherChildren { key: "other" }
+  binding =
+    bind([Shape { id: "R", children: [inner], body: :mixed("pieces", :trim), other_children }])
+
+  depth = each(256, 257)
+  records = each(1, 100, depth - 1)
+  (element, kept) = nested_extensions(depth - records)
+  var root = parent_of(element, "m:x"), typed = Keeper { pieces: [:other(kept)] }
+  var record = one("pieces", :list([:element("other", :kept_element(Box.of(kept)))]))
+  for _ in 1..records {
+    root = parent_of(root, "r")
+    record = one("pieces", :list([:element("r", :record(record))]))
+    typed = Keeper { pieces: [:r(typed)] }
+  }
+
+  root.attributes.push(Attribute { name: "xmlns:m", value: "urn:media" })
+  expect_limit(binding, Forms { root, record, typed }, depth)
+}
+
+data KeepingFolder { r: List<KeepingFolder>, more: List<KeptAttribute>, extra: List<KeptElement> }
+
+test "a kept attribute isn't a level, and a record at the limit can't keep a child" {
+  binding = bind([
+    Shape {
+      id: "R",
+      children: [ChildField { name: "r", content: :record("R"), occurs: :list }],
+      other_attributes: "more",
+      other_children: OtherChildren { key: "extra" },
+    },
+  ])
+
+  var root = tree("<r u='v'/>")
+  for _ in 1..255 { root = parent_of(root, "r") }
+  full = binding.read_as<KeepingFolder>(parent_of(root, "r"))
+  expect binding.read_as<KeepingFolder>(binding.write_from(full)) == full
+
+  root = tree("<r><x/></r>")
+  for _ in 1..255 { root = parent_of(root, "r") }
+  folder = binding.read_as<KeepingFolder>(root)
+  expect binding.read_as<KeepingFolder>(binding.write_from(folder)) == folder
+  expect binding.read(parent_of(root, "r")) fails too_deep
+  expect binding.write_from(KeepingFolder { r: [folder], more: [], extra: [] }) fails too_deep
 }

@@ -2,8 +2,10 @@
 
 import random
 import treebind {
-  AttributeField, Binding, ChildField, Description, Element, Error, Name, Record, Shape, Value,
+  Attribute, AttributeField, Binding, ChildField, Description, Element, Error, Name, OtherChildren,
+  Record, Shape, Value,
 }
+import ./feeds { Feed, feed_description, feed_tree, feeds }
 import ./helpers { outcome, tree }
 import ./samples { any_description, any_document, pick }
 
@@ -129,4 +131,45 @@ test "no value is much larger than its own text, whatever is declared around it"
     // The samples spell each value in under 50 bytes.
     expect largest_scalar(:record(record)) <= 50 + 1000
   }
+}
+
+test "every kept name has the same limit, for reading and for writing" {
+  (attributes, content, path) = each<(Str, Str, Str)>(
+    (" p:u=''", "", "more[0]"),
+    (" xsi:type='p:T'", "", "more[0]"),
+    ("", "<p:x/>", "extra[0]"),
+    ("", "<x p:u=''/>", "extra[0].attributes[0]"),
+    ("", "<x xsi:type='p:T'/>", "extra[0].attributes[0]"),
+    ("", "<x><p:x/></x>", "extra[0].children[0]"),
+  )
+
+  size = each(Size(1000), 1001)
+  root = feed_tree("<title/>{content}", " xmlns:p='{"u".repeat(size)}'{attributes}")
+  description = feed_description(OtherChildren { key: "extra" })
+  record = Binding.new(Description { ..description, max_namespace_size: size }).read(root)
+  if size == 1000 {
+    expect feeds().read(root) == record
+    expect feeds().read(feeds().write(record)) == record
+  } else {
+    refused = Error { path, problem: :namespace_too_long(1001, 1000) }
+    binding = feeds()
+    expect binding.read(root) fails refused
+    expect binding.write(record) fails refused
+  }
+}
+
+// Comparing each of these with every other would take minutes.
+test "one element keeps 100,000 attributes" {
+  var attributes = List<Attribute>()
+  for id in 0..100_000 {
+    attributes.push(Attribute { name: "xmlns:p{id}", value: "urn:{id}" })
+    attributes.push(Attribute { name: "p{id}:u", value: "" })
+  }
+
+  var root = feed_tree("<title/>")
+  root.children.push(:element(Element { name: "x", attributes }))
+  root.attributes.append(attributes)
+  feed = feeds().read_as<Feed>(root)
+  expect feed.more.size == 100_000 and feed.extra[0].attributes == feed.more
+  expect feeds().read_as<Feed>(feeds().write_from(feed)) == feed
 }
