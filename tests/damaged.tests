@@ -1,10 +1,10 @@
 // Damages generated documents and records, and checks that whatever is still accepted is safe.
 
 import random { Rng }
-import treebind { Attribute, Binding, Element, Name, Record, Value }
-import ./samples { any_description, any_document, pick }
+import treebind { Attribute, Binding, Element, KeptAttribute, KeptElement, Name, Record, Value }
+import ./samples { any_description, any_document, kept_names, pick }
 
-const keys: List<Text> = ["x", "y", "a:x", "@x", "@a:x", "body", "other"]
+const keys: List<Text> = ["x", "y", "a:x", "@x", "@a:x", "body", "other", "more", "extra"]
 
 fn damage_tree(edit rng: Rng, edit element: Element) {
   if not element.children.is_empty() and rng.below(3) > 0 {
@@ -51,6 +51,38 @@ test "a damaged tree is refused, or none of it is dropped" (seed: u64) {
   }
 }
 
+// Includes names that can't be kept anywhere.
+fn any_name(edit rng: Rng) -> Name {
+  if rng.below(3) > 0 { return pick(edit rng, kept_names) }
+
+  namespace = pick<Text>(edit rng, [
+    "",
+    "urn:new",
+    "http://www.w3.org/2000/xmlns/",
+    "http://www.w3.org/XML/1998/namespace",
+  ])
+
+  Name { namespace, local: pick(edit rng, ["y", "xmlns", "a:x", "xmlns:a", ""]) }
+}
+
+fn any_attribute(edit rng: Rng) -> KeptAttribute {
+  value: Value = if rng.below(3) > 0 { :text("true") } else { :name(any_name(edit rng)) }
+  KeptAttribute { name: any_name(edit rng), value }
+}
+
+fn damage_kept(edit rng: Rng, edit kept: KeptElement) {
+  at = rng.below(kept.children.size + 1)
+  if edit kept.children.get(at) is some(:element(child)) {
+    return damage_kept(edit rng, edit child)
+  }
+
+  match rng.below(3) {
+    0 => kept.name = any_name(edit rng)
+    1 => kept.attributes.push(any_attribute(edit rng))
+    else => kept.children.insert(at, :text(pick(edit rng, ["", " ", "a"])))
+  }
+}
+
 fn any_value(edit rng: Rng) -> Value {
   values: List<Value> = [
     :text(pick(edit rng, ["", " ", "a", " a  b "])),
@@ -61,6 +93,8 @@ fn any_value(edit rng: Rng) -> Value {
     :list([]),
     :null(Record()),
     :element(pick(edit rng, keys), :text("")),
+    :kept_attribute(any_attribute(edit rng)),
+    :kept_element(Box.of(KeptElement { name: any_name(edit rng) })),
   ]
 
   pick(edit rng, values)
@@ -85,6 +119,11 @@ fn damage_value(edit rng: Rng, edit value: Value) {
     match edit value {
       :record(record) | :null(record) => return damage_record(edit rng, edit record)
       :element(_, inner) => return damage_value(edit rng, edit inner)
+      :kept_element(kept) => return damage_kept(edit rng, edit kept.value)
+      :kept_attribute(kept) => {
+        kept = any_attribute(edit rng)
+        return
+      }
       :list(items) => {
         at = rng.below(items.size + 1)
         if at == items.size { return items.push(any_value(edit rng)) }
@@ -98,11 +137,24 @@ fn damage_value(edit rng: Rng, edit value: Value) {
   value = any_value(edit rng)
 }
 
+fn join_kept_text(edit kept: KeptElement) {
+  for at in reverse 0..kept.children.size {
+    if edit kept.children[at] is :element(child) { join_kept_text(edit child) }
+    if kept.children.get(at - 1) is some(:text(first)) and kept.children[at] is :text(second) {
+      kept.children[at - 1] = :text(first + second)
+      kept.children[at] = :text("")
+    }
+  }
+
+  kept.children.retain(node => node != :text(""))
+}
+
 // Joins neighboring text in mixed content, which in these samples is a list with the key "body".
 fn join_text(edit value: Value, is_body: Bool = false) {
   match edit value {
     :record(record) => for key in record.keys() { join_text(edit record[key], key == "body") }
     :element(_, inner) => join_text(edit inner)
+    :kept_element(kept) => join_kept_text(edit kept.value)
     :list(items) => {
       for edit item in items { join_text(edit item) }
       if not is_body { return }

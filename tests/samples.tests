@@ -3,8 +3,9 @@
 
 import random { Rng }
 import treebind {
-  Attribute, AttributeField, Body, ChildField, Content, Description, Element, Name, Namespace, Node,
-  Occurs, Record, Scalar, Shape, Value, Whitespace,
+  Attribute, AttributeField, Body, ChildField, Content, Description, Element, KeptAttribute,
+  KeptElement, Name, Namespace, Node, Occurs, OtherChildren, Record, Scalar, Shape, Value,
+  Whitespace,
 }
 import ./helpers { xsi }
 
@@ -19,6 +20,24 @@ const scalars: List<Scalar> = [
   :bool,
   :name,
 ]
+
+// Most of these are names that some shapes describe and others don't.
+pub const kept_names: List<Name> = [
+  Name { local: "x" },
+  Name { local: "z" },
+  Name { namespace: "urn:a", local: "x" },
+  Name { namespace: "urn:b", local: "x" },
+  Name { namespace: "urn:c", local: "x" },
+  Name { namespace: "urn:c", local: "xmlns" },
+  Name { namespace: xsi, local: "type" },
+  Name { namespace: xsi, local: "schemaLocation" },
+  xsi_nil,
+]
+
+const xsi_nil = Name { namespace: xsi, local: "nil" }
+
+// Stands for the kept children among a shape's fields.
+const extra = ChildField { name: "extra", occurs: :list }
 
 const may_be_absent: List<Occurs> = [:optional, :list, :list_between(0, 1)]
 const must_be_present: List<Occurs> = [:once, :list_at_least(1), :list_between(2, 3)]
@@ -54,6 +73,8 @@ fn any_shape(edit rng: Rng, id: Int) -> Shape {
     shape.attributes.push(AttributeField { name, key: "@{name}", scalar, is_optional })
   }
 
+  if rng.below(3) == 0 { shape.other_attributes = "more" }
+
   match rng.below(5) {
     0 => return Shape { ..shape, body: :text("body", pick(edit rng, scalars)) }
     1 | 2 => shape.body = :mixed("body", pick(edit rng, Whitespace.all))
@@ -70,6 +91,11 @@ fn any_shape(edit rng: Rng, id: Int) -> Shape {
     occurs = pick(edit rng, if is_required { must_be_present } else { may_be_absent })
     is_nullable = rng.below(2) == 0
     shape.children.push(ChildField { name, key: name, content, occurs, is_nullable })
+  }
+
+  if rng.below(3) == 0 {
+    before = shape.children.get(rng.below(4)).map(field => copy field.name)
+    shape.other_children = OtherChildren { key: extra.name, before }
   }
 
   shape
@@ -91,8 +117,8 @@ type InScope = Map<Text, Text>
 
 fn Author.flip(edit self) -> Bool { @rng.below(2) == 0 }
 
-fn Author.element(edit self, field: ChildField, outer: InScope, depth: Int) -> (Element, Value) {
-  name = described_name(field.name, @description.namespaces[0].uri)
+// Returns an element that has only its name and declarations, and the scope inside it.
+fn Author.open(edit self, name: Name, outer: InScope) -> (Element, InScope) {
   scope = @redeclare(outer, name.namespace.is_empty())
   var element = Element { name: @spell(name, scope, true) }
   for prefix, uri in scope {
@@ -100,9 +126,19 @@ fn Author.element(edit self, field: ChildField, outer: InScope, depth: Int) -> (
     element.attributes.push(Attribute { name: "xmlns:{prefix}".trim_suffix(":"), value: uri })
   }
 
+  (element, scope)
+}
+
+fn Author.name_of(self, field: ChildField) -> Name {
+  described_name(field.name, @description.namespaces[0].uri)
+}
+
+fn Author.element(edit self, field: ChildField, outer: InScope, depth: Int) -> (Element, Value) {
+  (opened, scope) = @open(@name_of(field), outer)
+  var element = take opened
   is_null = field.is_nullable and @rng.below(3) == 0
   if is_null or @rng.below(8) == 0 {
-    nil = @spell(Name { namespace: xsi, local: "nil" }, scope, false)
+    nil = @spell(xsi_nil, scope, false)
     element.attributes.push(Attribute { name: nil, value: "{is_null}" })
   }
 
@@ -116,6 +152,12 @@ fn Author.element(edit self, field: ChildField, outer: InScope, depth: Int) -> (
     :record(id) => {
       shape = @description.shapes.first_where(each => each.id == id) else panic("ids are 0 to 2")
       var record = @add_attributes(edit element, shape.attributes, scope)
+      if shape.other_attributes is some(key) {
+        taken = shape.attributes.map(each => described_name(each.name, "")) + [xsi_nil]
+        kept = @add_kept_attributes(edit element, taken, scope)
+        record[key] = :list(kept.map(each => Value.kept_attribute(each)))
+      }
+
       if is_null { return (element, :null(record)) }
       @add_body(edit element, edit record, shape, scope, depth)
       (element, :record(record))
@@ -171,6 +213,72 @@ fn Author.add_attributes(
   record
 }
 
+// Puts some attributes among those that are there, and returns them in the tree's order.
+fn Author.add_kept_attributes(
+  edit self,
+  edit element: Element,
+  taken: [Name],
+  scope: InScope,
+) -> List<KeptAttribute> {
+  var free = kept_names.filter(name => not taken.has(name))
+  @rng.shuffle(edit free)
+
+  var kept = List<KeptAttribute>(), at = 0
+  for name in free.first_items(@rng.below(4)) {
+    (text, value) = if name.local == "type" {
+      @scalar(:name, scope)
+    } else {
+      exact = pick<Text>(edit @rng, ["", "true", "a:n", " a  b "])
+      (exact, Value.text(exact))
+    }
+
+    at += @rng.below(element.attributes.size - at + 1)
+    element.attributes.insert(at, Attribute { name: @spell(name, scope, false), value: text })
+    kept.push(KeptAttribute { name, value })
+    at += 1
+  }
+
+  kept
+}
+
+fn Author.kept_element(
+  edit self,
+  taken: [Name],
+  outer: InScope,
+  depth: Int,
+) -> (Element, KeptElement) {
+  name = pick(edit @rng, kept_names.filter(each => not taken.has(each)))
+  (opened, scope) = @open(name, outer)
+  var element = take opened
+  var kept = KeptElement { name, attributes: @add_kept_attributes(edit element, [], scope) }
+  count = if depth > 2 { 0 } else { @rng.below(3) }
+  for at in 0..=count {
+    (text, _) = @prose(:preserve, false, false)
+    @add_text(edit element, text)
+    if not text.is_empty() { kept.children.push(:text(text)) }
+    if at == count { break }
+
+    (child, inner) = @kept_element([], scope, depth + 1)
+    element.children.push(:element(child))
+    kept.children.push(:element(inner))
+  }
+
+  (element, kept)
+}
+
+fn Author.child(
+  edit self,
+  shape: Shape,
+  field: ChildField,
+  scope: InScope,
+  depth: Int,
+) -> (Element, Value) {
+  if field != extra { return @element(field, scope, depth) }
+
+  (element, kept) = @kept_element(shape.children.map(each => @name_of(each)), scope, depth)
+  (element, :kept_element(Box.of(kept)))
+}
+
 fn Author.add_body(
   edit self,
   edit element: Element,
@@ -179,8 +287,9 @@ fn Author.add_body(
   scope: InScope,
   depth: Int,
 ) {
-  var fields = List<ChildField>()
-  for field in shape.children { fields.grow_by(@count(field.occurs, depth), field) }
+  var kinds = copy shape.children, fields = List<ChildField>()
+  if shape.other_children is not none { kinds.push(extra) }
+  for field in kinds { fields.grow_by(@count(field.occurs, depth), field) }
   @rng.shuffle(edit fields)
 
   match shape.body {
@@ -190,13 +299,13 @@ fn Author.add_body(
       record[key] = value
     }
     :elements => {
-      for field in shape.children {
+      for field in kinds {
         if field.occurs is not :once | :optional { record[field.name] = :list([]) }
       }
 
       for field in fields {
         @add_text(edit element, @padding())
-        (child, value) = @element(field, scope, depth + 1)
+        (child, value) = @child(shape, field, scope, depth + 1)
         element.children.push(:element(child))
         if edit record.get(field.name) is some(:list(items)) {
           items.push(value)
@@ -213,7 +322,7 @@ fn Author.add_body(
         if not meaning.is_empty() { pieces.push(:text(meaning)) }
 
         field = fields.get(at) else break
-        (child, value) = @element(field, scope, depth + 1)
+        (child, value) = @child(shape, field, scope, depth + 1)
         element.children.push(:element(child))
         pieces.push(:element(field.name, value))
       }
