@@ -5,6 +5,14 @@ import ./plan { AttributeSlot, ChildSlot }
 import ./prefixes { Prefixes }
 import ./scalar { Scalar, check_name, read_name }
 import ./scope { Scope, declared_prefix, nil_name, type_name, xmlns_namespace }
+import ./spec/keeping {
+  all_lack_slots, has_no_slot, is_other_attribute, kept_attribute_matches, kept_attributes_match,
+  kept_children_match, kept_element_matches, kept_elements_in, kept_names_differ, kept_runs_match,
+  kept_text_is_joined, other_attributes_match, other_child_matches, other_children_match,
+  other_names_differ, run_in_kept,
+}
+import ./spec/names { Context, declares_nothing, is_declaration }
+import ./spec/pieces { count_children, run_in_nodes }
 import ./tree { Attribute, Element, Name, Node, push_text }
 import ./value { KeptAttribute, KeptElement, KeptNode, Value }
 
@@ -31,8 +39,15 @@ internal fn read_other_attributes(
   scope: Scope,
   max_namespace_size: Size,
 ) -> List<Value> fails Error {
+  claim if succeeds {
+    other_attributes_match(scope.context, slots, attributes, result)
+  }
+
   var items = List<Value>(), seen = Set<Name>()
-  for attribute in attributes {
+  for done, attribute in attributes {
+    invariant other_attributes_match(scope.context, slots, attributes[..done], items)
+    invariant every item in items { item is :kept_attribute(earlier) and seen.has(earlier.name) }
+
     if declared_prefix(attribute) is not none { continue }
 
     name = scope.attribute_name(attribute.name)
@@ -54,6 +69,14 @@ fn read_attribute(
   edit seen: Set<Name>,
   max_namespace_size: Size,
 ) -> KeptAttribute fails Error {
+  claim if succeeds and not is_declaration(attribute.name.bytes) {
+    kept_attribute_matches(scope.context, attribute, result)
+  }
+
+  claim if succeeds {
+    not (old seen).has(result.name) and seen.has(result.name) and seen.has_all(old seen)
+  }
+
   name = read_name(scope.attribute_name(attribute.name), attribute.name, max_namespace_size)
   check_unseen(name, edit seen)
   value = scalar_of(name).read(attribute.value, scope, max_namespace_size)
@@ -67,8 +90,14 @@ internal fn read_other_children(
   scope: Scope,
   max_namespace_size: Size,
 ) -> List<Value> fails Error | TooDeep {
+  claim if succeeds {
+    other_children_match(scope.context, slots, nodes, result, is_joined: true)
+  }
+
   var items = List<Value>()
-  for node in nodes {
+  for done, node in nodes {
+    invariant other_children_match(scope.context, slots, nodes[..done], items, is_joined: true)
+
     :element(child) = node else continue
     inner = scope.enter(child.attributes)
     name = inner.element_name(child.name)
@@ -87,11 +116,19 @@ internal fn read_other_children(
 // Here and below, the scope is the one inside the element.
 internal fn read_other_child(child: Element, scope: Scope, max_namespace_size: Size) -> Value
     fails Error | TooDeep {
+  claim if succeeds {
+    other_child_matches(scope.context, child, result, is_joined: true)
+  }
+
   :kept_element(Box.of(read_element(child, scope, max_namespace_size)))
 }
 
 fn read_element(element: Element, scope: Scope, max_namespace_size: Size) -> KeptElement
     fails Error | TooDeep {
+  claim if succeeds {
+    kept_element_matches(scope.context, element, result, is_joined: true)
+  }
+
   check_depth(scope.depth)
   name = read_name(scope.element_name(element.name), element.name, max_namespace_size)
   attributes = read_attributes(element.attributes, scope, max_namespace_size)
@@ -104,8 +141,13 @@ fn read_attributes(
   scope: Scope,
   max_namespace_size: Size,
 ) -> List<KeptAttribute> fails Error {
+  claim if succeeds { kept_attributes_match(scope.context, attributes, result) }
+
   var items = List<KeptAttribute>(), seen = Set<Name>()
-  for attribute in attributes {
+  for done, attribute in attributes {
+    invariant kept_attributes_match(scope.context, attributes[..done], items)
+    invariant every earlier in items { seen.has(earlier.name) }
+
     if declared_prefix(attribute) is not none { continue }
 
     kept = read_attribute(attribute, scope, edit seen, max_namespace_size) catch e {
@@ -121,8 +163,26 @@ fn read_attributes(
 // Each run of text is one piece, however the parser split it, and no piece of text is empty.
 fn read_children(nodes: [Node], scope: Scope, max_namespace_size: Size) -> List<KeptNode>
     fails Error | TooDeep {
+  claim if succeeds {
+    kept_runs_match(nodes, result) and kept_text_is_joined(result)
+  }
+
+  claim if succeeds {
+    kept_children_match(scope.context, nodes, result, is_joined: true)
+  }
+
   var pieces = List<KeptNode>(), run = ""
-  for node in nodes {
+  for done, node in nodes {
+    spec seen = nodes[..done]
+    spec gap = count_children(seen)
+
+    invariant kept_children_match(scope.context, seen, pieces, is_joined: true)
+    invariant run == run_in_nodes(seen, gap) and run_in_kept(pieces, gap).is_empty()
+    invariant kept_text_is_joined(pieces) and pieces.last() is not some(:text(_))
+    invariant every earlier in 0..gap {
+      run_in_kept(pieces, earlier) == run_in_nodes(seen, earlier)
+    }
+
     match node {
       :text(text) => run.add(text)
       :element(child) => {
@@ -155,10 +215,31 @@ internal fn write_other_attributes(
   edit prefixes: Prefixes,
   max_namespace_size: Size,
 ) -> List<Attribute> fails Error {
+  claim prefixes.extends(old prefixes)
+  claim if succeeds { field is :list(_) and declares_nothing(result) }
+  claim every context: Context {
+    if succeeds and prefixes.hold_in(context) and field is :list(given) {
+      other_attributes_match(context, slots, result, given)
+        and every attribute in result { is_other_attribute(context, slots, attribute) }
+    }
+  }
+
   :list(items) = field else fail Error { problem: :expected(:list) }
 
   var attributes = List<Attribute>(), seen = Set<Name>()
   for at, item in items {
+    invariant prefixes.extends(old prefixes) and declares_nothing(attributes)
+    invariant every each in items[..at] {
+      each is :kept_attribute(earlier) and seen.has(earlier.name)
+    }
+
+    invariant every context: Context {
+      if prefixes.hold_in(context) {
+        other_attributes_match(context, slots, attributes, items[..at])
+          and every each in attributes { is_other_attribute(context, slots, each) }
+      }
+    }
+
     attribute = write_attribute(
       other_attribute(slots, item),
       edit seen,
@@ -193,6 +274,16 @@ fn write_attribute(
   edit prefixes: Prefixes,
   max_namespace_size: Size,
 ) -> Attribute fails Error {
+  claim prefixes.extends(old prefixes)
+  claim if succeeds { not is_declaration(result.name.bytes) }
+  claim if succeeds {
+    not (old seen).has(kept.name) and seen.has(kept.name) and seen.has_all(old seen)
+  }
+
+  claim every context: Context {
+    if succeeds and prefixes.hold_in(context) { kept_attribute_matches(context, result, kept) }
+  }
+
   if would_declare(kept.name) { fail Error { problem: :reserved_attribute(kept.name) } }
   check_name(kept.name, max_namespace_size)
   check_unseen(kept.name, edit seen)
@@ -216,10 +307,27 @@ internal fn write_other_children(
   edit prefixes: Prefixes,
   max_namespace_size: Size,
 ) -> List<Node> fails Error | TooDeep {
+  claim prefixes.extends(old prefixes)
+  claim if succeeds { field is :list(_) }
+  claim every context: Context {
+    if succeeds and prefixes.hold_in(context) and field is :list(given) {
+      other_children_match(context, slots, result, given, is_joined: false)
+        and all_lack_slots(context, slots, result)
+    }
+  }
+
   :list(items) = field else fail Error { problem: :expected(:list) }
 
   var children = List<Node>()
   for at, item in items {
+    invariant prefixes.extends(old prefixes)
+    invariant every context: Context {
+      if prefixes.hold_in(context) {
+        other_children_match(context, slots, children, items[..at], is_joined: false)
+          and all_lack_slots(context, slots, children)
+      }
+    }
+
     child = write_other_child(
       slots,
       item,
@@ -243,6 +351,15 @@ internal fn write_other_child(
   edit prefixes: Prefixes,
   max_namespace_size: Size,
 ) -> Element fails Error | TooDeep {
+  claim prefixes.extends(old prefixes)
+  claim if succeeds { declares_nothing(result.attributes) }
+  claim every context: Context {
+    if succeeds and prefixes.hold_in(context) {
+      has_no_slot(context, slots, result)
+        and other_child_matches(context.enter(result.attributes), result, item, is_joined: false)
+    }
+  }
+
   :kept_element(kept) = item else fail Error { problem: :expected(:kept_element) }
   if slots.any(slot => slot.name == kept.name) {
     fail Error { problem: :described_name(kept.name) }
@@ -257,6 +374,14 @@ fn write_element(
   edit prefixes: Prefixes,
   max_namespace_size: Size,
 ) -> Element fails Error | TooDeep {
+  claim prefixes.extends(old prefixes)
+  claim if succeeds { declares_nothing(result.attributes) }
+  claim every context: Context {
+    if succeeds and prefixes.hold_in(context) {
+      kept_element_matches(context.enter(result.attributes), result, kept, is_joined: false)
+    }
+  }
+
   check_depth(depth)
   check_name(kept.name, max_namespace_size)
   name = prefixes.element_name(kept.name)
@@ -270,8 +395,20 @@ fn write_attributes(
   edit prefixes: Prefixes,
   max_namespace_size: Size,
 ) -> List<Attribute> fails Error {
+  claim prefixes.extends(old prefixes)
+  claim if succeeds { declares_nothing(result) }
+  claim every context: Context {
+    if succeeds and prefixes.hold_in(context) { kept_attributes_match(context, result, items) }
+  }
+
   var attributes = List<Attribute>(), seen = Set<Name>()
   for at, kept in items {
+    invariant prefixes.extends(old prefixes) and declares_nothing(attributes)
+    invariant every earlier in items[..at] { seen.has(earlier.name) }
+    invariant every context: Context {
+      if prefixes.hold_in(context) { kept_attributes_match(context, attributes, items[..at]) }
+    }
+
     attribute = write_attribute(kept, edit seen, edit prefixes, max_namespace_size) catch e {
       fail e.inside("attributes[{at}]")
     }
@@ -288,8 +425,31 @@ fn write_children(
   edit prefixes: Prefixes,
   max_namespace_size: Size,
 ) -> List<Node> fails Error | TooDeep {
+  claim prefixes.extends(old prefixes)
+  claim if succeeds { kept_runs_match(result, pieces) }
+  claim every context: Context {
+    if succeeds and prefixes.hold_in(context) {
+      kept_children_match(context, result, pieces, is_joined: false)
+    }
+  }
+
   var children = List<Node>(), run = ""
   for at, piece in pieces {
+    spec seen = pieces[..at]
+    spec gap = count_children(children)
+
+    invariant prefixes.extends(old prefixes) and gap == kept_elements_in(seen).size
+    invariant run == run_in_kept(seen, gap) and run_in_nodes(children, gap).is_empty()
+    invariant every earlier in 0..gap {
+      run_in_kept(seen, earlier) == run_in_nodes(children, earlier)
+    }
+
+    invariant every context: Context {
+      if prefixes.hold_in(context) {
+        kept_children_match(context, children, seen, is_joined: false)
+      }
+    }
+
     match piece {
       :text(text) => run.add(text)
       :element(kept) => {

@@ -31,9 +31,7 @@ pub type Layout {
   pub readonly keys: Set<Text>,  // Every key that a record with this layout can have.
 }
   claim every key in @keys {
-    is_key_of(@attributes, @children, @body, key)
-      or @other_attributes == key
-      or @other_children?.key == key
+    @other_attributes == key or is_key_of(@attributes, @children, @other_children, @body, key)
   }
   // No field can overwrite another.
   claim attributes_differ(@attributes)
@@ -45,6 +43,14 @@ pub type Layout {
   }
   claim if @body is :text(key, _) | :mixed(key, _) {
     every attribute in @attributes { attribute.key != key }
+  }
+  claim if @other_attributes is some(key) {
+    not is_key_of(@attributes, @children, @other_children, @body, key)
+  }
+  claim other_key_is_free(@children, @other_children)
+  claim if @other_children is some(other) {
+    other.place <= @children.size
+      and (@body is not :elements or every attribute in @attributes { attribute.key != other.key })
   }
 
 pub type AttributeSlot {
@@ -70,14 +76,16 @@ pub data OtherSlot { key: Text, place: Size }
 
 pub type Holds = scalar(Scalar) | layout(Size)
 
+// Whether the key is that of a described attribute, or of a field that the body fills.
 pub spec fn is_key_of(
   attributes: [AttributeSlot],
   children: [ChildSlot],
+  other_children: OtherSlot?,
   body: Body,
   key: Str,
 ) -> Bool {
   attributes.any(slot => slot.key == key) or match body {
-    :elements => children.any(slot => slot.key == key)
+    :elements => children.any(slot => slot.key == key) or other_children?.key == key
     :text(body_key, _) | :mixed(body_key, _) => body_key == key
   }
 }
@@ -89,6 +97,10 @@ pub spec fn children_differ(slots: [ChildSlot]) -> Bool {
       slots[i].key != slots[j].key and slots[i].name != slots[j].name
     }
   }
+}
+
+pub spec fn other_key_is_free(slots: [ChildSlot], other: OtherSlot?) -> Bool {
+  every slot in slots { other?.key != slot.key }
 }
 
 // Whether each attribute has a name and a key of its own.

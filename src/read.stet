@@ -5,6 +5,7 @@ import ./errors { Error, max_nesting }
 import ./kept { read_other_attributes, read_other_child, read_other_children }
 import ./plan {
   AttributeSlot, ChildSlot, Layout, OtherSlot, Plan, attributes_differ, children_differ,
+  other_key_is_free,
 }
 import ./scalar { read_bool }
 import ./scope { NameView, Scope, declared_prefix, nil_name, xsi_namespace }
@@ -56,7 +57,14 @@ spec fn Reader.rules(self) -> Rules {
 fn Reader.record(self, layout: Layout, element: Element, scope: Scope) -> Record {
   max_depth max_nesting
   claim if succeeds {
-    head_matches(@rules(), scope.context, layout.attributes, element.attributes, result)
+    head_matches(
+      @rules(),
+      scope.context,
+      layout.attributes,
+      layout.other_attributes,
+      element.attributes,
+      result,
+    )
   }
 
   claim if succeeds {
@@ -75,7 +83,14 @@ fn Reader.record(self, layout: Layout, element: Element, scope: Scope) -> Record
         }
 
         invariant keys_are_described(layout, record)
-        invariant attributes_match(scope.context, layout.attributes, element.attributes, record)
+        invariant head_matches(
+          @rules(),
+          scope.context,
+          layout.attributes,
+          layout.other_attributes,
+          element.attributes,
+          record,
+        )
 
         invariant every slot in layout.children[at..] { not record.has(slot.key) }
 
@@ -119,6 +134,15 @@ fn Reader.head(
   element: Element,
   scope: Scope,
 ) -> Record {
+  proved require attributes_differ(slots), every slot in slots { other_key != slot.key }
+  claim if succeeds {
+    head_matches(@rules(), scope.context, slots, other_key, element.attributes, result)
+  }
+
+  claim if succeeds {
+    every key, _ in result { other_key == key or slots.any(slot => slot.key == key) }
+  }
+
   key = other_key else return @attributes(slots, element, scope, @unknown)
 
   var record = @attributes(slots, element, scope, :skip)
@@ -252,13 +276,13 @@ fn Reader.mixed(
   element: Element,
   scope: Scope,
 ) -> List<Value> {
-  proved require children_differ(slots)
+  proved require children_differ(slots), other_key_is_free(slots, other)
   claim if succeeds { counts_are_allowed(slots, result) }
   claim if succeeds { text_is_joined(result) }
 
   claim if succeeds { runs_match(whitespace, element.children, result) }
   claim if succeeds {
-    pieces_match(@rules(), scope.context, slots, element.children, result)
+    pieces_match(@rules(), scope.context, slots, other, element.children, result)
   }
 
   var pieces = List<Value>(), run = "", counts = List.filled(slots.size, Size(0))
@@ -268,7 +292,7 @@ fn Reader.mixed(
     spec gap = count_children(seen)
 
     invariant every at in 0..slots.size { counts[at] == count_keyed(pieces, slots[at].key) }
-    invariant pieces_match(@rules(), scope.context, slots, seen, pieces)
+    invariant pieces_match(@rules(), scope.context, slots, other, seen, pieces)
     invariant run == run_in_nodes(seen, gap) and run_in_pieces(pieces, gap).is_empty()
     invariant pieces.is_empty() == (gap == 0)
     invariant text_is_joined(pieces) and pieces.last() is not some(:text(_))

@@ -5,14 +5,18 @@ import ./errors { Error, max_nesting }
 import ./kept { write_other_attributes, write_other_child, write_other_children }
 import ./plan {
   AttributeSlot, ChildSlot, Layout, OtherSlot, Plan, attributes_differ, children_differ,
+  other_key_is_free,
 }
 import ./prefixes { Prefixes, can_be_declared }
 import ./scope { nil_name }
 import ./spec/joining
-import ./spec/leaves { all_have_slots, attributes_match, text_is_blank }
+import ./spec/leaves {
+  all_have_slots, attributes_match, has_no_null_mark, is_marked_null, null_mark_is_clear,
+  text_is_blank,
+}
 import ./spec/matching {
-  Rules, body_matches, child_matches, children_have_slots, field_matches, is_named, items_match,
-  keys_are_described, pieces_match, tree_matches,
+  Rules, body_matches, child_matches, children_have_slots, field_matches, head_matches,
+  others_match, is_named, items_match, keys_are_described, pieces_match, tree_matches,
 }
 import ./spec/names { Context, declares_nothing, is_name_part }
 import ./spec/pieces {
@@ -55,7 +59,9 @@ fn write_with(namespaces: [Namespace], plan: Plan, record: Record) -> Element? f
   if writer.prefixes.clashes_with_default { return none }
 
   proof joining.declarations_are_not_data(
+    writer.rules(),
     plan.layouts[plan.root_layout].attributes,
+    plan.layouts[plan.root_layout].other_attributes,
     writer.prefixes.declarations(),
     root.attributes,
     record,
@@ -83,8 +89,17 @@ fn Writer.record(edit self, name: Name, layout: Layout, record: Record, depth: I
   claim every context: Context {
     if succeeds and @prefixes.hold_in(context) {
       context.spells_element(result.name.bytes, name)
-        and attributes_match(context, layout.attributes, result.attributes, record)
-        and all_have_slots(context, layout.attributes, result.attributes)
+        and head_matches(
+          @rules(),
+          context,
+          layout.attributes,
+          layout.other_attributes,
+          result.attributes,
+          record,
+        )
+        and has_no_null_mark(context, result.attributes)
+        and (layout.other_attributes is not none
+          or all_have_slots(context, layout.attributes, result.attributes))
         and body_matches(@rules(), context, layout, result.children, record)
     }
   }
@@ -134,6 +149,16 @@ fn Writer.head(
   other_key: Text?,
   record: Record,
 ) -> List<Attribute> {
+  proved require attributes_differ(slots)
+  claim if succeeds { declares_nothing(result) }
+  claim every context: Context {
+    if succeeds and @prefixes.hold_in(context) {
+      head_matches(@rules(), context, slots, other_key, result, record)
+        and has_no_null_mark(context, result)
+        and (other_key is not none or all_have_slots(context, slots, result))
+    }
+  }
+
   var attributes = @attributes(slots, record)
   key = other_key else return attributes
 
@@ -178,6 +203,15 @@ fn Writer.attributes(edit self, slots: [AttributeSlot], record: Record) -> List<
 
 // Returns the children of an `:elements` body, with any that are kept together at their place.
 fn Writer.elements(edit self, layout: Layout, record: Record, depth: Int) -> List<Node> {
+  claim if succeeds { text_is_blank(result) }
+  claim every context: Context {
+    if succeeds and @prefixes.hold_in(context) {
+      others_match(@rules(), context, layout, result, record) and every slot in layout.children {
+        field_matches(@rules(), context, slot, result, record.get(slot.key))
+      }
+    }
+  }
+
   other = layout.other_children else return @fields(layout.children, record, depth)
 
   var children = @fields(layout.children[..other.place], record, depth)
@@ -192,12 +226,42 @@ fn Writer.elements(edit self, layout: Layout, record: Record, depth: Int) -> Lis
     fail e.inside(other.key)
   }
 
+  after = @fields(layout.children[other.place..], record, depth)
+  prove every context: Context {
+    if @prefixes.hold_in(context) {
+      every slot in layout.children {
+        field_matches(@rules(), context, slot, children + others + after, record.get(slot.key))
+      }
+    }
+  } by {
+    joining.kept_between_fields(
+      @rules(),
+      context,
+      layout.children,
+      other.place,
+      children,
+      others,
+      after,
+      record,
+    )
+  }
+
   children.append(others)
-  children.append(@fields(layout.children[other.place..], record, depth))
+  children.append(after)
   children
 }
 
 fn Writer.fields(edit self, slots: [ChildSlot], record: Record, depth: Int) -> List<Node> {
+  proved require children_differ(slots)
+  claim if succeeds { text_is_blank(result) }
+  claim every context: Context {
+    if succeeds and @prefixes.hold_in(context) {
+      children_have_slots(context, slots, result) and every slot in slots {
+        field_matches(@rules(), context, slot, result, record.get(slot.key))
+      }
+    }
+  }
+
   var children = List<Node>()
   for done, slot in slots {
     invariant @prefixes.extends(old @prefixes) and text_is_blank(children)
@@ -283,7 +347,7 @@ fn Writer.mixed(
   field: Value,
   depth: Int,
 ) -> List<Node> {
-  proved require children_differ(slots)
+  proved require children_differ(slots), other_key_is_free(slots, other)
   claim if succeeds and field is :list(given) { counts_are_allowed(slots, given) }
 
   claim if succeeds {
@@ -295,7 +359,7 @@ fn Writer.mixed(
 
   claim every context: Context {
     if succeeds and @prefixes.hold_in(context) and field is :list(given) {
-      pieces_match(@rules(), context, slots, result, given)
+      pieces_match(@rules(), context, slots, other, result, given)
     }
   }
 
@@ -318,7 +382,9 @@ fn Writer.mixed(
 
     invariant @prefixes.extends(old @prefixes)
     invariant every context: Context {
-      if @prefixes.hold_in(context) { pieces_match(@rules(), context, slots, children, seen) }
+      if @prefixes.hold_in(context) {
+        pieces_match(@rules(), context, slots, other, children, seen)
+      }
     }
 
     match piece {
@@ -354,6 +420,8 @@ fn Writer.mixed(
   whitespace.check_run(run, children.is_empty(), true)
   push_text(edit children, run)
   for at, slot in slots { slot.check_count(counts[at]) }
+  prove every at, slot in slots { allows(slot.occurs, counts[at]) }
+  prove counts_are_allowed(slots, pieces)
   children
 }
 
@@ -416,7 +484,20 @@ fn Writer.null(edit self, slot: ChildSlot, record: Record) -> Element {
   check_keys(record, key => other_key == key or slots.any(attribute => attribute.key == key))
   name = @prefixes.element_name(slot.name)
   nil = Attribute { name: @prefixes.attribute_name(nil_name), value: "true" }
-  Element { name, attributes: @head(slots, other_key, record) + [nil] }
+  attributes = @head(slots, other_key, record)
+
+  // Without this step, the proof takes a minute.
+  prove every context: Context {
+    if @prefixes.hold_in(context) {
+      head_matches(@rules(), context, slots, other_key, attributes + [nil], record)
+        and is_marked_null(context, attributes + [nil])
+        and null_mark_is_clear(context, attributes + [nil])
+    }
+  } by {
+    joining.null_mark_is_not_data(@rules(), context, slots, other_key, attributes, nil, record)
+  }
+
+  Element { name, attributes: attributes + [nil] }
 }
 
 fn check_keys(record: Record, is_known: fn(Text) -> Bool) fails Error {

@@ -3,10 +3,12 @@
 import ../plan { AttributeSlot, ChildSlot, children_differ }
 import ../tree { Attribute, Name, Node }
 import ../value { Record }
+import ./keeping { all_lack_slots, other_attributes }
 import ./leaves {
-  all_have_slots, attributes_match, attributes_named, is_marked_null, null_mark_is_clear,
+  all_have_slots, attributes_match, attributes_named, has_no_null_mark, is_marked_null,
+  null_mark_is_clear, xsi_nil,
 }
-import ./matching { Rules, children_have_slots, children_named, field_matches }
+import ./matching { Rules, children_have_slots, children_named, field_matches, head_matches }
 import ./names { Context, declares_nothing, is_declaration }
 
 // Adding one slot's children leaves the fields of the slots before it as they were.
@@ -44,6 +46,56 @@ pub proof fn one_more_field(
   none_are_named(context, slots[..at], earlier, slots[at].name)  // Their names all differ from it.
 }
 
+// Putting the kept children between the described ones leaves every field as it was.
+pub proof fn kept_between_fields(
+  rules: Rules,
+  context: Context,
+  slots: [ChildSlot],
+  place: Int,
+  before: [Node],
+  kept: [Node],
+  after: [Node],
+  record: Record,
+) {
+  require children_differ(slots), 0 <= place <= slots.size, all_lack_slots(context, slots, kept)
+  require children_have_slots(context, slots[..place], before)
+  require children_have_slots(context, slots[place..], after)
+  require every slot in slots[..place] {
+    field_matches(rules, context, slot, before, record.get(slot.key))
+  }
+
+  require every slot in slots[place..] {
+    field_matches(rules, context, slot, after, record.get(slot.key))
+  }
+
+  claim every slot in slots {
+    field_matches(rules, context, slot, before + kept + after, record.get(slot.key))
+  }
+
+  prove every at, slot in slots {
+    children_named(context, before + kept + after, slot.name)
+      == children_named(context, if at < place { before } else { after }, slot.name)
+  } by {
+    named_in_both(context, before + kept, after, slot.name)
+    named_in_both(context, before, kept, slot.name)
+    no_kept_child_is_named(context, slots, kept, at)
+    if at < place {
+      none_are_named(context, slots[place..], after, slot.name)
+    } else {
+      none_are_named(context, slots[..place], before, slot.name)
+    }
+  }
+}
+
+proof fn no_kept_child_is_named(context: Context, slots: [ChildSlot], kept: [Node], at: Int) {
+  require all_lack_slots(context, slots, kept), 0 <= at < slots.size
+  claim children_named(context, kept, slots[at].name).is_empty()
+
+  if not kept.is_empty() {
+    no_kept_child_is_named(context, slots, kept[..kept.size - 1], at)
+  }
+}
+
 proof fn named_in_both(context: Context, earlier: [Node], added: [Node], name: Name) {
   claim children_named(context, earlier + added, name)
     == children_named(context, earlier, name) + children_named(context, added, name)
@@ -64,7 +116,9 @@ proof fn none_are_named(context: Context, slots: [ChildSlot], nodes: [Node], nam
 
 // Putting the declarations in front of the root's attributes changes none of its fields.
 pub proof fn declarations_are_not_data(
+  rules: Rules,
   slots: [AttributeSlot],
+  other_key: Text?,
   declarations: [Attribute],
   attributes: [Attribute],
   record: Record,
@@ -72,11 +126,44 @@ pub proof fn declarations_are_not_data(
   spec context = Context { declarations }
 
   require every each in declarations { is_declaration(each.name.bytes) }
-  require declares_nothing(attributes), all_have_slots(context, slots, attributes)
-  require attributes_match(context, slots, attributes, record)
+  require declares_nothing(attributes), has_no_null_mark(context, attributes)
+  require head_matches(rules, context, slots, other_key, attributes, record)
 
   claim Context {}.enter(declarations + attributes) == context
-  claim attributes_match(context, slots, declarations + attributes, record)
+  claim head_matches(rules, context, slots, other_key, declarations + attributes, record)
   claim not is_marked_null(context, declarations + attributes)
   claim null_mark_is_clear(context, declarations + attributes)
+
+  prove other_attributes(context, slots, declarations + attributes)
+    == other_attributes(context, slots, attributes)
+  prove every slot in slots {
+    attributes_named(context, declarations + attributes, slot.name)
+      == attributes_named(context, attributes, slot.name)
+  }
+}
+
+// Nor does putting an xsi:nil after a null's attributes.
+pub proof fn null_mark_is_not_data(
+  rules: Rules,
+  context: Context,
+  slots: [AttributeSlot],
+  other_key: Text?,
+  attributes: [Attribute],
+  nil: Attribute,
+  record: Record,
+) {
+  require context.spells_attribute(nil.name.bytes, xsi_nil), nil.value == "true"
+  require has_no_null_mark(context, attributes)
+  require head_matches(rules, context, slots, other_key, attributes, record)
+
+  claim head_matches(rules, context, slots, other_key, attributes + [nil], record)
+  claim is_marked_null(context, attributes + [nil])
+    and null_mark_is_clear(context, attributes + [nil])
+
+  prove other_attributes(context, slots, attributes + [nil])
+    == other_attributes(context, slots, attributes)
+  prove every slot in slots {
+    attributes_named(context, attributes + [nil], slot.name)
+      == attributes_named(context, attributes, slot.name)
+  }
 }

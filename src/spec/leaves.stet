@@ -9,7 +9,7 @@ import ./spacing { is_space, settled }
 
 const xsi = "http://www.w3.org/2001/XMLSchema-instance"
 pub const xsi_nil = Name { namespace: xsi, local: "nil" }
-const xsi_type = Name { namespace: xsi, local: "type" }
+pub const xsi_type = Name { namespace: xsi, local: "type" }
 const xsi_location = Name { namespace: xsi, local: "schemaLocation" }
 const xsi_bare_location = Name { namespace: xsi, local: "noNamespaceSchemaLocation" }
 
@@ -50,6 +50,10 @@ pub spec fn is_marked_null(context: Context, attributes: [Attribute]) -> Bool {
     context.spells_attribute(attribute.name.bytes, xsi_nil)
       and spells_bool(attribute.value.bytes, true)
   }
+}
+
+pub spec fn has_no_null_mark(context: Context, attributes: [Attribute]) -> Bool {
+  every attribute in attributes { not context.spells_attribute(attribute.name.bytes, xsi_nil) }
 }
 
 // Whether each xsi:nil is a bool, and they all agree.

@@ -1,9 +1,10 @@
 // Says when a tree and a record stand for each other, at every depth.
 
 import ../description { is_as_declared }
-import ../plan { AttributeSlot, ChildSlot, Layout, Plan, is_key_of }
+import ../plan { AttributeSlot, ChildSlot, Layout, OtherSlot, Plan, is_key_of }
 import ../tree { Attribute, Element, Name, Node }
 import ../value { Record, Value }
+import ./keeping { has_no_slot, other_attributes_match, other_child_matches, other_children_match }
 import ./leaves {
   attributes_are_described, attributes_match, is_marked_null, null_mark_is_clear, text_is_blank,
   text_matches,
@@ -14,8 +15,8 @@ import ./pieces { count_children, counts_are_allowed, runs_match, text_is_joined
 // What stays the same all the way down a tree.
 pub spec data Rules { layouts: List<Layout>, may_skip: Bool = false, is_joined: Bool = false }
 
-// With `may_skip`, the tree may have attributes and children that the description doesn't mention.
-// With `is_joined`, the record has each run of mixed text as one piece, and none that's empty.
+// With `may_skip`, the tree may have attributes and children that are neither described nor kept.
+// With `is_joined`, the record has each run of mixed or kept text as one piece, and no empty one.
 pub spec fn tree_matches(
   plan: Plan,
   root: Element,
@@ -29,19 +30,26 @@ pub spec fn tree_matches(
     and null_mark_is_clear(context, root.attributes)
     and not is_marked_null(context, root.attributes)
     and plan.layouts.get(plan.root_layout) is some(layout)
-    and head_matches(rules, context, layout.attributes, root.attributes, record)
+    and head_matches(
+      rules, context, layout.attributes, layout.other_attributes, root.attributes, record,
+    )
     and body_matches(rules, context, layout, root.children, record)
 }
 
+// The key is for the attributes that have no slot, if they're kept.
 pub spec fn head_matches(
   rules: Rules,
   context: Context,
   slots: [AttributeSlot],
+  other_key: Text?,
   attributes: [Attribute],
   record: Record,
 ) -> Bool {
-  attributes_match(context, slots, attributes, record)
-    and (rules.may_skip or attributes_are_described(context, slots, attributes))
+  attributes_match(context, slots, attributes, record) and match other_key {
+    none => rules.may_skip or attributes_are_described(context, slots, attributes)
+    some(key) => record.get(key) is some(:list(items))
+      and other_attributes_match(context, slots, attributes, items)
+  }
 }
 
 pub spec fn body_matches(
@@ -58,7 +66,7 @@ pub spec fn body_matches(
 
   match layout.body {
     :elements => text_is_blank(nodes)
-      and (rules.may_skip or children_have_slots(context, layout.children, nodes))
+      and others_match(rules, context, layout, nodes, record)
       and every slot in layout.children {
         field_matches(rules, context, slot, nodes, record.get(slot.key))
       }
@@ -68,8 +76,23 @@ pub spec fn body_matches(
       and counts_are_allowed(layout.children, pieces)
       and runs_match(rule, nodes, pieces)
       and (not rules.is_joined or text_is_joined(pieces))
-      and pieces_match(rules, context, layout.children, nodes, pieces)
+      and pieces_match(rules, context, layout.children, layout.other_children, nodes, pieces)
   }
+}
+
+// Whether the children of an `:elements` body that have no slot are all accounted for.
+pub spec fn others_match(
+  rules: Rules,
+  context: Context,
+  layout: Layout,
+  nodes: [Node],
+  record: Record,
+) -> Bool {
+  other = layout.other_children
+    else return rules.may_skip or children_have_slots(context, layout.children, nodes)
+
+  record.get(other.key) is some(:list(items))
+    and other_children_match(context, layout.children, nodes, items, rules.is_joined)
 }
 
 // The field is none if the record lacks it.
@@ -107,6 +130,7 @@ pub spec fn pieces_match(
   rules: Rules,
   context: Context,
   slots: [ChildSlot],
+  other: OtherSlot?,
   nodes: [Node],
   pieces: [Value],
 ) -> Bool {
@@ -114,21 +138,29 @@ pub spec fn pieces_match(
 
   children = children_in(nodes)
   keyed = without_text(pieces)
-  children.size == keyed.size
-    and every at, child in children { piece_matches(rules, context, slots, child, keyed[at]) }
+  children.size == keyed.size and every at, child in children {
+    piece_matches(rules, context, slots, other, child, keyed[at])
+  }
 }
 
-// A piece has the key of the slot that has its child's resolved name.
+// A piece has the key of the slot that has its child's resolved name. It's only kept if no slot
+// has.
 pub spec fn piece_matches(
   rules: Rules,
   outer: Context,
   slots: [ChildSlot],
+  other: OtherSlot?,
   child: Element,
   piece: Value,
 ) -> Bool {
   decreases (weight(child.children), 4)
 
   :element(key, value) = piece else return false
+  if other is some(keeper) and keeper.key == key {
+    return has_no_slot(outer, slots, child)
+      and other_child_matches(outer.enter(child.attributes), child, value, rules.is_joined)
+  }
+
   any slot in slots {
     slot.key == key
       and is_named(outer, child, slot.name)
@@ -149,13 +181,16 @@ pub spec fn child_matches(
   if not null_mark_is_clear(context, child.attributes) { return false }
 
   attributes = attribute_slots(rules.layouts, slot)
+  other_key = other_attributes_key(rules.layouts, slot)
   if is_marked_null(context, child.attributes) {
     return value is :null(record)
       and slot.is_nullable
       and count_children(child.children) == 0
       and text_is_blank(child.children)
-      and head_matches(rules, context, attributes, child.attributes, record)
-      and every key, _ in record { attributes.any(attribute => attribute.key == key) }
+      and head_matches(rules, context, attributes, other_key, child.attributes, record)
+      and every key, _ in record {
+        other_key == key or attributes.any(attribute => attribute.key == key)
+      }
   }
 
   match slot.holds {
@@ -163,14 +198,15 @@ pub spec fn child_matches(
       and (rules.may_skip or attributes_are_described(context, [], child.attributes))
     :layout(at) => rules.layouts.get(at) is some(layout)
       and value is :record(record)
-      and head_matches(rules, context, attributes, child.attributes, record)
+      and head_matches(rules, context, attributes, other_key, child.attributes, record)
       and body_matches(rules, context, layout, child.children, record)
   }
 }
 
 pub spec fn keys_are_described(layout: Layout, record: Record) -> Bool {
   every key, _ in record {
-    is_key_of(layout.attributes, layout.children, layout.body, key)
+    layout.other_attributes == key
+      or is_key_of(layout.attributes, layout.children, layout.other_children, layout.body, key)
   }
 }
 
@@ -180,6 +216,14 @@ pub spec fn has_required_attributes(layout: Layout, record: Record) -> Bool {
 
 pub spec fn attribute_slots(layouts: [Layout], slot: ChildSlot) -> [AttributeSlot] {
   if slot.holds is :layout(at) and layouts.get(at) is some(layout) { layout.attributes } else { [] }
+}
+
+pub spec fn other_attributes_key(layouts: [Layout], slot: ChildSlot) -> Text? {
+  if slot.holds is :layout(at) and layouts.get(at) is some(layout) {
+    layout.other_attributes
+  } else {
+    none
+  }
 }
 
 // A child's own declarations count for its name.
@@ -225,7 +269,7 @@ pub spec fn items_in(field: Value?) -> [Value] {
 }
 
 // The number of elements at any depth. It only shows that the recursion above ends.
-spec fn weight(nodes: [Node]) -> Int {
+pub spec fn weight(nodes: [Node]) -> Int {
   claim result >= 0
 
   nodes.sum(node => if node is :element(child) { 1 + weight(child.children) } else { 0 })

@@ -1,7 +1,7 @@
 // Says when a plan is the user's description with its names and shape ids resolved. The other
 // claims are about the plan, so this is what ties them to what the user wrote.
 
-import ../description { AttributeField, ChildField, Description, Namespace, Shape }
+import ../description { AttributeField, ChildField, Description, Namespace, OtherChildren, Shape }
 import ../plan { AttributeSlot, ChildSlot, Layout, Plan }
 import ./names { Context, declaring }
 
@@ -39,6 +39,8 @@ pub spec fn layout_follows(
   layout: Layout,
 ) -> Bool {
   layout.body == shape.body
+    and layout.other_attributes == shape.other_attributes
+    and others_follow(shape.other_children, layout)
     and layout.attributes.size == shape.attributes.size
     and layout.children.size == shape.children.size
     and every at, field in shape.attributes {
@@ -47,6 +49,14 @@ pub spec fn layout_follows(
     and every at, field in shape.children {
       child_follows(context, shapes, field, layout.children[at])
     }
+}
+
+spec fn others_follow(given: OtherChildren?, layout: Layout) -> Bool {
+  other = given else return layout.other_children is none
+  layout.other_children is some(slot) and slot.key == other.key and match other.before {
+    none => slot.place == layout.children.size
+    some(key) => layout.children.get(slot.place) is some(next) and next.key == key
+  }
 }
 
 spec fn attribute_follows(context: Context, field: AttributeField, slot: AttributeSlot) -> Bool {
