@@ -44,8 +44,7 @@ internal fn read_other_attributes(
   }
 
   var items = List<Value>(), seen = Set<Name>()
-  for done, attribute in attributes {
-    invariant other_attributes_match(scope.context, slots, attributes[..done], items)
+  for attribute in attributes {
     invariant every item in items { item is :kept_attribute(earlier) and seen.has(earlier.name) }
 
     if declared_prefix(attribute) is not none { continue }
@@ -144,8 +143,7 @@ fn read_attributes(
   claim if succeeds { kept_attributes_match(scope.context, attributes, result) }
 
   var items = List<KeptAttribute>(), seen = Set<Name>()
-  for done, attribute in attributes {
-    invariant kept_attributes_match(scope.context, attributes[..done], items)
+  for attribute in attributes {
     invariant every earlier in items { seen.has(earlier.name) }
 
     if declared_prefix(attribute) is not none { continue }
@@ -228,7 +226,6 @@ internal fn write_other_attributes(
 
   var attributes = List<Attribute>(), seen = Set<Name>()
   for at, item in items {
-    invariant prefixes.extends(old prefixes) and declares_nothing(attributes)
     invariant every each in items[..at] {
       each is :kept_attribute(earlier) and seen.has(earlier.name)
     }
@@ -403,7 +400,6 @@ fn write_attributes(
 
   var attributes = List<Attribute>(), seen = Set<Name>()
   for at, kept in items {
-    invariant prefixes.extends(old prefixes) and declares_nothing(attributes)
     invariant every earlier in items[..at] { seen.has(earlier.name) }
     invariant every context: Context {
       if prefixes.hold_in(context) { kept_attributes_match(context, attributes, items[..at]) }

@@ -264,7 +264,6 @@ fn Writer.fields(edit self, slots: [ChildSlot], record: Record, depth: Int) -> L
 
   var children = List<Node>()
   for done, slot in slots {
-    invariant @prefixes.extends(old @prefixes) and text_is_blank(children)
     invariant every context: Context {
       if @prefixes.hold_in(context) {
         children_have_slots(context, slots[..done], children) and every earlier in slots[..done] {

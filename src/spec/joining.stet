@@ -77,8 +77,10 @@ pub proof fn kept_between_fields(
       == children_named(context, if at < place { before } else { after }, slot.name)
   } by {
     named_in_both(context, before + kept, after, slot.name)
-    named_in_both(context, before, kept, slot.name)
+    named_in_both(context, before, kept, slot.name)  // So each of the three parts counts alone.
     no_kept_child_is_named(context, slots, kept, at)
+
+    // The children on the other side of the kept ones belong to other slots.
     if at < place {
       none_are_named(context, slots[place..], after, slot.name)
     } else {
@@ -160,8 +162,6 @@ pub proof fn null_mark_is_not_data(
   claim is_marked_null(context, attributes + [nil])
     and null_mark_is_clear(context, attributes + [nil])
 
-  prove other_attributes(context, slots, attributes + [nil])
-    == other_attributes(context, slots, attributes)
   prove every slot in slots {
     attributes_named(context, attributes + [nil], slot.name)
       == attributes_named(context, attributes, slot.name)
