@@ -51,6 +51,74 @@ fn main() {
 [demo/main.stet](demo/main.stet) adds namespaces, a null and mixed content. Run it with
 `stet run demo/main.stet`.
 
+## Editing a feed, and keeping its extensions
+
+A shape can keep the attributes and children that it doesn't describe, each under a key.
+
+```stet
+import scope/treebind {
+  Binding, ChildField, Description, Element, KeptAttribute, KeptElement, Name, Namespace,
+  OtherChildren, Shape,
+}
+
+data Feed { more: List<KeptAttribute>, title: Text, extra: List<KeptElement>, entry: List<Entry> }
+data Entry { id: Text }
+
+const feeds = Description {
+  namespaces: [Namespace { uri: "urn:atom" }],
+  root: "feed",
+  root_shape: "Feed",
+  shapes: [
+    Shape {
+      id: "Feed",
+      children: [
+        ChildField { name: "title" },
+        ChildField { name: "entry", content: :record("Entry"), occurs: :list },
+      ],
+      other_attributes: "more",
+      other_children: OtherChildren { key: "extra", before: "entry" },
+    },
+    Shape { id: "Entry", children: [ChildField { name: "id" }] },
+  ],
+}
+
+fn retitle(root: Element, title: Str) -> Element {
+  binding = Binding.new(feeds)
+  var feed = binding.read_as<Feed>(root)
+  feed.title = title
+
+  // Kept content is ordinary data, which you can also read, change or add to.
+  feed.extra.push(KeptElement { name: Name { namespace: "urn:media", local: "edited" } })
+  binding.write_from(feed)
+}
+```
+
+With the title "U", the first of these becomes the second:
+
+```xml
+<feed xmlns="urn:atom" xmlns:m="urn:media" xml:lang="en">
+  <m:logo url="u"/><title>T</title><entry><id>1</id></entry>
+</feed>
+
+<feed xmlns="urn:atom" xmlns:ns1="urn:media" xml:lang="en">
+  <title>U</title><ns1:logo url="u"/><ns1:edited/><entry><id>1</id></entry>
+</feed>
+```
+
+Each shape keeps only its own, so here an extension inside an entry is still refused, or skipped.
+
+- A `KeptAttribute` has a resolved `name` and a `value`. That's a `:name` for `xsi:type`, and the
+  exact `:text` for any other.
+- A `KeptElement` has a resolved `name`, `attributes` and `children`. Each child is a `KeptNode`,
+  which is `:text(…)` or `:element(…)`. Its text is exact, whatever the whitespace rule around it.
+- Writing refuses what wouldn't read back, such as a kept child whose name the shape describes.
+
+**A prefix inside kept text may lose its declaration.** Declarations aren't kept, and only
+`xsi:type` is known to hold a name. So `ref="a:Cat"` is written back as just that text, in a tree
+where `a` may be undeclared or mean something else. If you rely on such a prefix, describe the field
+as a `:name`, or list the prefix in the description's `namespaces`, which are always declared on the
+root.
+
 ## The tree
 
 Give names as the document wrote them, such as `atom:link`, with `xmlns` declarations as ordinary
@@ -67,6 +135,8 @@ That includes any shape whose attribute `xsi:type`, under whatever prefix, isn't
 | Setting | Choices, with the default first |
 |-|-|
 | A shape's `body` | `:elements`, `:text(key, scalar)`, `:mixed(key, whitespace)` |
+| A shape's `other_attributes` | `none`, or the key to keep them under |
+| A shape's `other_children` | `none`, or `OtherChildren { key, before }`. An `:elements` body writes them before the child whose key is `before`, or by default last. A `:text` body can't keep any |
 | A child's `content` | `:scalar(scalar)`, `:record(shape_id)` |
 | A child's `occurs` | `:once`, `:optional`, `:list`, `:list_at_least(min)`, `:list_between(min, max)` |
 | A child's `is_nullable` | `false`, or `true` to allow `xsi:nil="true"` |
@@ -74,7 +144,7 @@ That includes any shape whose attribute `xsi:type`, under whatever prefix, isn't
 | A field's `key` | Its name without the prefix, or any text |
 | A scalar | `:text(whitespace)`, `:int`, `:bool`, or `:name` for a value such as `soap:Server` |
 | Whitespace | `:preserve`, `:trim` the ends, `:squeeze` each run to one space, or `:collapse` to do both |
-| `max_namespace_size` | 1,000 bytes, or any size. A `:name` value in a longer namespace is refused, since each holds a copy |
+| `max_namespace_size` | 1,000 bytes, or any size. A `:name` value or a kept name in a longer namespace is refused, since each holds a copy |
 
 ## The record
 
@@ -89,18 +159,24 @@ That includes any shape whose attribute `xsi:type`, under whatever prefix, isn't
 | `<note xsi:nil="true"/>` | `:null(attributes)` | `:null(attributes)`, in a `Nullable<T>` |
 | A declared list | `:list(items)`, even of one or none | A `List<T>` |
 | Mixed content | A `:list` of `:text(…)` and `:element(key, value)` | A `List` of your variant, with a case `text` and one for each key |
+| Kept attributes | A `:list` of `:kept_attribute(…)`, in a null too | A `List<KeptAttribute>` |
+| Kept children | A `:list` of `:kept_element(Box.of(…))` | A `List<KeptElement>` |
+| A kept child of mixed content | A piece `:element(key, :kept_element(…))` | The case for its key, holding a `KeptElement` |
 
 Anything that doesn't fit fails with an `Error`, which has a `problem` and a `path` of keys, such as
-`lines[2].price`. That includes attributes and children that the description doesn't mention, unless
+`lines[2].price`. That includes attributes and children that are neither described nor kept, unless
 you read with `unknown: :skip`. [NOTES.md](NOTES.md) has the finer rules.
 
 For a given description, time and memory grow in line with the tree's size.
 [bench/main.stet](bench/main.stet) read two million elements in 0.3 s and wrote them in 0.2 s.
+Keeping them all takes about as long as describing them, and 100,000 kept attributes on one element
+take about 0.1 s each way.
 
-Records nest at most 256 deep, counting the root's. Anything deeper fails with `:too_deep`, whether
-you read or write, and on every target. Finding a prefix takes a step for each ancestor that
-declares any, so under 254 such levels the same two million elements took 2.1 s to read. 100,000
-prefixed attributes under 255 took 0.2 s, or 0.5 s if each level declared eight prefixes.
+Records and kept elements together nest at most 256 deep, counting the root. Anything deeper fails
+with `:too_deep`, whether you read or write, and on every target. Finding a prefix takes a step for
+each ancestor that declares any, so under 254 such levels the same two million elements took 2.1 s
+to read. 100,000 prefixed attributes under 255 took 0.2 s, or 0.5 s if each level declared eight
+prefixes.
 
 In Wasm or JavaScript, an extreme type of your own can still use up the stack within 256 levels,
 which is a panic. As a nullable child of mixed content, the costliest kind, a record of 100 fields
@@ -122,29 +198,37 @@ to keep the names, keys and settings that you described. So these hold both ways
 - **Counts.** Each kind of child occurs as often as its `occurs` allows, in mixed content too.
   Each required attribute is there, unless its element is null.
 - **Empty, absent and null.** A child has a value just when its element is there, and that value is
-  null just when the element has a true `xsi:nil`. Unless its element is skipped, an `xsi:nil` is
-  refused if it isn't a bool, or if another contradicts it.
+  null just when the element is described and has a true `xsi:nil`. Unless its element is skipped or
+  kept, an `xsi:nil` is refused if it isn't a bool, or if another contradicts it.
 - **Mixed content.** The children keep their order. The text before, between and after them keeps
   its place, and is exactly what the whitespace rule leaves of the tree's. No rule changes anything
   but whitespace, or closes the gap between two children. Reading gives each run of text as one
   piece, and no empty ones.
 - **Values.** Each text, int, bool and name is the one that the tree spells. An `xsi:type`
   attribute in a record is always the resolved name, so it never holds a prefix.
+- **Kept content.** A shape that keeps has just the attributes or children that it doesn't describe,
+  in the tree's order, even when you skip. So nothing that it keeps has a name that it describes,
+  and its own `xsi:nil` is never kept. All the way down, kept content has the tree's resolved names,
+  its exact text and every attribute but the declarations, with no name twice on one element. A kept
+  `xsi:type` is the resolved name. Reading gives each run of text as one piece, and no empty ones.
 - **Nothing is dropped.** Every field of the record is accounted for in the tree. So is all of the
   tree in the record, apart from what you skip, declarations, a false `xsi:nil`, a schema's location
-  that isn't described, and whitespace that isn't data.
+  that's neither described nor kept, and whitespace that isn't data.
 
 The proofs stop there. These are only tested, on examples and mostly also on generated descriptions
 and documents, both sound and damaged:
 
 - That a valid description, tree or record is accepted, and which error an invalid one gets.
-- That changing prefixes gives an equal record, and that what's written reads back equal. The
-  relation only looks at resolved names, but no claim compares two calls.
+- That changing prefixes gives an equal record, that whatever is kept can be written, and that
+  what's written reads back equal. The relation only looks at resolved names, but no claim compares
+  two calls.
+- That kept attributes are written after the described ones, that the kept children of an
+  `:elements` body are written at their place, and that neighboring kept texts are written as one.
 - That reading and writing have the same limits on nesting and on a namespace's size, so that a tree
   that was written is never refused.
 - That a name that XML doesn't allow is refused in a description, or as the local part of a `:name`
-  value. The characters of a tree's prefixes, and of the names that you skip, are left to your
-  parser.
+  value or a kept name. The characters of a tree's prefixes, and of the names that you skip, are
+  left to your parser.
 
 Converting to and from your own types, in `read_as` and `write_from`, is only tested, by example and
 on generated values. The limits on nesting and on a namespace's size, and the lookups of shapes, are
