@@ -27,7 +27,7 @@ fn check_unseen(name: Name, edit seen: Set<Name>) fails Error {
   seen.add(name)
 }
 
-// The records around a kept element count toward its depth, so `max_depth` can't do this.
+// The records around a kept element count toward its depth, so `max_depth` alone isn't enough.
 fn check_depth(depth: Int) fails TooDeep {
   if depth > max_nesting { fail TooDeep {} }
 }
@@ -124,6 +124,7 @@ internal fn read_other_child(child: Element, scope: Scope, max_namespace_size: S
 
 fn read_element(element: Element, scope: Scope, max_namespace_size: Size) -> KeptElement
     fails Error | TooDeep {
+  max_depth max_nesting
   claim if succeeds {
     kept_element_matches(scope.context, element, result, is_joined: true)
   }
@@ -371,6 +372,7 @@ fn write_element(
   edit prefixes: Prefixes,
   max_namespace_size: Size,
 ) -> Element fails Error | TooDeep {
+  max_depth max_nesting
   claim prefixes.extends(old prefixes)
   claim if succeeds { declares_nothing(result.attributes) }
   claim every context: Context {
