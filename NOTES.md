@@ -1,7 +1,7 @@
 # Notes
 
 ## Open questions about the spec
-None.
+- Should a width also indent mixed and kept content, at the price of changing its text? Indenting was asked for around every child. But whitespace is data in a mixed body and inside a kept element, so the record would read back with text that it never had, against rules 6 and 9. Those rules win: an element whose indenting would read back as different text holds just what it holds without a width.
 
 ## Rules that must always hold
 1. What I declared as a list is a list, even with one item or none, and what I declared as single is never a list.
@@ -14,6 +14,9 @@ None.
 8. However deep my tree or record is, I get an answer or an `Error`, the same one on every target, and never a panic. The one exception is an extreme type of my own, whose limits README.md gives.
 9. Whatever is kept can be written back, and then reads the same, with nothing lost or added.
 10. Kept content never turns into a described field, or a described field into kept content.
+11. If I give no width, no whitespace is added to what's written.
+12. A width never changes the names, prefixes, attributes or order of the elements that are written.
+13. A record is refused with a width just when it's refused without one, and with the same error.
 
 ## Other rules
 
@@ -40,6 +43,11 @@ None.
 - Text is refused if its field's whitespace rule would change it.
 - Every namespace is declared on the root, with the description's prefix. One that has none gets `xsi`, or `ns1`, `ns2` and so on.
 - The default namespace is given up for a prefix if the record has a `:name` value, a kept element or a kept `xsi:type` that's in no namespace.
+
+### Indenting
+- Before each child comes one piece of text: a line feed, and the width in spaces for each element around that child. After the last child comes another, with the width for each element around its parent. An element with no child elements gets neither.
+- An `:elements` body is always indented, even inside mixed content or under `xml:space="preserve"`. Its kept children get their own lines too, but nothing inside a kept element is indented.
+- A mixed body is indented wholly or not at all. It's indented just when its whitespace rule reads each line break back as the text that the record has there, and the line breaks then stand for that text. So one that has any words never is.
 
 ### Keeping
 - The key for other attributes clashes as an attribute's does, and the key for other children as a child's does. So in a mixed body, the second only clashes with another child's.
