@@ -4,6 +4,7 @@ pub module
 
 import ./src/description
 import ./src/errors
+import ./src/indenting
 import ./src/plan { Plan }
 import ./src/read { read_tree }
 import ./src/scalar
@@ -45,6 +46,7 @@ pub trait Bindable = typed.Bindable
 
 // Options.
 pub type Unknown = read.Unknown
+pub type IndentWidth = indenting.IndentWidth
 
 // Failures.
 pub type Error = errors.Error
@@ -72,13 +74,14 @@ pub fn Binding.read(self, root: Element, unknown: Unknown = :refuse) -> Record f
   read_tree(@plan, root, unknown)
 }
 
-// Writes a tree that reads back as the same record, or fails if the record doesn't fit.
-pub fn Binding.write(self, record: Record) -> Element fails Error {
+// Writes a tree that reads back as the same record, or fails if the record doesn't fit. With
+// `indent`, children go on lines of their own, except where that would change mixed or kept text.
+pub fn Binding.write(self, record: Record, indent: IndentWidth? = none) -> Element fails Error {
   claim if succeeds {
     tree_matches(@plan, result, record, may_skip: false, is_joined: false)
   }
 
-  write_tree(@plan, record)
+  write_tree(@plan, record, indent)
 }
 
 // Like `read`, but into a record type of your own, which needs a field named for each key.
@@ -88,6 +91,7 @@ pub fn Binding.read_as<T: Bindable>(self, root: Element, unknown: Unknown = :ref
 }
 
 // Like `write`, but from a record type of your own.
-pub fn Binding.write_from<T: Bindable>(self, record: T) -> Element fails Error {
-  @write(typed.to_record(record))
+pub fn Binding.write_from<T: Bindable>(self, record: T, indent: IndentWidth? = none) -> Element
+    fails Error {
+  @write(typed.to_record(record), indent)
 }

@@ -2,6 +2,7 @@
 
 import ./description { Namespace, allows, is_as_declared }
 import ./errors { Error, max_nesting }
+import ./indenting { IndentWidth, indented }
 import ./kept { write_other_attributes, write_other_child, write_other_children }
 import ./plan {
   AttributeSlot, ChildSlot, Layout, OtherSlot, Plan, attributes_differ, children_differ,
@@ -28,19 +29,21 @@ import ./tree { Attribute, Element, Name, Node, push_text }
 import ./value { Record, Value }
 import ./whitespace { Whitespace }
 
-pub fn write_tree(plan: Plan, record: Record) -> Element fails Error {
+pub fn write_tree(plan: Plan, record: Record, indent: IndentWidth?) -> Element fails Error {
   claim if succeeds {
     tree_matches(plan, result, record, may_skip: false, is_joined: false)
   }
 
-  if write_with(plan.namespaces, plan, record) is some(root) { return root }
+  if write_with(plan.namespaces, plan, record, indent) is some(root) { return root }
 
   prefixed = plan.namespaces.filter(namespace => not namespace.prefix.is_empty())
-  write_with(prefixed, plan, record) else panic("only a default namespace can clash with a name")
+  write_with(prefixed, plan, record, indent)
+    else panic("only a default namespace can clash with a name")
 }
 
 // Returns none if the record has a name that can't be spelled under the default namespace.
-fn write_with(namespaces: [Namespace], plan: Plan, record: Record) -> Element? fails Error {
+fn write_with(namespaces: [Namespace], plan: Plan, record: Record, indent: IndentWidth?) -> Element?
+    fails Error {
   proved require can_be_declared(namespaces)
   claim if succeeds and result is some(written) {
     tree_matches(plan, written, record, may_skip: false, is_joined: false)
@@ -49,6 +52,7 @@ fn write_with(namespaces: [Namespace], plan: Plan, record: Record) -> Element? f
   var writer = Writer {
     layouts: plan.layouts,
     max_namespace_size: plan.max_namespace_size,
+    indent,
     prefixes: Prefixes.new(namespaces),
   }
 
@@ -76,7 +80,12 @@ fn write_with(namespaces: [Namespace], plan: Plan, record: Record) -> Element? f
 
 // The root's declarations aren't known until the end. So the claims are about every context in
 // which the prefixes that have been used so far hold, and the root's turns out to be one of those.
-type Writer { layouts: [Layout], max_namespace_size: Size, prefixes: Prefixes }
+type Writer {
+  layouts: [Layout],
+  max_namespace_size: Size,
+  indent: IndentWidth?,
+  prefixes: Prefixes,
+}
   claim every method { @prefixes.extends(old @prefixes) }
 
 spec fn Writer.rules(self) -> Rules { Rules { layouts: @layouts } }
@@ -119,7 +128,10 @@ fn Writer.record(edit self, name: Name, layout: Layout, record: Record, depth: I
 
   var children = List<Node>()
   match layout.body {
-    :elements => children = @elements(layout, record, depth + 1)
+    :elements => {
+      children = @elements(layout, record, depth + 1)
+      if @indent is some(width) { children = indented(children, width, depth) }
+    }
     :text(key, scalar) => {
       field = required(record, key)
       text = scalar.write(field, edit @prefixes, @max_namespace_size) catch e { fail e.inside(key) }
