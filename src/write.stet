@@ -2,7 +2,7 @@
 
 import ./description { Namespace, allows, is_as_declared }
 import ./errors { Error, max_nesting }
-import ./indenting { IndentWidth, indented }
+import ./indenting { IndentWidth, can_be_indented, indented }
 import ./kept { write_other_attributes, write_other_child, write_other_children }
 import ./plan {
   AttributeSlot, ChildSlot, Layout, OtherSlot, Plan, attributes_differ, children_differ,
@@ -147,6 +147,10 @@ fn Writer.record(edit self, name: Name, layout: Layout, record: Record, depth: I
         depth + 1,
       ) catch Error(e) {
         fail e.inside(key)
+      }
+
+      if @indent is some(width) and can_be_indented(children, whitespace, width, depth) {
+        children = indented(children, width, depth)
       }
     }
   }
