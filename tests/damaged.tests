@@ -1,7 +1,10 @@
 // Damages generated documents and records, and checks that whatever is still accepted is safe.
 
 import random { Rng }
-import treebind { Attribute, Binding, Element, KeptAttribute, KeptElement, Name, Record, Value }
+import treebind {
+  Attribute, Binding, Element, IndentWidth, KeptAttribute, KeptElement, Name, Record, Value,
+}
+import ./indenting_model { model_indented }
 import ./samples { any_description, any_document, kept_names, pick }
 
 const keys: List<Text> = ["x", "y", "a:x", "@x", "@a:x", "body", "other", "more", "extra"]
@@ -183,5 +186,24 @@ test "a damaged record is refused, or it reads back the same" (seed: u64) {
     var expected: Value = :record(record)
     join_text(edit expected)
     expect expected == :record(binding.read(root))
+  }
+}
+
+test "a damaged record gets the same error with a width, or the same tree indented" (
+  seed: u64,
+  width: IndentWidth,
+) {
+  var rng = random.new(seed)
+  description = any_description(edit rng)
+  binding = Binding.new(description)
+  for _ in 0..10 {
+    var record = any_document(edit rng, description).1
+    damage_record(edit rng, edit record)
+    plain = binding.write(record) catch refused {
+      expect binding.write(record, width) fails refused
+      continue
+    }
+
+    expect binding.write(record, width) == model_indented(binding, plain, width)
   }
 }
