@@ -1,8 +1,9 @@
-// Times reading and writing on large trees. Its argument is the number of items in each.
+// Times reading and writing on large trees. Its arguments are the number of items in each, and
+// any width to indent by.
 
 import treebind {
-  Attribute, AttributeField, Binding, ChildField, Description, Element, Namespace, Node,
-  OtherChildren, Shape,
+  Attribute, AttributeField, Binding, ChildField, Description, Element, IndentWidth, Namespace,
+  Node, OtherChildren, Shape,
 }
 
 const catalog = Description {
@@ -96,11 +97,11 @@ fn deep_declarations(count: Int) -> Element {
   root
 }
 
-fn time(label: Str, binding: Binding, root: Element) {
+fn time(label: Str, binding: Binding, root: Element, indent: IndentWidth?) {
   start = Clock.monotonic()
   record = binding.read(root)
   read_at = Clock.monotonic()
-  written = binding.write(record)
+  written = binding.write(record, indent)
   written_at = Clock.monotonic()
   if binding.read(written) != record { panic("{label} didn't read back") }
   Console.print(
@@ -109,23 +110,28 @@ fn time(label: Str, binding: Binding, root: Element) {
 }
 
 fn main() -> u8 {
-  [argument] = Env.args() else return usage()
-  count = argument.to_int() else return usage()
-  if count < 0 { return usage() }
+  arguments = Env.args()
+  count = arguments.first()?.to_int() else return usage()
+  if count < 0 or arguments.size > 2 { return usage() }
+
+  var indent: IndentWidth? = none
+  if arguments.get(1) is some(width) {
+    indent = IndentWidth.of(width.to_int() else return usage()) else return usage()
+  }
 
   binding = Binding.new(catalog)
-  time("a long list", binding, long_list(count))
-  time("long prose", binding, long_prose(count))
-  time("many namespaces", binding, many_namespaces(count))
-  time("deep declarations", binding, deep_declarations(count))
+  time("a long list", binding, long_list(count), indent)
+  time("long prose", binding, long_prose(count), indent)
+  time("many namespaces", binding, many_namespaces(count), indent)
+  time("deep declarations", binding, deep_declarations(count), indent)
 
   keeping = Binding.new(keeper)
-  time("a long list, kept", keeping, long_list(count))
-  time("many attributes, kept", keeping, many_attributes(count))
+  time("a long list, kept", keeping, long_list(count), indent)
+  time("many attributes, kept", keeping, many_attributes(count), indent)
   0
 }
 
 fn usage() -> u8 {
-  Log.line("usage: bench ITEMS")
+  Log.line("usage: bench ITEMS [WIDTH]")
   2
 }
