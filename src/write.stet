@@ -10,6 +10,7 @@ import ./plan {
 }
 import ./prefixes { Prefixes, can_be_declared }
 import ./scope { nil_name }
+import ./spec/indentation { is_indented }
 import ./spec/joining
 import ./spec/leaves {
   all_have_slots, attributes_match, has_no_null_mark, is_marked_null, null_mark_is_clear,
@@ -117,7 +118,8 @@ fn Writer.record(edit self, name: Name, layout: Layout, record: Record, depth: I
     record.get(key) is some(:list(pieces))
       and counts_are_allowed(layout.children, pieces)
       and count_children(result.children) == without_text(pieces).size
-      and runs_match(:preserve, result.children, pieces)
+      and (runs_match(:preserve, result.children, pieces)
+        or (@indent is some(width) and is_indented(result.children, width, depth)))
   }
 
   check_keys(record, key => layout.keys.has(key))
@@ -130,7 +132,17 @@ fn Writer.record(edit self, name: Name, layout: Layout, record: Record, depth: I
   match layout.body {
     :elements => {
       children = @elements(layout, record, depth + 1)
-      if @indent is some(width) { children = indented(children, width, depth) }
+      if @indent is some(width) {
+        spec plain = children
+        children = indented(children, width, depth)
+        prove every context: Context {
+          if @prefixes.hold_in(context) {
+            body_matches(@rules(), context, layout, children, record)
+          }
+        } by {
+          indentation.fields_ignore_text(@rules(), context, layout, plain, children, record)
+        }
+      }
     }
     :text(key, scalar) => {
       field = required(record, key)
@@ -150,7 +162,26 @@ fn Writer.record(edit self, name: Name, layout: Layout, record: Record, depth: I
       }
 
       if @indent is some(width) and can_be_indented(children, whitespace, width, depth) {
+        spec plain = children
         children = indented(children, width, depth)
+        prove field is :list(pieces) and runs_match(whitespace, children, pieces) by {
+          if field is :list(given) {
+            indentation.breaks_stand_for_text(whitespace, plain, children, given, width, depth)
+          }
+        }
+
+        prove every context: Context {
+          if @prefixes.hold_in(context) and field is :list(pieces) {
+            pieces_match(
+              @rules(),
+              context,
+              layout.children,
+              layout.other_children,
+              children,
+              pieces,
+            )
+          }
+        }
       }
     }
   }

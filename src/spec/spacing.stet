@@ -76,3 +76,27 @@ pub proof fn word_is_kept(earlier: [u8], word: [u8]) {
 
   if word.size > 0 { word_is_kept(earlier, word[..word.size - 1]) }
 }
+
+// What each rule leaves of a run that's all whitespace.
+pub proof fn blank_run_settles(rule: Whitespace, run: [u8], is_first: Bool, is_last: Bool) {
+  spec kept = settled(rule, run, is_first, is_last)
+
+  require not run.is_empty(), every byte in run { is_space(byte) }
+
+  claim if rule is :trim | :collapse and (is_first or is_last) {
+    kept.is_empty()
+  } else {
+    kept == if rule is :squeeze | :collapse { [' '] } else { run }
+  }
+
+  leading_spaces_end_at(run, run.size)
+  trailing_spaces_start_at(run, 0)
+  blank_run_is_one_space(run)
+}
+
+proof fn blank_run_is_one_space(run: [u8]) {
+  require not run.is_empty(), every byte in run { is_space(byte) }
+  claim single_spaced(run) == [' ']
+
+  if run.size > 1 { blank_run_is_one_space(run[..run.size - 1]) }
+}
