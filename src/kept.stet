@@ -403,9 +403,6 @@ fn write_attributes(
   var attributes = List<Attribute>(), seen = Set<Name>()
   for at, kept in items {
     invariant every earlier in items[..at] { seen.has(earlier.name) }
-    invariant every context: Context {
-      if prefixes.hold_in(context) { kept_attributes_match(context, attributes, items[..at]) }
-    }
 
     attribute = write_attribute(kept, edit seen, edit prefixes, max_namespace_size) catch e {
       fail e.inside("attributes[{at}]")

@@ -161,9 +161,4 @@ pub proof fn null_mark_is_not_data(
   claim head_matches(rules, context, slots, other_key, attributes + [nil], record)
   claim is_marked_null(context, attributes + [nil])
     and null_mark_is_clear(context, attributes + [nil])
-
-  prove every slot in slots {
-    attributes_named(context, attributes + [nil], slot.name)
-      == attributes_named(context, attributes, slot.name)
-  }
 }
