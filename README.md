@@ -119,6 +119,35 @@ where `a` may be undeclared or mean something else. If you rely on such a prefix
 as a `:name`, or list the prefix in the description's `namespaces`, which are always declared on the
 root.
 
+## Indenting what's written
+
+Give `write` or `write_from` a width, which is the number of spaces for each level:
+
+```stet
+written = binding.write_from(post, indent: 2)
+```
+
+```xml
+<post id="7">
+  <title/>
+  <tag>news</tag>
+</post>
+```
+
+The line breaks are text nodes in the tree, so your serializer shouldn't add its own. A width of 0
+gives the line feeds alone, and with no width nothing is added.
+
+A width is an `IndentWidth`, from 0 to 8. Any other literal doesn't compile, and any other Int
+panics where you pass it. So check a number from outside with `IndentWidth.of(number)`, which gives
+`none` if it's out of range.
+
+**Indenting never changes your text.** Whitespace is data in mixed and kept content, so:
+
+- A kept child of an `:elements` body gets its own line, but nothing inside it is indented.
+- A mixed body is only indented if its whitespace rule reads the line breaks back as the text that
+  it had, as `:collapse` does for children with one space between them. Otherwise it stays as it is,
+  though an `:elements` body inside it is still indented.
+
 ## The tree
 
 Give names as the document wrote them, such as `atom:link`, with `xmlns` declarations as ordinary
@@ -170,7 +199,8 @@ you read with `unknown: :skip`. [NOTES.md](NOTES.md) has the finer rules.
 For a given description, time and memory grow in line with the tree's size.
 [bench/main.stet](bench/main.stet) read two million elements in 0.3 s and wrote them in 0.2 s.
 Keeping them all takes about as long as describing them, and 100,000 kept attributes on one element
-take about 0.1 s each way.
+take about 0.1 s each way. Indenting takes time and memory in line with the whitespace that it adds.
+With a width of 2, writing those two million elements takes about twice as long.
 
 Records and kept elements together nest at most 256 deep, counting the root. Anything deeper fails
 with `:too_deep`, whether you read or write, and on every target. Finding a prefix takes a step for
@@ -187,8 +217,9 @@ affected.
 ## What's proved, and what's tested
 
 One relation, [`tree_matches`](src/spec/matching.stet), says when a tree and a `Record` stand for
-each other. It's proved of every `read` and every `write` that succeeds, and `Binding.new` is proved
-to keep the names, keys and settings that you described. So these hold both ways, at every depth:
+each other. It's proved of every `read` and every `write` that succeeds, with any width or none,
+and `Binding.new` is proved to keep the names, keys and settings that you described. So these hold
+both ways, at every depth:
 
 - **Fields.** Each child and attribute goes with the field that has its resolved name. A prefix
   means what its nearest declaration in the tree says, including the prefixes that writing makes up.
@@ -224,6 +255,8 @@ and documents, both sound and damaged:
   two calls.
 - That kept attributes are written after the described ones, that the kept children of an
   `:elements` body are written at their place, and that neighboring kept texts are written as one.
+- That a width puts the right line breaks in every element that can take them, and changes no name,
+  prefix, attribute, order or error. Also that an `:elements` body gets no whitespace without one.
 - That reading and writing have the same limits on nesting and on a namespace's size, so that a tree
   that was written is never refused.
 - That a name that XML doesn't allow is refused in a description, or as the local part of a `:name`
