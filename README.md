@@ -141,12 +141,15 @@ A width is an `IndentWidth`, from 0 to 8. Any other literal doesn't compile, and
 panics where you pass it. So check a number from outside with `IndentWidth.of(number)`, which gives
 `none` if it's out of range.
 
-**Indenting never changes your text.** Whitespace is data in mixed and kept content, so:
+**Indenting never changes the record that's read back.** Whitespace is data in mixed and kept
+content, so:
 
 - A kept child of an `:elements` body gets its own line, but nothing inside it is indented.
 - A mixed body is only indented if its whitespace rule reads the line breaks back as the text that
   it had, as `:collapse` does for children with one space between them. Otherwise it stays as it is,
   though an `:elements` body inside it is still indented.
+- An inline element that holds only children can gain line breaks in the middle of a sentence,
+  which another program may show as spaces.
 
 ## The tree
 
@@ -216,10 +219,10 @@ affected.
 
 ## What's proved, and what's tested
 
-One relation, [`tree_matches`](src/spec/matching.stet), says when a tree and a `Record` stand for
-each other. It's proved of every `read` and every `write` that succeeds, with any width or none,
-and `Binding.new` is proved to keep the names, keys and settings that you described. So these hold
-both ways, at every depth:
+The rules below are proved of every `read` and every `write` that succeeds, at every depth, and with
+any width or none. [`tree_matches`](src/spec/matching.stet) states them, and `Binding.new` is proved
+to keep the names, keys and settings that you described. `read_as` and `write_from` call `read` and
+`write`, but converting to and from your own type is only tested.
 
 - **Fields.** Each child and attribute goes with the field that has its resolved name. A prefix
   means what its nearest declaration in the tree says, including the prefixes that writing makes up.
@@ -228,42 +231,47 @@ both ways, at every depth:
   single child is never a list. In mixed content, all the children are in the body's one list.
 - **Counts.** Each kind of child occurs as often as its `occurs` allows, in mixed content too.
   Each required attribute is there, unless its element is null.
-- **Empty, absent and null.** A child has a value just when its element is there, and that value is
-  null just when the element is described and has a true `xsi:nil`. Unless its element is skipped or
-  kept, an `xsi:nil` is refused if it isn't a bool, or if another contradicts it.
+- **Empty, absent and null.** A child has a value just when its element is there. A described child
+  is null just when its `xsi:nil` is true. Unless its element is skipped or kept, an `xsi:nil` is
+  refused if it isn't a bool, or if another contradicts it.
 - **Mixed content.** The children keep their order. The text before, between and after them keeps
   its place, and is exactly what the whitespace rule leaves of the tree's. No rule changes anything
-  but whitespace, or closes the gap between two children. Reading gives each run of text as one
-  piece, and no empty ones.
-- **Values.** Each text, int, bool and name is the one that the tree spells. An `xsi:type`
-  attribute in a record is always the resolved name, so it never holds a prefix.
-- **Kept content.** A shape that keeps has just the attributes or children that it doesn't describe,
-  in the tree's order, even when you skip. So nothing that it keeps has a name that it describes,
-  and its own `xsi:nil` is never kept. All the way down, kept content has the tree's resolved names,
-  its exact text and every attribute but the declarations, with no name twice on one element. A kept
-  `xsi:type` is the resolved name. Reading gives each run of text as one piece, and no empty ones.
-- **Nothing is dropped.** Every field of the record is accounted for in the tree. So is all of the
-  tree in the record, apart from what you skip, declarations, a false `xsi:nil`, a schema's location
-  that's neither described nor kept, and whitespace that isn't data.
+  but whitespace, or removes all the whitespace between two children. A child's own rule can still
+  trim a space that's just inside it, so use `:squeeze` or `:preserve` for inline children.
+- **Values.** Each int, bool and name is the one that the tree spells, and each text is what its
+  whitespace rule leaves of the tree's. An `xsi:type`, described or kept, is the resolved name.
+- **Kept content.** A shape that keeps attributes or children keeps just those that it doesn't
+  describe, in the tree's order, even when you skip. It never keeps its own `xsi:nil`. All the way
+  down, kept content has the tree's resolved names, its exact text and every attribute but the
+  declarations, and no element has an attribute twice.
+- **Whole runs of text.** Reading gives each run of mixed or kept text as one piece, and no piece is
+  empty.
+- **No data is dropped.** Everything in the record is in the tree. Everything in the tree is in the
+  record, except:
+  - what you skip, and whitespace that the description says isn't data;
+  - prefixes and their declarations, even one that some text relies on;
+  - a false `xsi:nil`, and a schema's location that's neither described nor kept;
+  - the order of attributes, apart from kept ones among themselves;
+  - in an `:elements` body, the order between different fields, counting the kept children as one
+    field. So `<a/><b/><a/>` may be written back as `<a/><a/><b/>`.
 
 The proofs stop there. These are only tested, on examples and mostly also on generated descriptions
 and documents, both sound and damaged:
 
 - That a valid description, tree or record is accepted, and which error an invalid one gets.
 - That changing prefixes gives an equal record, that whatever is kept can be written, and that
-  what's written reads back equal. The relation only looks at resolved names, but no claim compares
-  two calls.
-- That kept attributes are written after the described ones, that the kept children of an
-  `:elements` body are written at their place, and that neighboring kept texts are written as one.
+  what's written is never refused and reads back equal. Each proof is about one call, and none
+  compares two.
+- The order that's written: an `:elements` body's fields in the description's order, its kept
+  children at their place, and kept attributes after the described ones. Also that neighboring kept
+  texts are written as one.
 - That a width puts the right line breaks in every element that can take them, and changes no name,
   prefix, attribute, order or error. Also that an `:elements` body gets no whitespace without one.
-- That reading and writing have the same limits on nesting and on a namespace's size, so that a tree
-  that was written is never refused.
+- That reading and writing have the same limits on nesting and on a namespace's size.
 - That a name that XML doesn't allow is refused in a description, or as the local part of a `:name`
   value or a kept name. The characters of a tree's prefixes, and of the names that you skip, are
   left to your parser.
 
-Converting to and from your own types, in `read_as` and `write_from`, is only tested, by example and
-on generated values. The limits on nesting and on a namespace's size, and the lookups of shapes, are
-checked at run time. That 256 levels fit on the stack is only tested, and
+The limits on nesting and on a namespace's size, and the lookups of shapes, are checked at run time.
+No proof rules out a panic. That 256 levels fit on the stack is only tested, and
 [test/wasm.sh](test/wasm.sh) runs the tests again as Wasm, whose stack is the smallest.
