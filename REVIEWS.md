@@ -56,3 +56,66 @@ Each of these follows README.md or NOTES.md, and each was seen. None gives a war
 5. **The ticket asks for every child on its own line,** but nothing inside a kept element or a mixed
    body with words gets one, so a change there is still a change to one long line. This is NOTES.md's
    open question.
+
+## 2027-01-08, second review, at 7eb84c9
+
+The code is the same as in the review above, so its bug and its questions still stand.
+
+### What was tried
+This one looked at other targets and hosts, from separate programs that added the package.
+- 31 odd texts, such as the 64-bit limits, NUL and `__proto__`, as each scalar and as keys, kept
+  names, prefixes and namespaces. Native, Wasm and JavaScript gave the same answers, and all that was
+  read could be written and read back. For every Unicode character, names follow XML's ranges.
+- Split text, long names, many namespaces, many attributes and a late error, through own types, at
+  two sizes and at depths 1 and 254. On all three targets, no call on 200,000 items took over 0.7 s.
+- Cycles of 3 to 40 own types, with values up to 100,000 deep. Also a type with private fields and a
+  claim, stacked `where`s, 64 tasks on one `Binding`, and a `Bindable` line that binds a document of
+  its own, whose levels count toward the outer one's 256.
+- The package's tests as JavaScript, and `stet release --scripts`. Both passed.
+- Every depth up to 257 in a library released for Python, on stacks of 256 KiB to 8 MiB.
+
+### Bugs
+**1. In a native library, a tree within the 256 levels can overflow the stack, even in plain `read`
+and `write`.** It's minor, since it takes a small stack or a very large type, and ends only that
+call. But the document chooses the depth, and 512 KiB is a usual size for a thread on macOS and iOS.
+It was seen on Linux, with this built by `stet release --lib python`, and called on a thread that was
+started after `threading.stack_size(512 * 1024)`:
+
+```stet
+export fn round_trip(depth: Int) -> Text {
+  r = ChildField { name: "r", content: :record("R"), occurs: :list }
+  shapes = [Shape { id: "R", children: [r] }]
+  binding = Binding.new(Description { root: "r", root_shape: "R", shapes }) catch e { return "{e}" }
+  var root = Element { name: "r" }
+  for _ in 1..depth { root = Element { name: "r", children: [:element(root)] } }
+  _ = binding.write(binding.read(root)) catch e { return "{e}" }
+  "ok"
+}
+```
+
+- The right answer is "ok" up to a depth of 256. Rule 8 promises the same answer on every target, and
+  no panic. README.md's one exception is for own types in Wasm or JavaScript. It says that `read` and
+  `write` aren't affected and that Wasm's stack is the smallest, and it asks for no size of stack.
+- `round_trip(250)` and `round_trip(256)` panicked, which Python got as `TooDeepStop`. With 256 KiB
+  that began at depth 82, and a depth of 1,000 panicked too, in place of `:too_deep`. With 576 KiB,
+  every answer was right.
+- `read_as` and then `write_from` panicked sooner. Each type here also holds a list of itself:
+
+  | The type's other fields | Held as | Stack | First depth that panics |
+  |-|-|-|-|
+  | 100 `Text?`, which README.md says fit in Wasm | nullable mixed content | 512 KiB | 120 |
+  | 20 optional records, each of 30 `Text?` | a plain list | 1 MiB | 59 |
+  | 60 optional records, each of 30 `Text?` | nullable mixed content | 8 MiB, the main thread's | 184 |
+
+### For the owner to decide
+Each of these follows README.md or NOTES.md, and each was seen.
+
+1. **In Wasm, a type needn't have 100 fields to be "extreme".** The fields of the records that it
+   holds count too, which README.md doesn't say. The table's second type has no record of over 30
+   fields, and panicked at depth 192. With 40 such records, in mixed content, it panicked at 48.
+2. **A character that XML can't hold is written without an error.** Text with a NUL or an ESC goes
+   into the tree as it is. README.md leaves escaping to the serializer, but XML 1.0 has no escape for
+   those, so a careless one would save a file that can't be parsed. Should writing refuse them?
+3. **Reading and writing back removes a schema's location,** with no warning, even under
+   `unknown: :refuse`. `<r xsi:noNamespaceSchemaLocation="r.xsd"/>` becomes `<r/>`, unless the shape
+   describes or keeps it. An editor that relied on it would stop validating the file.
