@@ -1,10 +1,10 @@
 // A character that XML can't hold is refused, and never dropped or replaced.
 
 import treebind {
-  AttributeField, Binding, ChildField, Description, InvalidDescription, KeptElement, Name,
-  Namespace, OtherChildren, Record, Shape,
+  Attribute, AttributeField, Binding, ChildField, Description, Element, InvalidDescription,
+  KeptElement, Name, Namespace, OtherChildren, Record, Shape,
 }
-import ./helpers { outcome }
+import ./helpers { is_xml_character, outcome }
 
 data Order { by: Text? = none, note: Text? = none, code: Name? = none }
 data KeepingOrder { extra: List<KeptElement> }
@@ -95,5 +95,20 @@ test "kept text that XML can't hold isn't written" {
   expect binding.write_from(order) fails
   _ = binding.write_from(order) catch refused {
     expect "{refused}" == "extra[0].children[0]: XML can't hold the character U+0000"
+  }
+}
+
+test "of all the characters, reading and writing accept just those that XML does" {
+  binding = orders()
+  for number in 0..=0x10_ffff {
+    character = Char.of(u32(number)) else continue
+    order = Order { by: "{character}" }
+    root = Element { name: "order", attributes: [Attribute { name: "by", value: "{character}" }] }
+    if is_xml_character(character) {
+      expect binding.write_from(order) == root and binding.read_as<Order>(root) == order
+    } else {
+      expect binding.write_from(order) fails
+      expect binding.read(root) fails
+    }
   }
 }

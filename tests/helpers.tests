@@ -14,6 +14,11 @@ pub fn bind(shapes: [Shape]) -> Binding {
   Binding.new(Description { namespaces, root: "r", root_shape: shapes[0].id, shapes })
 }
 
+// The production Char of XML 1.0.
+pub fn is_xml_character(character: Char) -> Bool {
+  Int(character) is 0x9 | 0xa | 0xd | 0x20..=0xd7ff | 0xe000..=0xfffd | 0x1_0000..=0x10_ffff
+}
+
 // Parses just enough XML for these tests. Attributes are in single quotes, there are no escapes,
 // and a | splits text into two nodes.
 pub fn tree(markup: Str) -> Element {
