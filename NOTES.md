@@ -17,12 +17,19 @@
 11. If I give no width, no whitespace is added to what's written.
 12. A width never changes the names, prefixes, attributes or order of the elements that are written.
 13. A record is refused with a width just when it's refused without one, and with the same error.
+14. No tree that's written has a character that XML can't hold, and none is ever dropped or replaced.
 
 ## Other rules
 
 ### Limits
 - Records nest at most 256 deep, for reading and for writing, with the root's as the first. Each kept element is a level too. A scalar, a null, a list, a piece of mixed content and a skipped element aren't levels.
 - A `:name` value or a kept name is refused if its namespace has more bytes than `max_namespace_size`, for reading and for writing. That includes the names of a kept `xml:lang` and `xsi:type`. Each `Name` holds its own copy of its namespace.
+
+### Characters
+- XML can't hold U+FFFE, U+FFFF, or a character below U+0020 other than the tab, line feed and carriage return.
+- Writing refuses one in any text or namespace, and reading wherever it would reach the record. What's skipped or ignored isn't checked, and nor is a declaration that nothing uses. A description that lists a namespace with one is invalid.
+- The error has the first such character of the text. In mixed text its path is the body's key, and in kept text it's the piece's, as in `extra[0].children[2]`.
+- In an int, a bool or a name's local part, one is refused as any other wrong character is.
 
 ### Reading
 - An empty element or attribute is refused as an int, a bool or a name. It isn't taken as absent.

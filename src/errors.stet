@@ -33,6 +33,7 @@ pub type Problem =
   | unnamed_fields
   | described_name(Name)
   | reserved_attribute(Name)
+  | forbidden_character(Int)
 
 Problem is Shown {
   fn text(self) -> Text {
@@ -64,6 +65,7 @@ Problem is Shown {
       :unnamed_fields => "a tuple has no names to use as keys, so it should be a record"
       :described_name(name) => "{name} is in the description, so it can't be kept"
       :reserved_attribute(name) => "the attribute {name} is reserved, so it can't be kept"
+      :forbidden_character(number) => "XML can't hold the character U+{number.hex(4).upper_ascii()}"
     }
   }
 }

@@ -1,5 +1,6 @@
 // Reads and writes the content that a shape keeps without describing it.
 
+import ./characters { check_characters }
 import ./errors { Error, max_nesting }
 import ./plan { AttributeSlot, ChildSlot }
 import ./prefixes { Prefixes }
@@ -183,7 +184,10 @@ fn read_children(nodes: [Node], scope: Scope, max_namespace_size: Size) -> List<
     }
 
     match node {
-      :text(text) => run.add(text)
+      :text(text) => {
+        check_characters(text) catch e { fail e.inside("children[{pieces.size}]") }
+        run.add(text)
+      }
       :element(child) => {
         push_kept_text(edit pieces, replace(edit run, ""))
         kept = read_element(
@@ -446,7 +450,10 @@ fn write_children(
     }
 
     match piece {
-      :text(text) => run.add(text)
+      :text(text) => {
+        check_characters(text) catch e { fail e.inside("children[{at}]") }
+        run.add(text)
+      }
       :element(kept) => {
         push_text(edit children, replace(edit run, ""))
         child = write_element(kept, depth, edit prefixes, max_namespace_size) catch Error(e) {

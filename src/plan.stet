@@ -1,5 +1,6 @@
 // Checks a description, and resolves its names and shape ids once for all reads and writes.
 
+import ./characters { xml_can_hold }
 import ./description {
   AttributeField, Body, ChildField, Description, Namespace, Occurs, OtherChildren, Shape, allows,
 }
@@ -240,6 +241,7 @@ fn can_be_written(namespace: Namespace) -> Bool {
     namespace.prefix.is_empty() or is_name_part(namespace.prefix.bytes)
   }
 
+  if not xml_can_hold(namespace.uri) { return false }
   if namespace.uri == xml_namespace { return namespace.prefix == "xml" }
   namespace.prefix.is_empty() or (is_local_name(namespace.prefix) and not namespace.uri.is_empty())
 }

@@ -1,5 +1,6 @@
 // Reads a tree into a record.
 
+import ./characters { check_characters }
 import ./description { allows, is_as_declared }
 import ./errors { Error, max_nesting }
 import ./kept { read_other_attributes, read_other_child, read_other_children }
@@ -302,7 +303,10 @@ fn Reader.mixed(
     }
 
     match node {
-      :text(text) => run.add(text)
+      :text(text) => {
+        check_characters(text)
+        run.add(text)
+      }
       :element(child) => {
         push_text(edit pieces, whitespace.apply_to_run(run, pieces.is_empty(), false))
         run.clear()

@@ -1,5 +1,6 @@
 // Reads and writes the text of an attribute or an element as a single value.
 
+import ./characters { check_characters }
 import ./errors { Error }
 import ./prefixes { Prefixes }
 import ./scope { NameView, Scope, xmlns_namespace }
@@ -18,7 +19,10 @@ internal fn Scalar.read(self, text: Str, scope: Scope, max_namespace_size: Size)
   claim if succeeds { spells_value(scope.context, self, text.bytes, result) }
 
   match self {
-    :text(whitespace) => :text(whitespace.apply(text))
+    :text(whitespace) => {
+      check_characters(text)
+      :text(whitespace.apply(text))
+    }
     :int => :int(read_int(text))
     :bool => :bool(read_bool(text))
     :name => {
@@ -43,6 +47,7 @@ internal fn Scalar.write(
   match self {
     :text(whitespace) => {
       :text(text) = value else fail Error { problem: :expected(:text) }
+      check_characters(text)
       whitespace.check_run(text, true, true)
       text
     }
@@ -59,7 +64,7 @@ internal fn Scalar.write(
 // Returns a copy of a name for a record to hold. It fails if the name couldn't be written back.
 internal fn read_name(name: NameView, written: Str, max_namespace_size: Size) -> Name fails Error {
   if not is_local_name(name.local) { fail Error { problem: :malformed_name(written) } }
-  check_size(name.namespace, max_namespace_size)
+  check_namespace(name.namespace, max_namespace_size)
   name.to_name()
 }
 
@@ -69,13 +74,15 @@ internal fn check_name(name: Name, max_namespace_size: Size) fails Error {
     fail Error { problem: :malformed_name("{name}") }
   }
 
-  check_size(name.namespace, max_namespace_size)
+  check_namespace(name.namespace, max_namespace_size)
 }
 
-fn check_size(namespace: Str, max: Size) fails Error {
-  if namespace.size > max {
-    fail Error { problem: :namespace_too_long(namespace.size, max) }
+fn check_namespace(namespace: Str, max_size: Size) fails Error {
+  if namespace.size > max_size {
+    fail Error { problem: :namespace_too_long(namespace.size, max_size) }
   }
+
+  check_characters(namespace)
 }
 
 fn read_int(text: Str) -> Int fails Error {

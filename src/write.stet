@@ -1,5 +1,6 @@
 // Writes a record as a tree. It refuses a record that the tree wouldn't read back as.
 
+import ./characters { check_characters }
 import ./description { Namespace, allows, is_as_declared }
 import ./errors { Error, max_nesting }
 import ./indenting { IndentWidth, can_be_indented, indented }
@@ -434,7 +435,10 @@ fn Writer.mixed(
     }
 
     match piece {
-      :text(text) => run.add(text)
+      :text(text) => {
+        check_characters(text)
+        run.add(text)
+      }
       :element(key, value) => {
         whitespace.check_run(run, children.is_empty(), false)
         push_text(edit children, replace(edit run, ""))

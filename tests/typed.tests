@@ -1,5 +1,5 @@
 import treebind { AttributeField, Binding, ChildField, Error, Name, Nullable, Record, Shape, Value }
-import ./helpers { bind, tree, xsi }
+import ./helpers { bind, is_xml_character, tree, xsi }
 
 type Quantity = Int where it > 0
 
@@ -49,11 +49,22 @@ test "absent, empty and null stay apart" {
   expect read<Order>("<note i:nil='true'/>").note is some(:null(_))
 }
 
+// Expects the order back, unless XML can't hold the text of its note.
+fn expect_read_back<T: treebind.Bindable + Equal>(order: T, note: Str) {
+  binding = orders()
+  if note.chars.first_where(each => not is_xml_character(each)) is some(character) {
+    refused = Error { path: "note", problem: :forbidden_character(Int(character)) }
+    expect binding.write_from(order) fails refused
+  } else {
+    expect binding.read_as<T>(binding.write_from(order)) == order
+  }
+}
+
 test "an order is written and read back" (lines: List<Line>, text: Text) {
   notes: List<Nullable<Text>?> = [none, :null(Record()), :value(text)]
   for note in notes {
     order = Order { kind: Name { local: "rush" }, note, lines }
-    expect orders().read_as<Order>(orders().write_from(order)) == order
+    expect_read_back(order, if note is some(:value(_)) { text } else { "" })
   }
 }
 
@@ -139,7 +150,7 @@ data Boxed { kind: Name, note: Box<Text?>, lines: List<Line> }
 
 test "an optional in a wrapper reads back, even if it's absent" (note: Text?) {
   boxed = Boxed { kind: Name { local: "rush" }, note: Box.of(note), lines: [] }
-  expect orders().read_as<Boxed>(orders().write_from(boxed)) == boxed
+  expect_read_back(boxed, note else "")
 }
 
 data AlwaysBoxed { kind: Name, note: Box<Text>, lines: List<Line> }
