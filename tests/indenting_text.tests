@@ -1,6 +1,8 @@
 // Indenting never changes the text of mixed or kept content.
 
-import treebind { Binding, ChildField, IndentWidth, OtherChildren, Shape, Whitespace }
+import treebind {
+  Binding, Body, ChildField, Description, IndentWidth, OtherChildren, Shape, Whitespace,
+}
 import ./feeds { feed_tree, feeds }
 import ./helpers { bind, markup_of, tree }
 
@@ -61,6 +63,51 @@ test "a mixed body is indented just when its rule reads the line breaks as its t
 test "what's inside mixed content is indented by all the elements around it" {
   expect rewritten(:collapse, "a <ul><li>b <b>c</b></li><li><b>d</b></li></ul> e")
     == "a <ul>\n    <li>b <b>c</b></li>\n    <li>\n      <b>d</b>\n    </li>\n  </ul> e"
+}
+
+// A <doc> holds paragraphs, a <p> is mixed with <em>s, and an <em> holds one <b>.
+fn paragraphs(root: Str, rule: Whitespace, em_body: Body) -> Binding {
+  p = ChildField { name: "p", content: :record("p"), occurs: :list }
+  em = ChildField { name: "em", content: :record("em"), occurs: :list }
+  shapes = [
+    Shape { id: "doc", children: [p] },
+    Shape { id: "p", children: [em], body: :mixed("pieces", rule) },
+    Shape { id: "em", children: [ChildField { name: "b" }], body: em_body },
+  ]
+
+  Binding.new(Description { root, root_shape: root, shapes })
+}
+
+test "indenting doesn't split a word" {
+  binding = paragraphs("p", :preserve, each(Body.elements, Body.mixed("pieces", :collapse)))
+  root = tree(
+    each("<p>un<em><b>believ</b></em>able</p>", "<p><em><b>un</b></em><em><b>able</b></em></p>")
+  )
+
+  expect binding.write(binding.read(root), indent: 2) == root
+}
+
+test "a paragraph that isn't indented doesn't stop the next one from being" {
+  binding = paragraphs("doc", :collapse, :elements)
+  record = binding.read(
+    tree("<doc><p>See <em><b>this</b></em>.</p><p><em><b>a</b></em> <em><b>b</b></em></p></doc>")
+  )
+
+  root = binding.write(record, indent: 2)
+  expect binding.read(root) == record
+  expect markup_of(root) == """
+    <doc>
+      <p>See <em><b>this</b></em>.</p>
+      <p>
+        <em>
+          <b>a</b>
+        </em>
+        <em>
+          <b>b</b>
+        </em>
+      </p>
+    </doc>
+    """
 }
 
 test "a kept child gets a line of its own, and nothing inside it changes" {
