@@ -24,7 +24,7 @@ test "a record that fits is written, and reads back the same" (seed: u64) {
   }
 }
 
-test "a width indents every element that it can without changing the record" (
+test "a width indents as far down as it can without changing the record" (
   seed: u64,
   width: IndentWidth,
 ) {

@@ -60,9 +60,11 @@ test "a mixed body is indented just when its rule reads the line breaks as its t
   expect rewritten(:preserve, two, indent: each(IndentWidth(0), 2, 4)) == two
 }
 
-test "what's inside mixed content is indented by all the elements around it" {
-  expect rewritten(:collapse, "a <ul><li>b <b>c</b></li><li><b>d</b></li></ul> e")
-    == "a <ul>\n    <li>b <b>c</b></li>\n    <li>\n      <b>d</b>\n    </li>\n  </ul> e"
+test "what's inside a mixed body is only indented if that body is" {
+  list = "<ul><li>b <b>c</b></li><li><b>d</b></li></ul>"
+  expect rewritten(:collapse, "a {list} e") == "a {list} e"
+  expect rewritten(:collapse, list)
+    == "\n  <ul>\n    <li>b <b>c</b></li>\n    <li>\n      <b>d</b>\n    </li>\n  </ul>\n"
 }
 
 // A <doc> holds paragraphs, a <p> is mixed with <em>s, and an <em> holds one <b>.
