@@ -1,7 +1,7 @@
 # Notes
 
 ## Open questions about the spec
-- Should a width also indent mixed and kept content, at the price of changing its text? Indenting was asked for around every child. But whitespace is data in a mixed body and inside a kept element, so the record would read back with text that it never had, against rules 6 and 9. Those rules win: an element whose indenting would read back as different text holds just what it holds without a width.
+None.
 
 ## Rules that must always hold
 1. What I declared as a list is a list, even with one item or none, and what I declared as single is never a list.
@@ -18,6 +18,7 @@
 12. A width never changes the names, prefixes, attributes or order of the elements that are written.
 13. A record is refused with a width just when it's refused without one, and with the same error.
 14. No tree that's written has a character that XML can't hold, and none is ever dropped or replaced.
+15. Inside a mixed body that isn't indented, I get exactly what I get without a width, at any depth.
 
 ## Other rules
 
@@ -53,7 +54,7 @@
 
 ### Indenting
 - Before each child comes one piece of text: a line feed, and the width in spaces for each element around that child. After the last child comes another, with the width for each element around its parent. An element with no child elements gets neither.
-- An `:elements` body is always indented, even inside mixed content or under `xml:space="preserve"`. Its kept children get their own lines too, but nothing inside a kept element is indented.
+- An `:elements` body is indented unless rule 15 stops it, even under `xml:space="preserve"`. Its kept children get their own lines too, but nothing inside a kept element is indented.
 - A mixed body is indented wholly or not at all. It's indented just when its whitespace rule reads each line break back as the text that the record has there, and the line breaks then stand for that text. So one that has any words never is.
 
 ### Keeping

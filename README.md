@@ -146,10 +146,9 @@ content, so:
 
 - A kept child of an `:elements` body gets its own line, but nothing inside it is indented.
 - A mixed body is only indented if its whitespace rule reads the line breaks back as the text that
-  it had, as `:collapse` does for children with one space between them. Otherwise it stays as it is,
-  though an `:elements` body inside it is still indented.
-- An inline element that holds only children can gain line breaks in the middle of a sentence,
-  which another program may show as spaces.
+  it had, as `:collapse` does for children with one space between them.
+- Where a mixed body isn't indented, nothing inside it is, at any depth. So
+  `<p>un<em><b>believ</b></em>able</p>` is written just as it is without a width.
 
 ## The tree
 

@@ -76,6 +76,7 @@ pub fn Binding.read(self, root: Element, unknown: Unknown = :refuse) -> Record f
 
 // Writes a tree that reads back as the same record, or fails if the record doesn't fit. With
 // `indent`, children go on lines of their own, except where that would change mixed or kept text.
+// Nothing is indented inside an element that isn't.
 pub fn Binding.write(self, record: Record, indent: IndentWidth? = none) -> Element fails Error {
   claim if succeeds {
     tree_matches(@plan, result, record, may_skip: false, is_joined: false)

@@ -3,9 +3,10 @@
 import ./spec/leaves { text_is_blank }
 import ./spec/indentation { breaks_read_as_text, is_indented, line_feed_and }
 import ./spec/matching { children_in }
-import ./spec/pieces { count_children, run_in_nodes }
+import ./spec/pieces { count_children, run_in_nodes, run_in_pieces, without_text }
 import ./spec/spacing { settled }
 import ./tree { Node }
+import ./value { Value }
 import ./whitespace { Whitespace }
 
 // The number of spaces for each level.
@@ -39,29 +40,30 @@ internal fn indented(take nodes: List<Node>, width: IndentWidth, depth: Int) -> 
 
 // Whether a mixed body has children, and would read back with the same text if it were indented.
 internal fn can_be_indented(
-  nodes: [Node],
+  pieces: [Value],
   rule: Whitespace,
   width: IndentWidth,
   depth: Int,
 ) -> Bool {
   require depth >= 1
-  claim result == (count_children(nodes) > 0 and breaks_read_as_text(rule, nodes, width, depth))
+  claim result
+    == (without_text(pieces).size > 0 and breaks_read_as_text(rule, pieces, width, depth))
 
   var run = "", is_first = true
-  for done, node in nodes {
-    spec seen = nodes[..done]
-    spec gap = count_children(seen)
+  for done, piece in pieces {
+    spec seen = pieces[..done]
+    spec gap = without_text(seen).size
 
-    invariant run == run_in_nodes(seen, gap) and is_first == (gap == 0)
+    invariant run == run_in_pieces(seen, gap) and is_first == (gap == 0)
     invariant every earlier in 0..gap {
-      run_in_nodes(seen, earlier)
+      run_in_pieces(seen, earlier)
         == settled(rule, line_feed_and(width * depth), earlier == 0, false)
     }
 
-    match node {
+    match piece {
       :text(text) => run.add(text)
-      :element(_) => {
-        proof indentation.run_ends_at_child(nodes, done)
+      else => {
+        proof indentation.run_ends_at_child(pieces, done)
         if not line_break_reads_as(run, rule, width * depth, is_first, false) { return false }
         run.clear()
         is_first = false

@@ -85,10 +85,11 @@ fn write_with(namespaces: [Namespace], plan: Plan, record: Record, indent: Inden
 type Writer {
   layouts: [Layout],
   max_namespace_size: Size,
-  indent: IndentWidth?,
+  indent: IndentWidth?,  // It's none while inside a mixed body that isn't indented.
   prefixes: Prefixes,
 }
   claim every method { @prefixes.extends(old @prefixes) }
+  claim every method { fails or @indent == old @indent }
 
 spec fn Writer.rules(self) -> Rules { Rules { layouts: @layouts } }
 
@@ -152,27 +153,33 @@ fn Writer.record(edit self, name: Name, layout: Layout, record: Record, depth: I
     }
     :mixed(key, whitespace) => {
       field = required(record, key)
+      :list(pieces) = field else fail Error { path: key, problem: :expected(:list) }
+
+      // A line break anywhere inside a body that can't take its own could split a word.
+      outer_indent = @indent
+      if @indent is some(width) and not can_be_indented(pieces, whitespace, width, depth) {
+        @indent = none
+      }
+
       children = @mixed(
         layout.children,
         layout.other_children,
         whitespace,
-        field,
+        pieces,
         depth + 1,
       ) catch Error(e) {
         fail e.inside(key)
       }
 
-      if @indent is some(width) and can_be_indented(children, whitespace, width, depth) {
+      if @indent is some(width) {
         spec plain = children
         children = indented(children, width, depth)
-        prove field is :list(pieces) and runs_match(whitespace, children, pieces) by {
-          if field is :list(given) {
-            indentation.breaks_stand_for_text(whitespace, plain, children, given, width, depth)
-          }
+        prove runs_match(whitespace, children, pieces) by {
+          indentation.breaks_stand_for_text(whitespace, plain, children, pieces, width, depth)
         }
 
         prove every context: Context {
-          if @prefixes.hold_in(context) and field is :list(pieces) {
+          if @prefixes.hold_in(context) {
             pieces_match(
               @rules(),
               context,
@@ -184,6 +191,8 @@ fn Writer.record(edit self, name: Name, layout: Layout, record: Record, depth: I
           }
         }
       }
+
+      @indent = outer_indent
     }
   }
 
@@ -391,26 +400,23 @@ fn Writer.mixed(
   slots: [ChildSlot],
   other: OtherSlot?,
   whitespace: Whitespace,
-  field: Value,
+  pieces: [Value],
   depth: Int,
 ) -> List<Node> {
   proved require children_differ(slots), other_key_is_free(slots, other)
-  claim if succeeds and field is :list(given) { counts_are_allowed(slots, given) }
+  claim if succeeds { counts_are_allowed(slots, pieces) }
 
   claim if succeeds {
-    field is :list(given)
-      and count_children(result) == without_text(given).size
-      and runs_match(:preserve, result, given)
-      and runs_match(whitespace, result, given)
+    count_children(result) == without_text(pieces).size
+      and runs_match(:preserve, result, pieces)
+      and runs_match(whitespace, result, pieces)
   }
 
   claim every context: Context {
-    if succeeds and @prefixes.hold_in(context) and field is :list(given) {
-      pieces_match(@rules(), context, slots, other, result, given)
+    if succeeds and @prefixes.hold_in(context) {
+      pieces_match(@rules(), context, slots, other, result, pieces)
     }
   }
-
-  :list(pieces) = field else fail Error { problem: :expected(:list) }
 
   var children = List<Node>(), run = "", counts = List.filled(slots.size, Size(0))
   var kept_count = 0

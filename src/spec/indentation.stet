@@ -9,29 +9,29 @@ import ./matching {
   Rules, children_have_slots, children_in, children_named, field_matches, others_match,
 }
 import ./names { Context }
-import ./pieces { count_children, run_in_nodes, runs_match }
+import ./pieces { count_children, run_in_nodes, run_in_pieces, runs_match, without_text }
 import ./spacing { settled }
 
 pub spec fn line_feed_and(spaces: Int) -> [u8] { ['\n'] + repeated_byte(' ', spaces) }
 
-// The line break that goes after `gap` of an element's children. The root's depth is 1.
-pub spec fn break_in_gap(nodes: [Node], gap: Int, width: Int, depth: Int) -> [u8] {
-  line_feed_and(if gap < count_children(nodes) { width * depth } else { width * (depth - 1) })
+// The line break that goes after `gap` of an element's `count` children. The root's depth is 1.
+pub spec fn break_in_gap(count: Int, gap: Int, width: Int, depth: Int) -> [u8] {
+  line_feed_and(if gap < count { width * depth } else { width * (depth - 1) })
 }
 
 // Whether the only text in each gap between the children is its line break.
 pub spec fn is_indented(nodes: [Node], width: Int, depth: Int) -> Bool {
   every gap in 0..=count_children(nodes) {
-    run_in_nodes(nodes, gap) == break_in_gap(nodes, gap, width, depth)
+    run_in_nodes(nodes, gap) == break_in_gap(count_children(nodes), gap, width, depth)
   }
 }
 
 // Whether the text in each gap is what the rule would leave of its line break.
-pub spec fn breaks_read_as_text(rule: Whitespace, nodes: [Node], width: Int, depth: Int) -> Bool {
-  last_gap = count_children(nodes)
+pub spec fn breaks_read_as_text(rule: Whitespace, pieces: [Value], width: Int, depth: Int) -> Bool {
+  last_gap = without_text(pieces).size
   every gap in 0..=last_gap {
-    run_in_nodes(nodes, gap)
-      == settled(rule, break_in_gap(nodes, gap, width, depth), gap == 0, gap == last_gap)
+    run_in_pieces(pieces, gap)
+      == settled(rule, break_in_gap(last_gap, gap, width, depth), gap == 0, gap == last_gap)
   }
 }
 
@@ -102,17 +102,19 @@ pub proof fn breaks_stand_for_text(
   depth: Int,
 ) {
   require children_in(lines) == children_in(plain), is_indented(lines, width, depth)
-  require runs_match(:preserve, plain, pieces), breaks_read_as_text(rule, plain, width, depth)
+  require count_children(plain) == without_text(pieces).size
+  require breaks_read_as_text(rule, pieces, width, depth)
   claim runs_match(rule, lines, pieces)
 }
 
 // Nothing after a child adds to the text before it.
-pub proof fn run_ends_at_child(nodes: [Node], at: Int) {
-  spec gap = count_children(nodes[..at])
+pub proof fn run_ends_at_child(pieces: [Value], at: Int) {
+  spec gap = without_text(pieces[..at]).size
 
-  require 0 <= at < nodes.size, nodes[at] is :element(_)
+  require 0 <= at < pieces.size, pieces[at] is not :text(_)
 
-  claim gap < count_children(nodes) and run_in_nodes(nodes, gap) == run_in_nodes(nodes[..at], gap)
+  claim gap < without_text(pieces).size
+  claim run_in_pieces(pieces, gap) == run_in_pieces(pieces[..at], gap)
 
-  if at < nodes.size - 1 { run_ends_at_child(nodes[..nodes.size - 1], at) }
+  if at < pieces.size - 1 { run_ends_at_child(pieces[..pieces.size - 1], at) }
 }
