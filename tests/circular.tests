@@ -1,7 +1,7 @@
 // A type that leads back to itself without using up any of the value is refused, and never panics.
 
-import treebind { Bindable, Binding, ChildField, Error, Shape }
-import ./helpers { bind, tree }
+import treebind { Bindable, Binding, ChildField, Error, Nullable, Shape }
+import ./helpers { bind, tree, xsi }
 
 data Holder<T> { pieces: T }
 
@@ -39,4 +39,58 @@ test "text is still read through variants that end at text" {
   typed = prose().read_as<Holder<List<Outer>>>(root)
   expect typed.pieces == [a, :b(a)]
   expect prose().write_from(typed).children == root.children
+}
+
+// Between them, these go around through each kind of type that hands a value on whole.
+type Boxes = distinct Box<Boxes>
+type Shares = distinct Frozen<Shares>
+type Maybes = distinct Box<Maybes?>
+type Nulls = distinct Nullable<Box<Nulls>>
+type Layers = distinct Frozen<Nullable<Layered>?>
+type Layered = text(Layers) | b(Layered)
+type Doomed = text(Boxes) | b(Direct)
+
+// Returns how many documents are accepted, of some that give the type each kind of value, or none.
+fn count_read<T: Bindable>() -> Int {
+  b = ChildField { name: "b", key: "pieces", occurs: :optional, is_nullable: true }
+  shapes = [
+    Shape { id: "R", children: [b] },
+    Shape { id: "R", children: [ChildField { ..b, content: :scalar(:int) }] },
+    Shape { id: "R", children: [ChildField { ..b, content: :record("R") }] },
+    Shape { id: "R", children: [ChildField { ..b, occurs: :list }] },
+    Shape { id: "R", children: [ChildField { ..b, key: none }], body: :mixed("pieces", :trim) },
+    Shape { id: "R", body: :text("pieces", :text(:trim)) },
+  ]
+
+  var count = 0
+  for shape in shapes {
+    binding = bind([shape])
+    for content in ["", "a", "<b/>", "<b>1</b>", "<b i:nil='true'/>"] {
+      root = tree("<r xmlns:i='{xsi}'>{content}</r>")
+      _ = binding.read_as<T>(root) catch Error(_) { continue }
+      count += 1
+    }
+  }
+
+  count
+}
+
+// Two of the documents have an empty list, and three have no field.
+fn expect_no_value<T: Bindable>(may_be_absent: Bool = false) {
+  expect count_read<T>() == 0
+  expect count_read<Holder<List<T>>>() == 2
+  expect count_read<Holder<T>>() == if may_be_absent { 3 } else { 0 }
+}
+
+test "a circle of wrappers gets no value from any document" {
+  expect_no_value<Boxes>()
+  expect_no_value<Shares>()
+  expect_no_value<Nulls>()
+  expect_no_value<Maybes>(may_be_absent: true)
+}
+
+test "a circle through a case for text gets no value from any document" {
+  expect_no_value<Layered>()
+  expect_no_value<Doomed>()
+  expect_no_value<Layers>(may_be_absent: true)
 }
