@@ -75,6 +75,6 @@ None.
 - A type needs a field for every key that the record has. A tuple of several values is refused, since they have no names.
 - A field's default isn't used for an absent element. Only an optional field may be absent, or one that wraps an optional, as a `Box<T?>` does.
 - A `none` in a list is refused. So is a `none` or a null inside a `Nullable`'s `:value`.
-- A variant's case `text` is for text. It's refused if it holds anything else, and a child of mixed content can't have that key.
+- A variant's case `text` is for text. It's refused if it holds anything else, and a child of mixed content can't have that key. It may hold its text inside wrappers and other variants, but if those lead around in a circle, text is refused as `:expected(:text)`.
 - A case that holds nothing stands for a child that has no fields, as `<br/>` does.
-- A type that only wraps itself, as `type T = distinct Box<T?>` does, is refused as `:too_deep`. So are lists that are nested more than 256 deep.
+- A type that only wraps itself, as `type T = distinct Box<T?>` does, is refused as `:too_deep`. So are lists that are nested more than 256 deep. If its element is absent, it follows the rule for any absent field.

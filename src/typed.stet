@@ -17,8 +17,8 @@ pub trait Bindable: Owned reads, builds {
   when_absent() -> Self? { none }
 
   // Fails for a type that unwraps only to itself, as `type T = distinct Box<T?>` does. Converting
-  // one never reaches a record, a variant or a list, which are what count the depth.
-  internal check_unwraps() fails TooDeep {}
+  // one would hand the same value around forever. For text, a variant unwraps to its case `text`.
+  internal check_unwraps(for_text: Bool) fails TooDeep {}
 }
 
 // The type of a nullable child. Make it optional too if the child may be absent.
@@ -87,7 +87,7 @@ pub Optional<T: Bindable> is Bindable {
   }
 
   fn when_absent() -> T?? { some(none) }
-  fn check_unwraps() { T.check_unwraps() }
+  fn check_unwraps(for_text: Bool) { T.check_unwraps(for_text) }
 }
 
 pub Nullable<T: Bindable> is Bindable {
@@ -107,7 +107,7 @@ pub Nullable<T: Bindable> is Bindable {
     }
   }
 
-  fn check_unwraps() { T.check_unwraps() }
+  fn check_unwraps(for_text: Bool) { T.check_unwraps(for_text) }
 }
 
 pub List<T: Bindable> is Bindable {
@@ -171,7 +171,13 @@ every record of Bindable is Bindable {
 every variant of Bindable is Bindable {
   fn from_value(value: Value) -> Self {
     match value {
-      :text(_) => from_case("text", value)
+      :text(_) => {
+        Self.check_unwraps(for_text: true) catch TooDeep(_) {
+          fail Error { problem: :expected(:text) }
+        }
+
+        from_case("text", value)
+      }
       // The case `text` would turn such a child into plain text.
       :element("text", _) => fail Error { problem: :child_keyed_text }
       :element(key, content) => from_case(key, content)
@@ -210,6 +216,16 @@ every variant of Bindable is Bindable {
       }
     }
   }
+
+  fn check_unwraps(for_text: Bool) {
+    max_depth max_nesting
+
+    for case in Self {
+      if for_text and case.name == "text" and case.size == 1 {
+        for part<F> in case { F.check_unwraps(for_text) }
+      }
+    }
+  }
 }
 
 const no_fields: Value = :record(Record())
@@ -217,14 +233,14 @@ const no_fields: Value = :record(Record())
 // This covers a type with a `where`, a distinct type, a Box and a Frozen.
 every wrapper of Bindable is Bindable {
   fn from_value(value: Value) -> Self {
-    Self.check_unwraps() catch TooDeep(_) { fail Error { problem: :too_deep } }
+    Self.check_unwraps(for_text: false) catch TooDeep(_) { fail Error { problem: :too_deep } }
     Self { for part<F> => F.from_value(value) } catch Unmet(unmet) {
       fail Error { problem: :breaks_rule(Self.facts.rules[unmet.rule].source) }
     }
   }
 
   fn to_value(self) -> Value? {
-    Self.check_unwraps()
+    Self.check_unwraps(for_text: false)
     var value: Value? = none
     for part in Self { value = self[part].to_value() }
     value
@@ -232,13 +248,19 @@ every wrapper of Bindable is Bindable {
 
   // A wrapped none is written as absent, so it has to be read back from that.
   fn when_absent() -> Self? {
+    wrap_absent() catch TooDeep(_) { none }
+  }
+
+  fn wrap_absent() -> Self? fails TooDeep {
+    max_depth max_nesting  // A type that only wraps itself may never reach an optional.
+
     Self { for part<F> => try F.when_absent() } catch Unmet(_) { return none }
   }
 
-  fn check_unwraps() {
+  fn check_unwraps(for_text: Bool) {
     max_depth max_nesting
 
-    for part<F> in Self { F.check_unwraps() }
+    for part<F> in Self { F.check_unwraps(for_text) }
   }
 }
 

@@ -92,5 +92,10 @@ test "a circle of wrappers gets no value from any document" {
 test "a circle through a case for text gets no value from any document" {
   expect_no_value<Layered>()
   expect_no_value<Doomed>()
-  expect_no_value<Layers>(may_be_absent: true)
+}
+
+test "a null is still read if it's taken before it reaches such a circle" {
+  expect count_read<Layers>() == 0
+  expect count_read<Holder<List<Layers>>>() == 2 + 1
+  expect count_read<Holder<Layers>>() == 3 + 3
 }
