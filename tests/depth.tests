@@ -259,3 +259,26 @@ test "a kept attribute isn't a level, and a record at the limit can't keep a chi
   expect binding.read(parent_of(root, "r")) fails too_deep
   expect binding.write_from(KeepingFolder { r: [folder], more: [], extra: [] }) fails too_deep
 }
+
+data Story { pieces: List<Span> }
+type Span = text(Words) | b(Span) | r(Story)
+type Words = text(Text)
+
+test "text isn't a level, however many variants it's held in" {
+  children = [
+    ChildField { name: "b", occurs: :list },
+    ChildField { name: "r", content: :record("R"), occurs: :list },
+  ]
+
+  binding = bind([Shape { id: "R", children, body: :mixed("pieces", :preserve) }])
+  var root = tree(each("<r>a</r>", "<r><b>a</b></r>"))
+  var record = binding.read(root), typed = binding.read_as<Story>(root)
+  depth = each(255..=257)
+  for _ in 1..depth {
+    root = parent_of(root, "r")
+    record = one("pieces", :list([:element("r", :record(record))]))
+    typed = Story { pieces: [:r(typed)] }
+  }
+
+  expect_limit(binding, Forms { root, record, typed }, depth)
+}
