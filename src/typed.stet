@@ -195,10 +195,32 @@ every variant of Bindable is Bindable {
     fail Error { problem: :no_such_case(key) }
   }
 
+  // Text isn't a level, so the variants that hold it are counted apart from those for children.
   fn to_value(self) -> Value? {
+    key: Str = match self {
+      for case(_) => case.name
+    }
+
+    if key == "text" { to_text(self) } else { to_child(self, key) }
+  }
+
+  fn to_text(piece: Self) -> Value fails Error | TooDeep {
     max_depth max_nesting
 
-    match self {
+    // Anything else in the case `text` would be read back as another case, or not at all.
+    content = content_of(piece)
+    if content is not :text(_) { fail Error { problem: :expected(:text) } }
+    content
+  }
+
+  fn to_child(piece: Self, key: Str) -> Value fails Error | TooDeep {
+    max_depth max_nesting
+
+    :element(key, content_of(piece))
+  }
+
+  fn content_of(piece: Self) -> Value fails Error | TooDeep {
+    match piece {
       for case(values) => {
         if case.size > 1 { fail Error { problem: :no_such_case(case.name) } }
 
@@ -207,12 +229,7 @@ every variant of Bindable is Bindable {
           content = present_value(values[part]) catch Error(e) { fail e.inside(case.name) }
         }
 
-        // Anything else in the case `text` would be read back as another case, or not at all.
-        if case.name == "text" and content is not :text(_) {
-          fail Error { problem: :expected(:text) }
-        }
-
-        if case.name == "text" { content } else { :element(case.name, content) }
+        content
       }
     }
   }
