@@ -14,10 +14,10 @@ TOO_DEEP = "records are nested more than 256 deep"
 def mistakes():
     for case in product(chains.links(), [256, 257, 1000], [False, True], [None, 2]):
         try:
-            answer = chains.round_trip(*case)
+            answer = chains.outcomes(*case)
         except Exception as panic:
             answer = repr(panic)
-        if answer != ("written" if case[1] <= 256 else TOO_DEEP):
+        if answer != 2 * ["ok" if case[1] <= 256 else TOO_DEEP]:
             yield f"{case}: {answer}"
 
 
