@@ -3,7 +3,7 @@
 import ./tree { Name }
 
 // Each level of records or kept elements takes some of the stack, which a hostile tree could
-// otherwise overflow. Wasm has the least, and holds about 700 levels of the simplest shape.
+// otherwise overflow. test/stack.sh and test/wasm.sh check that this many fit.
 pub const max_nesting = 256
 
 pub type Problem =

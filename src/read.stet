@@ -55,6 +55,8 @@ spec fn Reader.rules(self) -> Rules {
   Rules { layouts: @layouts, may_skip: @unknown is :skip, is_joined: true }
 }
 
+// The methods that lead back to this one are `inline`. Each level then takes a single frame of the
+// stack, which is about half of what they'd take apart.
 fn Reader.record(self, layout: Layout, element: Element, scope: Scope) -> Record {
   max_depth max_nesting
   claim if succeeds {
@@ -207,7 +209,7 @@ fn is_schema_hint(name: NameView) -> Bool {
 }
 
 // Returns the values of the children that fill each slot, in the tree's order.
-fn Reader.children(
+inline fn Reader.children(
   self,
   slots: [ChildSlot],
   element: Element,
@@ -269,7 +271,7 @@ fn Reader.children(
 
 // Returns an element's text and children in the tree's order. Each run of text is one piece,
 // however the parser split it, and no piece of text is empty.
-fn Reader.mixed(
+inline fn Reader.mixed(
   self,
   slots: [ChildSlot],
   other: OtherSlot?,
@@ -343,7 +345,7 @@ fn push_text(edit pieces: List<Value>, take text: Text) {
   if not text.is_empty() { pieces.push(:text(text)) }
 }
 
-fn Reader.child(self, slot: ChildSlot, element: Element, scope: Scope) -> Value {
+inline fn Reader.child(self, slot: ChildSlot, element: Element, scope: Scope) -> Value {
   claim if succeeds {
     child_matches(@rules(), scope.context, slot, element, result)
   }

@@ -94,6 +94,7 @@ type Writer {
 spec fn Writer.rules(self) -> Rules { Rules { layouts: @layouts } }
 
 // Here and below, the depth is that of the elements that are returned or added. The root's is 1.
+// The methods that lead back to this one are `inline`, so that each level takes a single frame.
 fn Writer.record(edit self, name: Name, layout: Layout, record: Record, depth: Int) -> Element {
   max_depth max_nesting
   proved require is_name_part(name.local.bytes)
@@ -259,7 +260,7 @@ fn Writer.attributes(edit self, slots: [AttributeSlot], record: Record) -> List<
 }
 
 // Returns the children of an `:elements` body, with any that are kept together at their place.
-fn Writer.elements(edit self, layout: Layout, record: Record, depth: Int) -> List<Node> {
+inline fn Writer.elements(edit self, layout: Layout, record: Record, depth: Int) -> List<Node> {
   claim if succeeds { text_is_blank(result) }
   claim every context: Context {
     if succeeds and @prefixes.hold_in(context) {
@@ -308,7 +309,7 @@ fn Writer.elements(edit self, layout: Layout, record: Record, depth: Int) -> Lis
   children
 }
 
-fn Writer.fields(edit self, slots: [ChildSlot], record: Record, depth: Int) -> List<Node> {
+inline fn Writer.fields(edit self, slots: [ChildSlot], record: Record, depth: Int) -> List<Node> {
   proved require children_differ(slots)
   claim if succeeds { text_is_blank(result) }
   claim every context: Context {
@@ -353,7 +354,7 @@ fn Writer.fields(edit self, slots: [ChildSlot], record: Record, depth: Int) -> L
   children
 }
 
-fn Writer.add_children(
+inline fn Writer.add_children(
   edit self,
   slot: ChildSlot,
   record: Record,
@@ -395,7 +396,7 @@ fn Writer.add_children(
   }
 }
 
-fn Writer.mixed(
+inline fn Writer.mixed(
   edit self,
   slots: [ChildSlot],
   other: OtherSlot?,
@@ -482,7 +483,7 @@ fn Writer.mixed(
 }
 
 // The index says which of the slot's children this is, for the path in an error.
-fn Writer.child(edit self, slot: ChildSlot, index: Size, value: Value, depth: Int) -> Node {
+inline fn Writer.child(edit self, slot: ChildSlot, index: Size, value: Value, depth: Int) -> Node {
   claim if succeeds {
     result is :element(child) and declares_nothing(child.attributes) and value is not :list(_)
   }
@@ -497,7 +498,7 @@ fn Writer.child(edit self, slot: ChildSlot, index: Size, value: Value, depth: In
   :element(@element(slot, value, depth) catch Error(e) { fail e.inside(slot.step(index)) })
 }
 
-fn Writer.element(edit self, slot: ChildSlot, value: Value, depth: Int) -> Element {
+inline fn Writer.element(edit self, slot: ChildSlot, value: Value, depth: Int) -> Element {
   claim if succeeds {
     value is not :list(_) and declares_nothing(result.attributes)
   }

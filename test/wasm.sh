@@ -1,3 +1,3 @@
 #!/bin/sh
-# Wasm has the smallest stack, so only there do the tests show that the nesting limit fits.
+# Wasm has far less stack than native tests get, so there they show that the nesting limit fits.
 exec stet test --wasm

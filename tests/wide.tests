@@ -1,4 +1,4 @@
-// A type with many fields nests as deep as a narrow one. That's only in doubt in Wasm.
+// A type with many fields nests as deep as a narrow one. This is mainly for test/wasm.sh.
 
 import treebind { Bindable, ChildField, Element, Nullable, Shape }
 import ./helpers { bind }

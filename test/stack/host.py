@@ -7,7 +7,7 @@ from itertools import product
 
 import stet_chains as chains
 
-STACK_KIB = 512
+STACK_KIB = 512 - 64  # A real caller has used some of its thread's stack already.
 TOO_DEEP = "records are nested more than 256 deep"
 
 
