@@ -22,6 +22,7 @@ export fn outcomes(link_name: Str, depth: Int, is_typed: Bool, indent: IndentWid
     :listed => chain.typed<Listed>(inner => Listed(Small { r: [inner] }))
     :single => chain.typed<Single>(inner => Single(Small { r: :value(Box.of(inner)) }))
     :mixed => chain.typed<Mixed>(inner => Mixed(Small { r: [:r(:value(inner))] }))
+      + chain.typed<Smaller>(inner => Smaller { r: [:r(:value(inner))] })
     :before_kept | :after_kept => chain.typed<Keeping>(inner => Keeping { r: [inner] })
     :kept =>
       chain.typed<Small<List<KeptElement>>>(inner => Small { r: [kept_around(inner.r.first())] })
@@ -109,11 +110,11 @@ fn outcome(call: fn() fails treebind.Error) -> Text {
 
 data Keeping { r: List<Keeping>, extra: List<KeptElement> = [] }
 
-// These have as many fields as README.md says will fit, and the last two as many layers.
+// These are at least as large as README.md says will fit.
 type Listed = distinct Small<List<Listed>>
 type Single = distinct Small<Nullable<Box<Single>>?>
-type Mixed = distinct Small<List<Piece>>
-type Piece = text(Text) | r(Nullable<Mixed>)
+type Mixed = distinct Small<List<Piece<Mixed>>>
+type Piece<T> = text(Text) | r(Nullable<T>)
 
 data Small<T> {
   r: T,
@@ -146,4 +147,29 @@ data Small<T> {
   f27: Text? = none,
   f28: Text? = none,
   f29: Text? = none,
+}
+
+// A smaller type can take more stack, since more of its code is inlined.
+data Smaller {
+  r: List<Piece<Smaller>>,
+  f01: Text? = none,
+  f02: Text? = none,
+  f03: Text? = none,
+  f04: Text? = none,
+  f05: Text? = none,
+  f06: Text? = none,
+  f07: Text? = none,
+  f08: Text? = none,
+  f09: Text? = none,
+  f10: Text? = none,
+  f11: Text? = none,
+  f12: Text? = none,
+  f13: Text? = none,
+  f14: Text? = none,
+  f15: Text? = none,
+  f16: Text? = none,
+  f17: Text? = none,
+  f18: Text? = none,
+  f19: Text? = none,
+  f20: Text? = none,
 }

@@ -16,8 +16,8 @@ def mistakes():
         try:
             answer = chains.outcomes(*case)
         except Exception as panic:
-            answer = repr(panic)
-        if answer != 2 * ["ok" if case[1] <= 256 else TOO_DEEP]:
+            answer = [repr(panic)]
+        if set(answer) != {"ok" if case[1] <= 256 else TOO_DEEP}:
             yield f"{case}: {answer}"
 
 
