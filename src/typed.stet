@@ -142,11 +142,13 @@ every record of Bindable is Bindable {
 
     // The fields wait on the heap, or a wide type's would fill the stack as deeper ones are read.
     var fields = Box.of(Each<Self, Optional> { for _ => none })
-    for part<F> in Self { fields.value[part] = some(field_from<F>(record, part.name)) }
+    for part<F> in Self { read_field<F>(record, part.name, edit fields.value[part]) }
     from_fields(edit fields.value)
   }
 
-  fn from_fields(edit fields: Each<Self, Optional>) -> Self fails Error {
+  // This is only `simd` to keep it from being inlined, which would put the fields back on the
+  // stack.
+  simd fn from_fields(edit fields: Each<Self, Optional>) -> Self fails Error {
     Self { for part => fields[part].take() else panic("every field was read") } catch Unmet(unmet) {
       fail Error { problem: :breaks_rule(Self.facts.rules[unmet.rule].source) }
     }
@@ -281,12 +283,13 @@ every wrapper of Bindable is Bindable {
   }
 }
 
-fn field_from<T: Bindable>(record: Record, key: Str) -> T fails Error {
-  value = record.get(key) else {
-    return T.when_absent() else fail Error { path: key, problem: :missing }
+fn read_field<T: Bindable>(record: Record, key: Str, edit field: T?) fails Error {
+  field = match record.get(key) {
+    some(value) => some(T.from_value(value) catch e { fail e.inside(key) })
+    none => T.when_absent()
   }
 
-  T.from_value(value) catch e { fail e.inside(key) }
+  if field is none { fail Error { path: key, problem: :missing } }
 }
 
 // Only a record's field can be absent, so elsewhere a none would be lost.
