@@ -14,6 +14,10 @@ internal fn check_characters(text: Str) fails Error {
 
 // All text passes through here. The loops have no branches, so that they're vectorized.
 internal fn xml_can_hold(text: Str) -> Bool {
+  var unusual: u8 = 0
+  for byte in text.bytes { unusual |= u8((byte < 0x20) | (byte >= 0xef)) }
+  if unusual == 0 { return true }
+
   var found: u8 = 0
   for byte in text.bytes {
     found |= u8((byte < 0x20) & (byte != '\t') & (byte != '\n') & (byte != '\r'))
