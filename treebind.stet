@@ -10,6 +10,7 @@ import ./src/read { read_tree }
 import ./src/scalar
 import ./src/spec/matching { tree_matches }
 import ./src/spec/planning { plan_follows }
+import ./src/spec/xml_text { is_xml_element }
 import ./src/tree
 import ./src/typed
 import ./src/value
@@ -78,6 +79,7 @@ pub fn Binding.read(self, root: Element, unknown: Unknown = :refuse) -> Record f
 // `indent`, children go on lines of their own, except where that would change mixed or kept text.
 // Nothing is indented inside an element that isn't.
 pub fn Binding.write(self, record: Record, indent: IndentWidth? = none) -> Element fails Error {
+  claim if succeeds { is_xml_element(result) }
   claim if succeeds {
     tree_matches(@plan, result, record, may_skip: false, is_joined: false)
   }

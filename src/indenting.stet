@@ -5,6 +5,7 @@ import ./spec/indentation { breaks_read_as_text, is_indented, line_feed_and }
 import ./spec/matching { children_in }
 import ./spec/pieces { count_children, run_in_nodes, run_in_pieces, without_text }
 import ./spec/spacing { settled }
+import ./spec/xml_text { are_xml_nodes }
 import ./tree { Node }
 import ./value { Value }
 import ./whitespace { Whitespace }
@@ -16,6 +17,7 @@ pub type IndentWidth = Int where 0 <= it <= 8
 // any text. Here and below, the depth is the element's own, and the root's is 1.
 internal fn indented(take nodes: List<Node>, width: IndentWidth, depth: Int) -> List<Node> {
   require depth >= 1
+  claim if are_xml_nodes(old nodes) { are_xml_nodes(result) }
   claim children_in(result) == children_in(old nodes) and text_is_blank(result)
   claim if (old nodes).is_empty() { result.is_empty() } else { is_indented(result, width, depth) }
 

@@ -14,6 +14,9 @@ import ./spec/keeping {
 }
 import ./spec/names { Context, declares_nothing, is_declaration }
 import ./spec/pieces { count_children, run_in_nodes }
+import ./spec/xml_text {
+  are_xml_attributes, are_xml_nodes, is_xml_attribute, is_xml_element, is_xml_text,
+}
 import ./tree { Attribute, Element, Name, Node, push_text }
 import ./value { KeptAttribute, KeptElement, KeptNode, Value }
 
@@ -218,6 +221,7 @@ internal fn write_other_attributes(
   edit prefixes: Prefixes,
   max_namespace_size: Size,
 ) -> List<Attribute> fails Error {
+  claim if succeeds { are_xml_attributes(result) }
   claim prefixes.extends(old prefixes)
   claim if succeeds { field is :list(_) and declares_nothing(result) }
   claim every context: Context {
@@ -276,6 +280,7 @@ fn write_attribute(
   edit prefixes: Prefixes,
   max_namespace_size: Size,
 ) -> Attribute fails Error {
+  claim if succeeds { is_xml_attribute(result) }
   claim prefixes.extends(old prefixes)
   claim if succeeds { not is_declaration(result.name.bytes) }
   claim if succeeds {
@@ -309,6 +314,7 @@ internal fn write_other_children(
   edit prefixes: Prefixes,
   max_namespace_size: Size,
 ) -> List<Node> fails Error | TooDeep {
+  claim if succeeds { are_xml_nodes(result) }
   claim prefixes.extends(old prefixes)
   claim if succeeds { field is :list(_) }
   claim every context: Context {
@@ -353,6 +359,7 @@ internal fn write_other_child(
   edit prefixes: Prefixes,
   max_namespace_size: Size,
 ) -> Element fails Error | TooDeep {
+  claim if succeeds { is_xml_element(result) }
   claim prefixes.extends(old prefixes)
   claim if succeeds { declares_nothing(result.attributes) }
   claim every context: Context {
@@ -377,6 +384,7 @@ fn write_element(
   max_namespace_size: Size,
 ) -> Element fails Error | TooDeep {
   max_depth max_nesting
+  claim if succeeds { is_xml_element(result) }
   claim prefixes.extends(old prefixes)
   claim if succeeds { declares_nothing(result.attributes) }
   claim every context: Context {
@@ -398,6 +406,7 @@ fn write_attributes(
   edit prefixes: Prefixes,
   max_namespace_size: Size,
 ) -> List<Attribute> fails Error {
+  claim if succeeds { are_xml_attributes(result) }
   claim prefixes.extends(old prefixes)
   claim if succeeds { declares_nothing(result) }
   claim every context: Context {
@@ -424,6 +433,7 @@ fn write_children(
   edit prefixes: Prefixes,
   max_namespace_size: Size,
 ) -> List<Node> fails Error | TooDeep {
+  claim if succeeds { are_xml_nodes(result) }
   claim prefixes.extends(old prefixes)
   claim if succeeds { kept_runs_match(result, pieces) }
   claim every context: Context {
@@ -438,6 +448,7 @@ fn write_children(
     spec gap = count_children(children)
 
     invariant prefixes.extends(old prefixes) and gap == kept_elements_in(seen).size
+    invariant are_xml_nodes(children) and is_xml_text(run.bytes)
     invariant run == run_in_kept(seen, gap) and run_in_nodes(children, gap).is_empty()
     invariant every earlier in 0..gap {
       run_in_kept(seen, earlier) == run_in_nodes(children, earlier)

@@ -10,6 +10,7 @@ import ./scalar { Scalar }
 import ./scope { Scope, declaration, declared_prefix, nil_name, type_name, xml_namespace }
 import ./spec/names { can_name_attribute, declaring, is_name_part }
 import ./spec/planning { has_id, layout_follows, plan_follows, plan_follows_in }
+import ./spec/xml_text { is_xml_name, is_xml_text }
 import ./tree { Name, is_local_name }
 import ./value { Record }
 
@@ -20,7 +21,7 @@ pub type Plan {
   pub readonly layouts: List<Layout>,
   pub readonly max_namespace_size: Size,
 }
-  claim can_be_declared(@namespaces) and is_name_part(@root.local.bytes)
+  claim can_be_declared(@namespaces) and is_name_part(@root.local.bytes) and is_xml_name(@root)
 
 // A shape that has been checked. Its fields become slots.
 pub type Layout {
@@ -60,7 +61,7 @@ pub type AttributeSlot {
   pub readonly scalar: Scalar,
   pub readonly is_optional: Bool,
 }
-  claim can_name_attribute(@name) and @name != nil_name
+  claim can_name_attribute(@name) and is_xml_name(@name) and @name != nil_name
   claim if @name == type_name { @scalar is :name }
 
 pub type ChildSlot {
@@ -70,7 +71,7 @@ pub type ChildSlot {
   pub readonly occurs: Occurs,
   pub readonly is_nullable: Bool,
 }
-  claim is_name_part(@name.local.bytes)
+  claim is_name_part(@name.local.bytes) and is_xml_name(@name)
 
 // The place is the number of child slots that are written before the kept children.
 pub data OtherSlot { key: Text, place: Size }
@@ -250,6 +251,7 @@ fn can_be_written(namespace: Namespace) -> Bool {
 type Planner { scope: Scope, positions: Map<Text, Size>, shapes: ProofOnly<List<Shape>> }
   claim every id, at in @positions { has_id(@shapes, at, id) }
   claim @scope.context.namespace_of("xmlns".bytes).is_empty()
+  claim every prefix: Text { is_xml_text(@scope.context.namespace_of(prefix.bytes)) }
 
 fn Planner.layout(self, shape: Shape) -> Layout fails Flaw {
   claim if succeeds { layout_follows(@scope.context, @shapes, shape, result) }

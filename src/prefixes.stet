@@ -4,6 +4,7 @@ import ./description { Namespace }
 import ./scope { declaration, xml_namespace, xsi_namespace }
 import ./spec/names { Context, can_name_attribute, is_declaration, is_name_part }
 import ./spec/spacing { is_space }
+import ./spec/xml_text { are_xml_attributes, is_xml_name, is_xml_text }
 import ./tree { Attribute, Name }
 
 pub type Prefixes {
@@ -17,6 +18,7 @@ pub type Prefixes {
 }
   // Each prefix that's given out is declared, and for the namespace that it was given out for.
   claim are_declared(@by_namespace, @declared)
+  claim are_xml_declarations(@declared)
   // A name that has been spelled keeps its meaning, whatever is spelled after it.
   claim every method { @extends(old self) }
 
@@ -29,12 +31,19 @@ spec fn are_declared(by_namespace: Map<Text, Text>, declared: Map<Text, Text>) -
   }
 }
 
-spec fn is_usable(prefix: [u8]) -> Bool { is_name_part(prefix) and prefix != "xmlns" }
+spec fn are_xml_declarations(declared: Map<Text, Text>) -> Bool {
+  every prefix, namespace in declared { is_xml_text(prefix.bytes) and is_xml_text(namespace.bytes) }
+}
+
+spec fn is_usable(prefix: [u8]) -> Bool {
+  is_name_part(prefix) and is_xml_text(prefix) and prefix != "xmlns"
+}
 
 // Whether one element could declare all of these.
 pub spec fn can_be_declared(namespaces: [Namespace]) -> Bool {
   every namespace in namespaces {
     (namespace.prefix.is_empty() or is_usable(namespace.prefix.bytes))
+      and is_xml_text(namespace.uri.bytes)
       and (namespace.prefix != "xml" or namespace.uri == xml_namespace)
       and every other in namespaces {
         other.prefix != namespace.prefix or other.uri == namespace.uri
@@ -63,6 +72,7 @@ internal fn Prefixes.new(preferred: [Namespace]) -> Prefixes {
   prefixes.by_namespace[xml_namespace] = "xml"
   for namespace in preferred {
     invariant are_declared(prefixes.by_namespace, prefixes.declared)
+    invariant are_xml_declarations(prefixes.declared)
     invariant every given in preferred {
       if prefixes.declared.get(given.prefix) is some(uri) { uri == given.uri }
     }
@@ -77,7 +87,9 @@ internal fn Prefixes.new(preferred: [Namespace]) -> Prefixes {
 }
 
 // Spells the name of an element, or a name that's used as a value.
-pub fn Prefixes.element_name(edit self, name: Name) -> Text {
+internal fn Prefixes.element_name(edit self, name: Name) -> Text {
+  proved require is_xml_name(name)
+  claim is_xml_text(result.bytes)
   claim every context: Context {
     if @hold_in(context) and is_name_part(name.local.bytes) {
       context.spells_element(result.bytes, name)
@@ -89,7 +101,9 @@ pub fn Prefixes.element_name(edit self, name: Name) -> Text {
   @attribute_name(name)
 }
 
-pub fn Prefixes.attribute_name(edit self, name: Name) -> Text {
+internal fn Prefixes.attribute_name(edit self, name: Name) -> Text {
+  proved require is_xml_name(name)
+  claim is_xml_text(result.bytes)
   claim if can_name_attribute(name) { not is_declaration(result.bytes) }
   claim if is_name_part(name.local.bytes) {
     every byte in result.bytes { not is_space(byte) }
@@ -107,7 +121,7 @@ pub fn Prefixes.attribute_name(edit self, name: Name) -> Text {
 }
 
 fn Prefixes.declare(edit self, namespace: Str) {
-  proved require not @by_namespace.has(namespace)
+  proved require not @by_namespace.has(namespace), is_xml_text(namespace.bytes)
 
   var prefix: Text = if namespace == xsi_namespace { "xsi" } else { @next_numbered() }
   while @declared.has(prefix) { prefix = @next_numbered() }
@@ -121,6 +135,7 @@ fn Prefixes.next_numbered(edit self) -> Text {
 }
 
 pub fn Prefixes.declarations(self) -> List<Attribute> {
+  claim are_xml_attributes(result)
   claim every attribute in result { is_declaration(attribute.name.bytes) }
   claim @clashes_with_default or @hold_in(Context { declarations: result })
 

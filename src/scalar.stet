@@ -6,6 +6,7 @@ import ./prefixes { Prefixes }
 import ./scope { NameView, Scope, xmlns_namespace }
 import ./spec/leaves { spells_bool, spells_value }
 import ./spec/names { Context }
+import ./spec/xml_text { is_xml_text }
 import ./tree { Name, is_local_name }
 import ./value { Value }
 import ./whitespace { Whitespace }
@@ -39,6 +40,7 @@ internal fn Scalar.write(
   edit prefixes: Prefixes,
   max_namespace_size: Size,
 ) -> Text fails Error {
+  claim if succeeds { is_xml_text(result.bytes) }
   claim prefixes.extends(old prefixes)
   claim every context: Context {
     if succeeds and prefixes.hold_in(context) { spells_value(context, self, result.bytes, value) }

@@ -2,6 +2,7 @@
 // such as "atom:link", and namespace declarations are ordinary attributes. Text has no escapes.
 
 import ./spec/names { is_name_part }
+import ./spec/xml_text { is_xml_text }
 
 pub data Element { name: Text, attributes: List<Attribute> = [], children: List<Node> = [] }
 pub data Attribute { name: Text, value: Text }
@@ -22,14 +23,16 @@ Name is Shown {
 
 // Whether text can be a prefix, or the part of a name after one. XML calls this an NCName.
 pub fn is_local_name(text: Str) -> Bool {
-  claim if result { is_name_part(text.bytes) }
+  claim if result { is_name_part(text.bytes) and is_xml_text(text.bytes) }
 
   var rest = text
   first = rest.next_char() else return false
   prove every at, byte in text.bytes {
-    if byte < 128 { utf8_chars(text.bytes).has(Int(byte)) }
+    if byte < 128 or byte == 0xef {
+      utf8_whole(text.bytes, at) and utf8_chars(text.bytes).has(utf8_point(text.bytes, at))
+    }
   } by {
-    ascii_is_a_character(text.bytes, at)
+    xml_text.byte_begins_a_character(text.bytes, at)
   }
 
   can_start_name(first) and rest.char_list().all(can_continue_name)
@@ -46,11 +49,4 @@ fn can_continue_name(character: Char) -> Bool {
   can_start_name(character)
     or character is '0'..='9' | '-' | '.'
     or Int(character) is 0xb7 | 0x300..=0x36f | 0x203f..=0x2040
-}
-
-proof fn ascii_is_a_character(bytes: [u8], at: Int) {
-  require is_utf8(bytes), 0 <= at < bytes.size, bytes[at] < 128
-  claim utf8_chars(bytes).has(Int(bytes[at]))
-
-  utf8_chars_cut(bytes, at)
 }

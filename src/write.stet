@@ -27,11 +27,15 @@ import ./spec/pieces {
   without_text,
 }
 import ./spec/spacing { settled }
+import ./spec/xml_text {
+  are_xml_attributes, are_xml_nodes, is_xml_element, is_xml_name, is_xml_text,
+}
 import ./tree { Attribute, Element, Name, Node, push_text }
 import ./value { Record, Value }
 import ./whitespace { Whitespace }
 
 pub fn write_tree(plan: Plan, record: Record, indent: IndentWidth?) -> Element fails Error {
+  claim if succeeds { is_xml_element(result) }
   claim if succeeds {
     tree_matches(plan, result, record, may_skip: false, is_joined: false)
   }
@@ -47,6 +51,7 @@ pub fn write_tree(plan: Plan, record: Record, indent: IndentWidth?) -> Element f
 fn write_with(namespaces: [Namespace], plan: Plan, record: Record, indent: IndentWidth?) -> Element?
     fails Error {
   proved require can_be_declared(namespaces)
+  claim if succeeds and result is some(written) { is_xml_element(written) }
   claim if succeeds and result is some(written) {
     tree_matches(plan, written, record, may_skip: false, is_joined: false)
   }
@@ -97,7 +102,8 @@ spec fn Writer.rules(self) -> Rules { Rules { layouts: @layouts } }
 // The methods that lead back to this one are `inline`, so that each level takes a single frame.
 fn Writer.record(edit self, name: Name, layout: Layout, record: Record, depth: Int) -> Element {
   max_depth max_nesting
-  proved require is_name_part(name.local.bytes)
+  proved require is_name_part(name.local.bytes), is_xml_name(name)
+  claim if succeeds { is_xml_element(result) }
   claim if succeeds { declares_nothing(result.attributes) }
   claim every context: Context {
     if succeeds and @prefixes.hold_in(context) {
@@ -208,6 +214,7 @@ fn Writer.head(
   record: Record,
 ) -> List<Attribute> {
   proved require attributes_differ(slots)
+  claim if succeeds { are_xml_attributes(result) }
   claim if succeeds { declares_nothing(result) }
   claim every context: Context {
     if succeeds and @prefixes.hold_in(context) {
@@ -231,6 +238,7 @@ fn Writer.head(
 
 fn Writer.attributes(edit self, slots: [AttributeSlot], record: Record) -> List<Attribute> {
   proved require attributes_differ(slots)
+  claim if succeeds { are_xml_attributes(result) }
   claim if succeeds { declares_nothing(result) }
   claim every context: Context {
     if succeeds and @prefixes.hold_in(context) {
@@ -261,6 +269,7 @@ fn Writer.attributes(edit self, slots: [AttributeSlot], record: Record) -> List<
 
 // Returns the children of an `:elements` body, with any that are kept together at their place.
 inline fn Writer.elements(edit self, layout: Layout, record: Record, depth: Int) -> List<Node> {
+  claim if succeeds { are_xml_nodes(result) }
   claim if succeeds { text_is_blank(result) }
   claim every context: Context {
     if succeeds and @prefixes.hold_in(context) {
@@ -311,6 +320,7 @@ inline fn Writer.elements(edit self, layout: Layout, record: Record, depth: Int)
 
 inline fn Writer.fields(edit self, slots: [ChildSlot], record: Record, depth: Int) -> List<Node> {
   proved require children_differ(slots)
+  claim if succeeds { are_xml_nodes(result) }
   claim if succeeds { text_is_blank(result) }
   claim every context: Context {
     if succeeds and @prefixes.hold_in(context) {
@@ -361,6 +371,7 @@ inline fn Writer.add_children(
   depth: Int,
   edit children: List<Node>,
 ) {
+  claim if succeeds and are_xml_nodes(old children) { are_xml_nodes(children) }
   claim if succeeds { is_as_declared(slot.occurs, record.get(slot.key)) }
   claim if succeeds { allows(slot.occurs, children.size - (old children).size) }
 
@@ -405,6 +416,7 @@ inline fn Writer.mixed(
   depth: Int,
 ) -> List<Node> {
   proved require children_differ(slots), other_key_is_free(slots, other)
+  claim if succeeds { are_xml_nodes(result) }
   claim if succeeds { counts_are_allowed(slots, pieces) }
 
   claim if succeeds {
@@ -427,6 +439,7 @@ inline fn Writer.mixed(
 
     invariant every at in 0..slots.size { counts[at] == count_keyed(seen, slots[at].key) }
     invariant gap == without_text(seen).size and children.is_empty() == (gap == 0)
+    invariant are_xml_nodes(children) and is_xml_text(run.bytes)
     invariant run == run_in_pieces(seen, gap) and run_in_nodes(children, gap).is_empty()
     invariant every earlier in 0..gap {
       written = run_in_nodes(children, earlier)
@@ -484,6 +497,7 @@ inline fn Writer.mixed(
 
 // The index says which of the slot's children this is, for the path in an error.
 inline fn Writer.child(edit self, slot: ChildSlot, index: Size, value: Value, depth: Int) -> Node {
+  claim if succeeds { result is :element(child) and is_xml_element(child) }
   claim if succeeds {
     result is :element(child) and declares_nothing(child.attributes) and value is not :list(_)
   }
@@ -499,6 +513,7 @@ inline fn Writer.child(edit self, slot: ChildSlot, index: Size, value: Value, de
 }
 
 inline fn Writer.element(edit self, slot: ChildSlot, value: Value, depth: Int) -> Element {
+  claim if succeeds { is_xml_element(result) }
   claim if succeeds {
     value is not :list(_) and declares_nothing(result.attributes)
   }
@@ -526,6 +541,7 @@ inline fn Writer.element(edit self, slot: ChildSlot, value: Value, depth: Int) -
 }
 
 fn Writer.null(edit self, slot: ChildSlot, record: Record) -> Element {
+  claim if succeeds { is_xml_element(result) }
   claim if succeeds { declares_nothing(result.attributes) }
   claim every context: Context {
     if succeeds and @prefixes.hold_in(context) {
