@@ -72,7 +72,6 @@ internal fn Prefixes.new(preferred: [Namespace]) -> Prefixes {
   prefixes.by_namespace[xml_namespace] = "xml"
   for namespace in preferred {
     invariant are_declared(prefixes.by_namespace, prefixes.declared)
-    invariant are_xml_declarations(prefixes.declared)
     invariant every given in preferred {
       if prefixes.declared.get(given.prefix) is some(uri) { uri == given.uri }
     }

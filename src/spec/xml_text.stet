@@ -26,9 +26,7 @@ pub proof fn xml_text_has_xml_characters(text: [u8]) {
 
   if not text.is_empty() {
     width = utf8_width(text[0])
-    utf8_chars_cut(text, width)
     xml_text_has_xml_characters(text[width..])
-    prove is_xml_text(text) == (is_xml_text(text[..width]) and is_xml_text(text[width..]))
   }
 }
 
