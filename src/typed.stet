@@ -198,7 +198,8 @@ every variant of Bindable is Bindable {
   }
 
   // Text isn't a level, so the variants that hold it are counted apart from those for children.
-  fn to_value(self) -> Value? {
+  // This is `inline` because Wasm's stack has no room for another frame at each level.
+  inline fn to_value(self) -> Value? {
     key: Str = match self {
       for case(_) => case.name
     }

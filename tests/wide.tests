@@ -29,6 +29,12 @@ test "a wide type nests 256 deep through mixed content" {
   expect_nests<Wide<List<Piece>>>(Shape { id: "R", children: [inner], body: :mixed("r", :trim) })
 }
 
+type Layered = text(Text) | r(Nullable<Box<Wide<List<Layered>>?>>)
+
+test "a wide type nests 256 deep with three layers around each child" {
+  expect_nests<Wide<List<Layered>>>(Shape { id: "R", children: [inner], body: :mixed("r", :trim) })
+}
+
 data Wide<T> {
   f00: Text?,
   f01: Text?,

@@ -23,6 +23,7 @@ export fn outcomes(link_name: Str, depth: Int, is_typed: Bool, indent: IndentWid
     :single => chain.typed<Single>(inner => Single(Small { r: :value(Box.of(inner)) }))
     :mixed => chain.typed<Mixed>(inner => Mixed(Small { r: [:r(:value(inner))] }))
       + chain.typed<Smaller>(inner => Smaller { r: [:r(:value(inner))] })
+      + chain.typed<Prose>(inner => Prose { r: [:r(:value(inner))] })
     :before_kept | :after_kept => chain.typed<Keeping>(inner => Keeping { r: [inner] })
     :kept =>
       chain.typed<Small<List<KeptElement>>>(inner => Small { r: [kept_around(inner.r.first())] })
@@ -115,6 +116,20 @@ type Listed = distinct Small<List<Listed>>
 type Single = distinct Small<Nullable<Box<Single>>?>
 type Mixed = distinct Small<List<Piece<Mixed>>>
 type Piece<T> = text(Text) | r(Nullable<T>)
+
+data Prose { r: List<Span> }
+
+type Span =
+  | text(Text)
+  | r(Nullable<Prose>)
+  | a(Nullable<Prose>)
+  | b(Nullable<Prose>)
+  | i(Nullable<Prose>)
+  | q(Nullable<Prose>)
+  | s(Nullable<Prose>)
+  | u(Nullable<Prose>)
+  | em(Nullable<Prose>)
+  | sub(Nullable<Prose>)
 
 data Small<T> {
   r: T,
