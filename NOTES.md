@@ -11,7 +11,7 @@ None.
 5. An element that occurs too often or too seldom is refused, whether I read or write.
 6. A tree that was written from my record is never refused by the same description. It reads back as that record, except that neighboring pieces of mixed or kept text are joined, and empty ones go.
 7. Nothing in my tree or my record is dropped unless I asked for that. Prefixes, a schema's location that's neither described nor kept, and the whitespace between the children of an `:elements` body aren't data.
-8. However deep my tree or record is, I get an answer or an `Error`, the same one on every target, and never a panic. The one exception is an extreme type of my own, whose limits README.md gives.
+8. However deep my tree or record is, I get an answer or an `Error`, the same one on every target, and never a panic. That holds within the limits that README.md gives for the stack and for a type of my own, even if the type is a mistake.
 9. Whatever is kept can be written back, and then reads the same, with nothing lost or added.
 10. Kept content never turns into a described field, or a described field into kept content.
 11. If I give no width, no whitespace is added to what's written.
@@ -23,7 +23,7 @@ None.
 ## Other rules
 
 ### Limits
-- Records nest at most 256 deep, for reading and for writing, with the root's as the first. Each kept element is a level too. A scalar, a null, a list, a piece of mixed content and a skipped element aren't levels.
+- Records nest at most 256 deep, for reading and for writing, with the root's as the first. Each kept element is a level too. A scalar, a null, a list, a piece of mixed content, a variant that holds text and a skipped element aren't levels.
 - A `:name` value or a kept name is refused if its namespace has more bytes than `max_namespace_size`, for reading and for writing. That includes the names of a kept `xml:lang` and `xsi:type`. Each `Name` holds its own copy of its namespace.
 
 ### Characters

@@ -119,6 +119,11 @@ where `a` may be undeclared or mean something else. If you rely on such a prefix
 as a `:name`, or list the prefix in the description's `namespaces`, which are always declared on the
 root.
 
+A name with no prefix in such text can change its meaning too. The default namespace is given up if
+the record has a `:name` value, a kept element or a kept `xsi:type` that's in no namespace, and a
+kept `type="Cat"` is then no longer in it. Listing a prefix can't help there, so describe the field
+as a `:name`.
+
 ## Indenting what's written
 
 Give `write` or `write_from` a width, which is the number of spaces for each level:
@@ -155,6 +160,11 @@ content, so:
 Give names as the document wrote them, such as `atom:link`, with `xmlns` declarations as ordinary
 attributes. Text has its escapes already undone, and may be split anywhere. Leave out comments and
 processing instructions. Escaping what's written is your serializer's job.
+
+XML has no way to spell U+FFFE, U+FFFF, or a character below U+0020 other than the tab, line feed and
+carriage return. Writing refuses one in any text or namespace, and so does reading wherever it would
+reach the record. The problem is `:forbidden_character(number)`. None is ever dropped or replaced,
+and a description that lists a namespace with one is invalid.
 
 ## The description
 
@@ -210,11 +220,20 @@ each ancestor that declares any, so under 254 such levels the same two million e
 to read. 100,000 prefixed attributes under 255 took 0.2 s, or 0.5 s if each level declared eight
 prefixes.
 
-In Wasm or JavaScript, an extreme type of your own can still use up the stack within 256 levels,
-which is a panic. As a nullable child of mixed content, the costliest kind, a record of 100 fields
-fit, but one of 200 didn't in Wasm, nor one of 400 in JavaScript. In Wasm, three layers such as
-`Box`, `Nullable` and `?` around each such child fit, and six didn't. `read` and `write` aren't
-affected.
+## The stack
+
+Every depth gets its answer or its error, and no panic, within these limits:
+
+- A native library is called on a thread with at least 512 KiB of stack, of which the caller has
+  used no more than 32 KiB. Wasm and JavaScript have their default stacks.
+- You use plain records, or a type of your own that has at most 30 fields and cases in all. **The
+  fields of the records inside a type count toward its size,** and so do the cases of the variants.
+  That includes the two of each `Name` and each `Nullable`. A type that holds itself counts once.
+- No value has more than three layers such as `Box`, `Nullable` and `?` around it.
+
+A smaller stack or a larger type may run out within 256 levels, on any target, which is a panic.
+Larger types often fit, as one record of 100 texts does in Wasm. But there a type that held 20
+optional records of 30 fields each panicked at depth 180.
 
 ## What's proved, and what's tested
 
@@ -254,6 +273,9 @@ to keep the names, keys and settings that you described. `read_as` and `write_fr
   - in an `:elements` body, the order between different fields, counting the kept children as one
     field. So `<a/><b/><a/>` may be written back as `<a/><a/><b/>`.
 
+It's also proved that **no tree that's written has a character that XML can't hold,** in any name,
+attribute, declaration or text. [`is_xml_element`](src/spec/xml_text.stet) states that.
+
 The proofs stop there. These are only tested, on examples and mostly also on generated descriptions
 and documents, both sound and damaged:
 
@@ -264,13 +286,16 @@ and documents, both sound and damaged:
 - The order that's written: an `:elements` body's fields in the description's order, its kept
   children at their place, and kept attributes after the described ones. Also that neighboring kept
   texts are written as one.
-- That a width puts the right line breaks in every element that can take them, and changes no name,
-  prefix, attribute, order or error. Also that an `:elements` body gets no whitespace without one.
+- That reading lets no character that XML can't hold into the record.
+- That a width puts the right line breaks in the elements that take them, puts none inside a mixed
+  body that isn't indented, and changes no name, prefix, attribute, order or error. Also that an
+  `:elements` body gets no whitespace without one.
 - That reading and writing have the same limits on nesting and on a namespace's size.
 - That a name that XML doesn't allow is refused in a description, or as the local part of a `:name`
   value or a kept name. The characters of a tree's prefixes, and of the names that you skip, are
   left to your parser.
 
 The limits on nesting and on a namespace's size, and the lookups of shapes, are checked at run time.
-No proof rules out a panic. That 256 levels fit on the stack is only tested, and
-[test/wasm.sh](test/wasm.sh) runs the tests again as Wasm, whose stack is the smallest.
+No proof rules out a panic. That 256 levels fit on the stack is only tested, on sample types.
+[test/stack.sh](test/stack.sh) calls a released native library on a small thread, and
+[test/wasm.sh](test/wasm.sh) runs the tests again as Wasm. JavaScript was only tried by hand.
