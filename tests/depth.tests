@@ -163,6 +163,7 @@ test "a list that holds itself is refused before the stack runs out" {
 
 type Boxes = distinct Box<Nullable<Boxes>?>
 type Cases = r(Cases) | end
+type Turns = text(Nullable<Box<Turns?>>) | r(Nullable<Box<Turns?>>) | end
 data Shared { r: List<Frozen<Shared>> }
 
 fn expect_refused<T: Bindable>(depth: Int, take innermost: T, wrap: fn(take T) -> T) {
@@ -178,6 +179,7 @@ test "a deep value is refused before the stack runs out, however its type holds 
   expect_refused(depth, Block {}, inner => Block { only: :value(Box.of(inner)) })
   expect_refused(depth, Prose { pieces: [] }, inner => Prose { pieces: [:em(inner)] })
   expect_refused(depth, Cases.end, inner => :r(inner))
+  expect_refused(depth, Turns.end, inner => :text(:value(Box.of(:r(:value(Box.of(inner)))))))
   expect_refused(depth, Value.list([]), inner => :list([:record(one("r", inner))]))
   expect_refused(depth, Lists([]), inner => Lists([inner]))
   expect_refused(depth, Boxes(Box.of(none)), inner => Boxes(Box.of(:value(inner))))
