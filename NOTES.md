@@ -77,4 +77,4 @@ None.
 - A `none` in a list is refused. So is a `none` or a null inside a `Nullable`'s `:value`.
 - A variant's case `text` is for text. It's refused if it holds anything else, and a child of mixed content can't have that key. It may hold its text inside wrappers and other variants, but if those lead around in a circle, text is refused as `:expected(:text)`.
 - A case that holds nothing stands for a child that has no fields, as `<br/>` does.
-- A type that only wraps itself, as `type T = distinct Box<T?>` does, is refused as `:too_deep`. So are lists that are nested more than 256 deep. If its element is absent, it follows the rule for any absent field.
+- A type that only wraps itself, as `type T = distinct Box<T?>` does, is refused as `:too_deep`. So are lists that are nested more than 256 deep, and variants more than 256 deep, with 30 to spare for those that hold text.

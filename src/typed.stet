@@ -197,7 +197,6 @@ every variant of Bindable is Bindable {
     fail Error { problem: :no_such_case(key) }
   }
 
-  // Text isn't a level, so the variants that hold it are counted apart from those for children.
   // This is `inline` because Wasm's stack has no room for another frame at each level.
   inline fn to_value(self) -> Value? {
     key: Str = match self {
@@ -208,8 +207,6 @@ every variant of Bindable is Bindable {
   }
 
   fn to_text(piece: Self) -> Value fails Error | TooDeep {
-    max_depth max_nesting
-
     // Anything else in the case `text` would be read back as another case, or not at all.
     content = content_of(piece)
     if content is not :text(_) { fail Error { problem: :expected(:text) } }
@@ -217,12 +214,14 @@ every variant of Bindable is Bindable {
   }
 
   fn to_child(piece: Self, key: Str) -> Value fails Error | TooDeep {
-    max_depth max_nesting
+    max_depth max_nesting  // What can be written has at most one of these for each level.
 
     :element(key, content_of(piece))
   }
 
   fn content_of(piece: Self) -> Value fails Error | TooDeep {
+    max_depth max_nesting + spare_text_variants
+
     match piece {
       for case(values) => {
         if case.size > 1 { fail Error { problem: :no_such_case(case.name) } }
@@ -249,6 +248,10 @@ every variant of Bindable is Bindable {
 }
 
 const no_fields: Value = :record(Record())
+
+// Text isn't a level, so the deepest record needs room for the variants that hold its text. A type
+// within README.md's limits can't have more than this many.
+const spare_text_variants = 30
 
 // This covers a type with a `where`, a distinct type, a Box and a Frozen.
 every wrapper of Bindable is Bindable {
