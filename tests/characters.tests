@@ -4,7 +4,7 @@ import treebind {
   Attribute, AttributeField, Binding, ChildField, Description, Element, InvalidDescription,
   KeptElement, Name, Namespace, OtherChildren, Record, Shape,
 }
-import ./helpers { is_xml_character, outcome }
+import ./helpers { is_xml_character, one, outcome, refusal }
 
 data Order { by: Text? = none, note: Text? = none, code: Name? = none }
 data KeepingOrder { extra: List<KeptElement> }
@@ -52,15 +52,12 @@ test "text that XML can't hold isn't written" {
   )
 
   (key, order) = each<(Str, Order)>(("note", Order { note: text }), ("by", Order { by: text }))
-  var record = Record()
-  record[key] = :text(text)
-  expect_refused(record, order, "{key}: XML can't hold the character U+{number}")
+  expect_refused(one(key, :text(text)), order, "{key}: XML can't hold the character U+{number}")
 }
 
 test "a namespace that XML can't hold isn't written or described" {
   code = Name { namespace: "urn:\u{0}", local: "x" }
-  var record = Record()
-  record["code"] = :name(code)
+  record = one("code", :name(code))
   expect_refused(record, Order { code }, "code: XML can't hold the character U+0000")
 
   namespaces = [Namespace { prefix: each("", "p"), uri: code.namespace }]
@@ -91,11 +88,8 @@ test "kept text that XML can't hold isn't written" {
     extra: [KeptElement { name: Name { local: "k" }, children: [:text("\u{0}")] }],
   }
 
-  binding = keeping_orders()
-  expect binding.write_from(order) fails
-  _ = binding.write_from(order) catch refused {
-    expect "{refused}" == "extra[0].children[0]: XML can't hold the character U+0000"
-  }
+  expect refusal(() => keeping_orders().write_from(order))
+    == "extra[0].children[0]: XML can't hold the character U+0000"
 }
 
 test "of all the characters, reading and writing accept just those that XML does" {

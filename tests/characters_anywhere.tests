@@ -2,7 +2,7 @@
 
 import random { Rng }
 import treebind { Binding, Element, KeptAttribute, KeptElement, Record, Value }
-import ./helpers { is_xml_character }
+import ./helpers { is_xml_character, refusal }
 import ./samples { any_description, any_document, pick }
 
 const forbidden: List<Char> = List
@@ -72,11 +72,6 @@ fn Spoiler.visit_element(edit self, edit element: Element) {
   }
 }
 
-fn refusal(binding: Binding, record: Record) -> Text {
-  _ = binding.write(record) catch e { return "{e}" }
-  "written"
-}
-
 test "wherever a record has the character, writing refuses it by its path and number" (seed: u64) {
   var rng = random.new(seed)
   description = any_description(edit rng)
@@ -89,7 +84,8 @@ test "wherever a record has the character, writing refuses it by its path and nu
     if not spoiler.is_done() { break }
 
     number = Int(spoiler.character).hex(4).upper_ascii()
-    expect refusal(binding, record).ends_with(": XML can't hold the character U+{number}")
+    message = refusal(() => binding.write(record))
+    expect message.ends_with(": XML can't hold the character U+{number}")
     place += 1
   }
 }

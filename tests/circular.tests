@@ -1,9 +1,7 @@
 // A type that leads back to itself without using up any of the value is refused, and never panics.
 
 import treebind { Bindable, Binding, ChildField, Error, Nullable, Shape }
-import ./helpers { bind, tree, xsi }
-
-data Holder<T> { pieces: T }
+import ./helpers { Holder, Paragraph, bind, tree, xsi }
 
 fn prose() -> Binding {
   b = ChildField { name: "b", occurs: :list }
@@ -20,8 +18,8 @@ fn expect_no_text<T: Bindable>() {
   binding = prose()
   (text, child) = (tree("<r>a</r>"), tree("<r><b>x</b></r>"))
   refused = Error { path: "pieces[0]", problem: :expected(:text) }
-  expect binding.read_as<Holder<List<T>>>(text) fails refused
-  expect binding.write_from(binding.read_as<Holder<List<T>>>(child)).children == child.children
+  expect binding.read_as<Paragraph<T>>(text) fails refused
+  expect binding.write_from(binding.read_as<Paragraph<T>>(child)).children == child.children
 }
 
 test "text isn't read into a variant whose case for it holds that variant" {
@@ -36,7 +34,7 @@ type Inner = text(Text) | back(Outer)
 test "text is still read through variants that end at text" {
   a: Outer = :text(Box.of(:text("a")))
   root = tree("<r>a<b>a</b></r>")
-  typed = prose().read_as<Holder<List<Outer>>>(root)
+  typed = prose().read_as<Paragraph<Outer>>(root)
   expect typed.pieces == [a, :b(a)]
   expect prose().write_from(typed).children == root.children
 }
@@ -52,14 +50,14 @@ type Doomed = text(Boxes) | b(Direct)
 
 // Returns how many documents are accepted, of some that give the type each kind of value, or none.
 fn count_read<T: Bindable>() -> Int {
-  b = ChildField { name: "b", key: "pieces", occurs: :optional, is_nullable: true }
+  b = ChildField { name: "b", key: "v", occurs: :optional, is_nullable: true }
   shapes = [
     Shape { id: "R", children: [b] },
     Shape { id: "R", children: [ChildField { ..b, content: :scalar(:int) }] },
     Shape { id: "R", children: [ChildField { ..b, content: :record("R") }] },
     Shape { id: "R", children: [ChildField { ..b, occurs: :list }] },
-    Shape { id: "R", children: [ChildField { ..b, key: none }], body: :mixed("pieces", :trim) },
-    Shape { id: "R", body: :text("pieces", :text(:trim)) },
+    Shape { id: "R", children: [ChildField { ..b, key: none }], body: :mixed("v", :trim) },
+    Shape { id: "R", body: :text("v", :text(:trim)) },
   ]
 
   var count = 0

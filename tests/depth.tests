@@ -6,7 +6,7 @@ import treebind {
   Nullable, OtherChildren, Record, Shape, Value,
 }
 import ./feeds { Feed, feed_tree, feeds, media }
-import ./helpers { bind, tree, xsi }
+import ./helpers { Holder, bind, one, tree, xsi }
 import ./samples { pick }
 
 const too_deep = Error { problem: :too_deep }
@@ -29,12 +29,6 @@ fn expect_limit<T: Bindable + Equal>(binding: Binding, forms: Forms<T>, depth: I
     expect binding.write_from(forms.typed) fails too_deep
     expect binding.write(forms.record) fails too_deep
   }
-}
-
-fn one(key: Str, take value: Value) -> Record {
-  var record = Record()
-  record[key] = value
-  record
 }
 
 data Folder { r: List<Folder> }
@@ -152,13 +146,17 @@ test "the limit is the same through any mix of lists, single children and mixed 
   expect_limit(blocks(), any_blocks(edit rng, depth), depth)
 }
 
-data Holder<T> { r: T }
+fn holders() -> Binding {
+  inner = ChildField { name: "r", key: "v", content: :record("R"), occurs: :list }
+  bind([Shape { id: "R", children: [inner] }])
+}
+
 type Lists = distinct List<Lists>
 
 test "a list that holds itself is refused before the stack runs out" {
   var lists = Lists([])
   for _ in 1..100_000 { lists = Lists([lists]) }
-  expect folders().write_from(Holder { r: lists }) fails too_deep
+  expect holders().write_from(Holder { v: lists }) fails too_deep
 }
 
 type Boxes = distinct Box<Nullable<Boxes>?>
@@ -169,7 +167,7 @@ data Shared { r: List<Frozen<Shared>> }
 fn expect_refused<T: Bindable>(depth: Int, take innermost: T, wrap: fn(take T) -> T) {
   var value = take innermost
   for _ in 1..depth { value = wrap(value) }
-  expect folders().write_from(Holder { r: value }) fails too_deep
+  expect holders().write_from(Holder { v: value }) fails too_deep
 }
 
 test "a deep value is refused before the stack runs out, however its type holds itself" {
@@ -180,14 +178,14 @@ test "a deep value is refused before the stack runs out, however its type holds 
   expect_refused(depth, Prose { pieces: [] }, inner => Prose { pieces: [:em(inner)] })
   expect_refused(depth, Cases.end, inner => :r(inner))
   expect_refused(depth, Turns.end, inner => :text(:value(Box.of(:r(:value(Box.of(inner)))))))
-  expect_refused(depth, Value.list([]), inner => :list([:record(one("r", inner))]))
+  expect_refused(depth, Value.list([]), inner => :list([:record(one("v", inner))]))
   expect_refused(depth, Lists([]), inner => Lists([inner]))
   expect_refused(depth, Boxes(Box.of(none)), inner => Boxes(Box.of(:value(inner))))
 }
 
 test "a type that only wraps itself isn't read until the stack runs out" {
-  expect folders().read_as<Holder<Boxes>>(Element { name: "r" }) fails Error {
-    path: "r",
+  expect holders().read_as<Holder<Boxes>>(Element { name: "r" }) fails Error {
+    path: "v",
     problem: :too_deep,
   }
 }

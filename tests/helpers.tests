@@ -2,8 +2,8 @@
 
 import scan
 import treebind {
-  Attribute, Binding, Description, Element, KeptAttribute, KeptElement, Namespace, Record, Shape,
-  Unknown, Value,
+  Attribute, Binding, Description, Element, KeptAttribute, KeptElement, Name, Namespace, Record,
+  Shape, Unknown, Value,
 }
 
 pub const xsi = "http://www.w3.org/2001/XMLSchema-instance"
@@ -12,6 +12,20 @@ pub const xsi = "http://www.w3.org/2001/XMLSchema-instance"
 pub fn bind(shapes: [Shape]) -> Binding {
   namespaces = [Namespace { prefix: "a", uri: "urn:a" }]
   Binding.new(Description { namespaces, root: "r", root_shape: shapes[0].id, shapes })
+}
+
+pub data Holder<T> { v: T }
+pub data Paragraph<T> { pieces: List<T> }
+
+// Returns a record that has just this field.
+pub fn one(key: Str, take value: Value) -> Record {
+  var record = Record()
+  record[key] = value
+  record
+}
+
+pub fn text_attribute(namespace: Str, local: Str, text: Str = "a:b") -> KeptAttribute {
+  KeptAttribute { name: Name { namespace, local }, value: :text(text) }
 }
 
 // The production Char of XML 1.0.
@@ -100,4 +114,10 @@ fn show_attribute(kept: KeptAttribute) -> Text { "{kept.name}={show_value(kept.v
 pub fn outcome(binding: Binding, markup: Str, unknown: Unknown = :refuse) -> Text {
   root = tree(markup)
   show(binding.read(root, unknown) catch e { return "{e}" })
+}
+
+// Returns the message that a call is refused with, or "accepted".
+pub fn refusal<T, E: Shown>(call: fn() -> T fails E) -> Text {
+  _ = call() catch e { return "{e}" }
+  "accepted"
 }

@@ -4,7 +4,7 @@ import treebind {
   AttributeField, Binding, ChildField, Error, KeptAttribute, Name, Nullable, Record, Shape, Unknown,
   Value,
 }
-import ./helpers { bind, markup_of, outcome, tree, xsi }
+import ./helpers { bind, markup_of, one, outcome, refusal, text_attribute, tree, xsi }
 
 fn prices() -> Binding {
   bind([
@@ -79,10 +79,6 @@ test "a shape's key is only for its own attributes" {
 data Price { tax: Int? = none, value: Int = 5, more: List<KeptAttribute> }
 data Priced { price: Nullable<Price> }
 
-fn text_attribute(namespace: Str, local: Str) -> KeptAttribute {
-  KeptAttribute { name: Name { namespace, local }, value: :text("a:b") }
-}
-
 test "a type of my own holds them, and they're written after the described ones" {
   priced = Priced { price: :value(Price { tax: 1, more: [text_attribute("urn:m", "u")] }) }
   expect prices().read_as<Priced>(tree(document("<price m:u='a:b' t:tax='1'>5</price>"))) == priced
@@ -90,35 +86,31 @@ test "a type of my own holds them, and they're written after the described ones"
     == "<r xmlns:a='urn:a' xmlns:ns1='urn:m'><price a:tax='1' ns1:u='a:b'>5</price></r>"
 }
 
-// Returns the message that a list is refused with, which has to be the same in a null.
-fn refusal(more: Value?) -> Text {
-  var fields = Record(), with_null = Record(), with_value = Record()
-  if more is some(list) { fields["more"] = list }
-  with_null["price"] = :null(fields)
+// Returns the refusal for this field `more`, which has to be the same in a null.
+fn write_field(more: Value?) -> Text {
+  var fields = if more is some(list) { one("more", list) } else { Record() }
+  with_null = one("price", :null(fields))
   fields["value"] = :int(5)
-  with_value["price"] = :record(fields)
 
   binding = prices()
-  _ = binding.write(with_value) catch e {
+  refusal(() => binding.write(one("price", :record(fields))) catch e {
     expect binding.write(with_null) fails e
-    return "{e}"
-  }
-
-  "accepted"
+    fail e
+  })
 }
 
-fn refusal_of(more: [KeptAttribute]) -> Text {
-  refusal(:list(more.map(kept => Value.kept_attribute(kept))))
+fn write_kept(more: [KeptAttribute]) -> Text {
+  write_field(:list(more.map(kept => Value.kept_attribute(kept))))
 }
 
 test "writing needs a list of kept attributes" {
-  expect refusal(none) == "price.more: it's missing"
-  expect refusal(:text("")) == "price.more: expected a list"
-  expect refusal(:list([:text("")])) == "price.more[0]: expected a kept attribute"
+  expect write_field(none) == "price.more: it's missing"
+  expect write_field(:text("")) == "price.more: expected a list"
+  expect write_field(:list([:text("")])) == "price.more[0]: expected a kept attribute"
 }
 
 test "writing refuses an attribute that would be read as something else" {
-  expect refusal_of([text_attribute("urn:a", "tax")])
+  expect write_kept([text_attribute("urn:a", "tax")])
     == "price.more[0]: \{urn:a}tax is in the description, so it can't be kept"
 
   reserved = each(
@@ -127,22 +119,22 @@ test "writing refuses an attribute that would be read as something else" {
     text_attribute("http://www.w3.org/2000/xmlns/", "p"),
   )
 
-  expect refusal_of([reserved])
+  expect write_kept([reserved])
     == "price.more[0]: the attribute {reserved.name} is reserved, so it can't be kept"
-  expect refusal_of([text_attribute("urn:a", "xmlns"), text_attribute("", "nil")]) == "accepted"
+  expect write_kept([text_attribute("urn:a", "xmlns"), text_attribute("", "nil")]) == "accepted"
 }
 
 test "writing refuses an attribute that reading would" {
   local: Str = each("", "a b", "xmlns:p", "1st")
-  expect refusal_of([text_attribute("", local)]) == "price.more[0]: \"{local}\" isn't a valid name"
-  expect refusal_of([text_attribute("", "u"), text_attribute("", "v"), text_attribute("", "u")])
+  expect write_kept([text_attribute("", local)]) == "price.more[0]: \"{local}\" isn't a valid name"
+  expect write_kept([text_attribute("", "u"), text_attribute("", "v"), text_attribute("", "u")])
     == "price.more[2]: the attribute u is repeated"
 }
 
 test "only an xsi:type holds a name, and every other attribute holds text" {
-  expect refusal_of([text_attribute(xsi, "type")]) == "price.more[0]: expected a name"
+  expect write_kept([text_attribute(xsi, "type")]) == "price.more[0]: expected a name"
 
   value = each(Value.name(Name { local: "n" }), Value.int(1))
-  expect refusal_of([KeptAttribute { name: Name { local: "type" }, value }])
+  expect write_kept([KeptAttribute { name: Name { local: "type" }, value }])
     == "price.more[0]: expected text"
 }

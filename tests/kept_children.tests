@@ -5,7 +5,7 @@ import treebind {
   Name, OtherChildren, Record, Shape, Unknown,
 }
 import ./feeds { Entry, Feed, atom, feed_description, feed_markup, feed_tree, feeds, media }
-import ./helpers { bind, markup_of, outcome, show, tree, xsi }
+import ./helpers { bind, markup_of, outcome, refusal, show, text_attribute, tree, xsi }
 
 fn extended(prefix: Str) -> Element {
   tree(
@@ -29,18 +29,13 @@ test "a feed's title is changed, and its extensions are kept" {
   expect feeds().read(tree(retitled)) == record
 }
 
-fn text_attribute(name: Name, text: Str) -> KeptAttribute {
-  KeptAttribute { name, value: :text(text) }
-}
-
 test "the same works with a type of my own" {
   var feed = feeds().read_as<Feed>(extended(each("m", "z")), each(Unknown.all))
-  lang = Name { namespace: "http://www.w3.org/XML/1998/namespace", local: "lang" }
   title = KeptElement { name: atom("title") }
   expect feed == Feed {
-    more: [text_attribute(lang, "en")],
+    more: [text_attribute("http://www.w3.org/XML/1998/namespace", "lang", "en")],
     extra: [
-      KeptElement { name: media("logo"), attributes: [text_attribute(Name { local: "url" }, "u")] },
+      KeptElement { name: media("logo"), attributes: [text_attribute("", "url", "u")] },
       KeptElement { name: media("group"), children: [:text(" a "), :element(title)] },
     ],
     entry: [Entry { id: "1" }],
@@ -97,13 +92,16 @@ test "reading refuses what couldn't be written back, at any depth" {
     == "extra[0].attributes[1]: the attribute \{urn:media}u is repeated"
 }
 
-fn refusal(feed: Feed) -> Text {
-  root = feeds().write_from(feed) catch e { return "{e}" }
-  expect feeds().read_as<Feed>(root) == feed
-  "accepted"
+// Returns the refusal for a feed. If it's accepted, it has to read back equal.
+fn write_feed(feed: Feed) -> Text {
+  refusal(() => {
+    root = feeds().write_from(feed)
+    expect feeds().read_as<Feed>(root) succeeds
+    expect feeds().read_as<Feed>(root) == feed
+  })
 }
 
-fn refusal_of(kept: KeptElement) -> Text { refusal(Feed { extra: [kept] }) }
+fn write_kept(kept: KeptElement) -> Text { write_feed(Feed { extra: [kept] }) }
 
 test "writing needs a list of kept elements" {
   var record = feeds().read(feed_tree("<title>T</title>"))
@@ -117,33 +115,30 @@ test "writing needs a list of kept elements" {
 
 test "writing refuses an element that wouldn't read back" {
   entry = KeptElement { name: atom("entry") }
-  expect refusal_of(entry)
+  expect write_kept(entry)
     == "extra[0]: \{urn:atom}entry is in the description, so it can't be kept"
-  expect refusal_of(KeptElement { name: media("entry") }) == "accepted"
-  expect refusal_of(KeptElement { name: media("x"), children: [:element(entry)] }) == "accepted"
-  expect refusal_of(KeptElement { name: Name { local: "a b" } })
+  expect write_kept(KeptElement { name: media("entry") }) == "accepted"
+  expect write_kept(KeptElement { name: media("x"), children: [:element(entry)] }) == "accepted"
+  expect write_kept(KeptElement { name: Name { local: "a b" } })
     == `extra[0]: "a b" isn't a valid name`
 }
 
 test "writing refuses the same attributes on a feed and on a kept element, apart from xsi:nil" {
-  url = text_attribute(Name { local: "url" }, "u")
+  url = text_attribute("", "url", "u")
   (last, reason) = each<(KeptAttribute, Str)>(
-    (
-      text_attribute(Name { local: "xmlns" }, "u"),
-      "the attribute xmlns is reserved, so it can't be kept",
-    ),
+    (text_attribute("", "xmlns", "u"), "the attribute xmlns is reserved, so it can't be kept"),
     (url, "the attribute url is repeated"),
-    (text_attribute(Name { namespace: xsi, local: "type" }, "a:Dog"), "expected a name"),
+    (text_attribute(xsi, "type", "a:Dog"), "expected a name"),
   )
 
   inner = KeptElement { name: media("y"), attributes: [url, last] }
-  expect refusal(Feed { more: [url, last] }) == "more[1]: {reason}"
-  expect refusal_of(KeptElement { name: media("x"), children: [:element(inner)] })
+  expect write_feed(Feed { more: [url, last] }) == "more[1]: {reason}"
+  expect write_kept(KeptElement { name: media("x"), children: [:element(inner)] })
     == "extra[0].children[0].attributes[1]: {reason}"
 
-  nil = text_attribute(Name { namespace: xsi, local: "nil" }, "true")
-  expect refusal(Feed { more: [nil] }).starts_with("more[0]: ")
-  expect refusal_of(KeptElement { name: media("x"), attributes: [nil] }) == "accepted"
+  nil = text_attribute(xsi, "nil", "true")
+  expect write_feed(Feed { more: [nil] }).starts_with("more[0]: ")
+  expect write_kept(KeptElement { name: media("x"), attributes: [nil] }) == "accepted"
 }
 
 test "neighboring texts are joined, and empty ones go" {

@@ -1,10 +1,10 @@
 // A mixed body keeps each child that it doesn't describe as a piece, in its place.
 
 import treebind {
-  Binding, ChildField, Description, Error, InvalidDescription, KeptElement, Name, OtherChildren,
-  Shape, Unknown, Value,
+  Binding, ChildField, Description, Element, Error, InvalidDescription, KeptElement, Name,
+  OtherChildren, Shape, Unknown, Value,
 }
-import ./helpers { markup_of, outcome, show, tree }
+import ./helpers { Paragraph, markup_of, outcome, refusal, show, tree }
 
 fn paragraphs(key: Str = "other") -> Binding {
   shape = Shape {
@@ -28,7 +28,6 @@ test "a kept child stays in its place, and the whitespace rule stops at it" {
 }
 
 type Piece = text(Text) | b(Text) | other(KeptElement)
-data Paragraph<T> { pieces: List<T> }
 
 fn kept(local: Str) -> KeptElement { KeptElement { name: Name { local } } }
 
@@ -57,20 +56,17 @@ test "an error's path says which kept child it's in" {
   }
 }
 
-fn refusal(key: Str, value: Value) -> Text {
-  _ = paragraphs().write_from(Paragraph { pieces: [Value.element(key, value)] }) catch e {
-    return "{e}"
-  }
-
-  "accepted"
+fn write_child(key: Str, value: Value) -> Element {
+  paragraphs().write_from(Paragraph { pieces: [Value.element(key, value)] })
 }
 
 test "a kept child is only written under its own key" {
   italic: Value = :kept_element(Box.of(kept("i")))
-  expect refusal("other", italic) == "accepted"
-  expect refusal("b", italic) == "pieces.b[0]: expected text"
-  expect refusal("i", italic) == "pieces.i: there's no such field"
-  expect refusal("other", :text("a")) == "pieces.other[0]: expected a kept element"
+  expect refusal(() => write_child("other", italic)) == "accepted"
+  expect refusal(() => write_child("b", italic)) == "pieces.b[0]: expected text"
+  expect refusal(() => write_child("i", italic)) == "pieces.i: there's no such field"
+  expect refusal(() => write_child("other", :text("a")))
+    == "pieces.other[0]: expected a kept element"
 }
 
 test "the key isn't a field of the record" {

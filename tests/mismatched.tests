@@ -1,9 +1,7 @@
 // A user's type that doesn't suit the description is refused, and never filled by a guess.
 
 import treebind { AttributeField, Bindable, Binding, ChildField, Error, Name, Shape }
-import ./helpers { bind, tree, xsi }
-
-data Holder<T> { v: T }
+import ./helpers { Holder, bind, refusal, tree, xsi }
 
 fn single() -> Binding {
   bind([
@@ -15,21 +13,16 @@ fn read<T: Bindable>(child: Str) -> Holder<T> {
   single().read_as<Holder<T>>(tree("<r xmlns:i='{xsi}'>{child}</r>"))
 }
 
-fn refusal<T: Bindable>(child: Str) -> Text {
-  _ = read<T>(child) catch e { return "{e}" }
-  "accepted"
-}
-
 test "text isn't read as another kind of value" {
   child: Str = each("<v/>", "<v>1</v>")
   expect read<Text>(child) succeeds
-  expect refusal<Int>(child) == "v: expected a whole number"
-  expect refusal<Bool>(child) == "v: expected true or false"
-  expect refusal<Name>(child) == "v: expected a name"
+  expect refusal(() => read<Int>(child)) == "v: expected a whole number"
+  expect refusal(() => read<Bool>(child)) == "v: expected true or false"
+  expect refusal(() => read<Name>(child)) == "v: expected a name"
 }
 
 test "a single child isn't read into a list, or written from one" {
-  expect refusal<List<Text>>("<v>a</v>") == "v: expected a list"
+  expect refusal(() => read<List<Text>>("<v>a</v>")) == "v: expected a list"
   expect single().write_from(Holder<List<Text>> { v: ["a"] }) fails Error {
     path: "v",
     problem: :expected(:text),
@@ -39,8 +32,8 @@ test "a single child isn't read into a list, or written from one" {
 test "an optional is only none if its element is absent" {
   expect read<Text?>("").v is none
   expect read<Text?>("<v/>").v == ""
-  expect refusal<Text?>("<v i:nil='true'/>") == "v: expected text"
-  expect refusal<Int?>("<v/>") == "v: expected a whole number"
+  expect refusal(() => read<Text?>("<v i:nil='true'/>")) == "v: expected text"
+  expect refusal(() => read<Int?>("<v/>")) == "v: expected a whole number"
 }
 
 test "a none inside a some isn't written as absent" {
@@ -98,7 +91,7 @@ test "a tuple's values aren't written over each other, or read from one field" {
 type Numbered = text(Text) | u(Int)
 
 test "a variant is only read from a piece that its case can hold" {
-  expect refusal<Numbered>("<v i:nil='true'/>") == "v: expected text or an element"
+  expect refusal(() => read<Numbered>("<v i:nil='true'/>")) == "v: expected text or an element"
   expect mixed().read_as<Holder<List<Numbered>>>(tree("<r>a<u>1</u></r>")) fails Error {
     path: "v[1].u",
     problem: :expected(:int),

@@ -1,9 +1,8 @@
 // Tries many of a user's types with many descriptions, whether or not they suit each other.
 
 import treebind { Bindable, Binding, Body, ChildField, Content, Nullable, Occurs, Shape }
-import ./helpers { bind }
+import ./helpers { Holder, bind }
 
-data Holder<T> { v: T }
 data Nothing {}
 type Piece = v(Nullable<Int>) | w
 

@@ -6,7 +6,7 @@ import treebind {
   Record, Shape, Value,
 }
 import ./feeds { Feed, feed_description, feed_tree, feeds }
-import ./helpers { outcome, tree }
+import ./helpers { one, outcome, tree }
 import ./samples { any_description, any_document, pick }
 
 fn kinds() -> Description {
@@ -34,9 +34,7 @@ test "reading and writing have the same limit, which the description sets" {
 }
 
 fn named(namespace_size: Size) -> Record {
-  var record = Record()
-  record["k"] = :name(Name { namespace: "u".repeat(namespace_size), local: "x" })
-  record
+  one("k", :name(Name { namespace: "u".repeat(namespace_size), local: "x" }))
 }
 
 test "an attribute and a text body are written up to the default limit, and no further" {

@@ -1,5 +1,5 @@
 import treebind { AttributeField, Binding, ChildField, Error, Name, Nullable, Record, Shape, Value }
-import ./helpers { bind, is_xml_character, tree, xsi }
+import ./helpers { bind, is_xml_character, refusal, tree, xsi }
 
 type Quantity = Int where it > 0
 
@@ -28,11 +28,6 @@ fn orders() -> Binding {
 
 fn read<T: treebind.Bindable>(content: Str) -> T {
   orders().read_as<T>(tree("<r xmlns:i='{xsi}' xmlns:p='urn:a' kind='p:rush'>{content}</r>"))
-}
-
-fn refusal<T: treebind.Bindable>(content: Str) -> Text {
-  _ = read<T>(content) catch e { return "{e}" }
-  "accepted"
 }
 
 test "a tree is read into the user's own types" {
@@ -73,17 +68,17 @@ data Single { kind: Name, lines: Line }
 data Narrow { kind: Name, lines: List<Line> } where lines.size < 2
 
 test "a type that would blur or lose something is refused" {
-  expect refusal<Loose>("<note/>") == "accepted"
-  expect refusal<Loose>("") == "note: it's missing"
-  expect refusal<Loose>("<note i:nil='true'/>") == "note: expected text"
-  expect refusal<Single>("<line>1</line>") == "lines: expected a record"
-  expect refusal<Narrow>("<note/>") == "note: there's no such field"
+  expect refusal(() => read<Loose>("<note/>")) == "accepted"
+  expect refusal(() => read<Loose>("")) == "note: it's missing"
+  expect refusal(() => read<Loose>("<note i:nil='true'/>")) == "note: expected text"
+  expect refusal(() => read<Single>("<line>1</line>")) == "lines: expected a record"
+  expect refusal(() => read<Narrow>("<note/>")) == "note: there's no such field"
 }
 
 test "a type's own rules are checked" {
-  expect refusal<Order>("<line>1</line><line>0</line>")
+  expect refusal(() => read<Order>("<line>1</line><line>0</line>"))
     == "lines[1].quantity: it breaks its type's rule, it > 0"
-  expect refusal<Narrow>("<line>1</line><line>1</line>")
+  expect refusal(() => read<Narrow>("<line>1</line><line>1</line>"))
     == "it breaks its type's rule, lines.size < 2"
 }
 
@@ -156,8 +151,8 @@ test "an optional in a wrapper reads back, even if it's absent" (note: Text?) {
 data AlwaysBoxed { kind: Name, note: Box<Text>, lines: List<Line> }
 
 test "only a wrapper that holds an optional may be absent" {
-  expect refusal<Boxed>("") == "accepted"
-  expect refusal<AlwaysBoxed>("") == "note: it's missing"
+  expect refusal(() => read<Boxed>("")) == "accepted"
+  expect refusal(() => read<AlwaysBoxed>("")) == "note: it's missing"
 }
 
 data Folder { r: List<Folder> }

@@ -1,7 +1,7 @@
 import treebind {
   AttributeField, Binding, ChildField, Description, Error, Name, Namespace, Record, Shape, Value,
 }
-import ./helpers { bind, markup_of, xsi }
+import ./helpers { bind, markup_of, one, xsi }
 
 fn letter() -> Binding {
   Binding.new(Description {
@@ -34,8 +34,6 @@ fn letter() -> Binding {
     ],
   })
 }
-
-fn one(key: Str, value: Value) -> Record { Map.of_pairs([(copy key, value)]) }
 
 fn plain() -> Record {
   var record = one("to", :list([:text("Al")]))

@@ -1,6 +1,9 @@
 // The value of an xsi:type is a name, so a record never holds its prefix.
 
-import treebind { AttributeField, Binding, ChildField, Description, Name, Namespace, Scalar, Shape }
+import treebind {
+  AttributeField, Binding, ChildField, Description, InvalidDescription, Name, Namespace, Scalar,
+  Shape,
+}
 import ./helpers { outcome, tree, xsi }
 
 fn pets(attributes: [AttributeField], uri: Str = xsi) -> Description {
@@ -12,17 +15,16 @@ fn pets(attributes: [AttributeField], uri: Str = xsi) -> Description {
   }
 }
 
-// Returns the shape that a description is refused for, and the message.
-fn refusal(description: Description) -> (Text, Text)? {
-  _ = Binding.new(description) catch e { return (e.shape, "{e}") }
-  none
+fn expect_not_a_name(description: Description, shape: Text) {
+  refused = InvalidDescription { shape, flaw: :xsi_type_not_a_name }
+  expect Binding.new(description) fails refused
+  expect "{refused}" == "shape {shape}: xsi:type has to be a :name"
 }
 
 test "an xsi:type that isn't described as a name is refused" {
-  refused: (Text, Text) = ("Pet", "shape Pet: xsi:type has to be a :name")
   scalar = each(Scalar.text(:collapse), Scalar.int, Scalar.bool)
-  expect refusal(pets([AttributeField { name: "xsi:type" }])) == refused
-  expect refusal(pets([AttributeField { name: "xsi:type", scalar }])) == refused
+  expect_not_a_name(pets([AttributeField { name: "xsi:type" }]), "Pet")
+  expect_not_a_name(pets([AttributeField { name: "xsi:type", scalar }]), "Pet")
 }
 
 test "an xsi:type is known under any prefix and key, even if it's optional and never used" {
@@ -30,7 +32,7 @@ test "an xsi:type is known under any prefix and key, even if it's optional and n
   var description = pets([])
   description.namespaces.push(Namespace { prefix: "i", uri: xsi })
   description.shapes.push(Shape { id: "Spare", attributes: [kind] })
-  expect refusal(description) is some(("Spare", "shape Spare: xsi:type has to be a :name"))
+  expect_not_a_name(description, "Spare")
 }
 
 test "an xsi:type reads the same under another prefix, and is written back" {
