@@ -5,6 +5,7 @@ import treebind {
   Attribute, Bindable, Binding, ChildField, Element, Error, KeptAttribute, KeptElement, Name,
   Nullable, OtherChildren, Record, Shape, Value,
 }
+import ./chains { Folder, bind_chain, chain_of_elements, chain_of_folders, inner_r, nest }
 import ./feeds { Feed, feed_tree, feeds, media }
 import ./helpers { Holder, bind, one, tree, xsi }
 import ./samples { pick }
@@ -31,27 +32,24 @@ fn expect_limit<T: Bindable + Equal>(binding: Binding, forms: Forms<T>, depth: I
   }
 }
 
-data Folder { r: List<Folder> }
-
-fn folders() -> Binding {
-  inner = ChildField { name: "r", content: :record("R"), occurs: :list }
-  bind([Shape { id: "R", children: [inner] }])
-}
-
-fn nested_folders(depth: Int) -> Forms<Folder> {
-  var root = Element { name: "r" }, record = one("r", :list([])), typed = Folder { r: [] }
-  for _ in 1..depth {
-    root = Element { name: "r", children: [:element(root)] }
-    record = one("r", :list([:record(record)]))
-    typed = Folder { r: [typed] }
-  }
-
-  Forms { root, record, typed }
-}
-
 test "a shape that holds a list of itself nests 256 deep, and no deeper" {
   depth = each(256, 700, 257)
-  expect_limit(folders(), nested_folders(depth), depth)
+  record = nest(depth, one("r", :list([])), inner => one("r", :list([:record(inner)])))
+  forms = Forms { root: chain_of_elements(depth), record, typed: chain_of_folders(depth) }
+  expect_limit(bind_chain(), forms, depth)
+}
+
+data Link { r: Box<Link>? = none }
+
+test "a shape that may hold one of itself nests 256 deep, and no deeper" {
+  depth = each(256, 257)
+  forms = Forms {
+    root: chain_of_elements(depth),
+    record: nest(depth, Record(), inner => one("r", :record(inner))),
+    typed: nest(depth, Link {}, inner => Link { r: Box.of(inner) }),
+  }
+
+  expect_limit(bind_chain(ChildField { ..inner_r, occurs: :optional }), forms, depth)
 }
 
 type Inline = text(Text) | em(Prose)
@@ -146,16 +144,12 @@ test "the limit is the same through any mix of lists, single children and mixed 
   expect_limit(blocks(), any_blocks(edit rng, depth), depth)
 }
 
-fn holders() -> Binding {
-  inner = ChildField { name: "r", key: "v", content: :record("R"), occurs: :list }
-  bind([Shape { id: "R", children: [inner] }])
-}
+fn holders() -> Binding { bind_chain(ChildField { ..inner_r, key: "v" }) }
 
 type Lists = distinct List<Lists>
 
 test "a list that holds itself is refused before the stack runs out" {
-  var lists = Lists([])
-  for _ in 1..100_000 { lists = Lists([lists]) }
+  lists = nest(100_000, Lists([]), inner => Lists([inner]))
   expect holders().write_from(Holder { v: lists }) fails too_deep
 }
 
@@ -165,8 +159,7 @@ type Turns = text(Nullable<Box<Turns?>>) | r(Nullable<Box<Turns?>>) | end
 data Shared { r: List<Frozen<Shared>> }
 
 fn expect_refused<T: Bindable>(depth: Int, take innermost: T, wrap: fn(take T) -> T) {
-  var value = take innermost
-  for _ in 1..depth { value = wrap(value) }
+  value = nest(depth, innermost, wrap)
   expect holders().write_from(Holder { v: value }) fails too_deep
 }
 
@@ -215,10 +208,9 @@ data Keeper { pieces: List<KeeperPiece> }
 type KeeperPiece = r(Keeper) | other(KeptElement)
 
 test "records and kept elements count toward the same limit" {
-  inner = ChildField { name: "r", content: :record("R"), occurs: :list }
   other_children = OtherChildren { key: "other" }
   binding =
-    bind([Shape { id: "R", children: [inner], body: :mixed("pieces", :trim), other_children }])
+    bind([Shape { id: "R", children: [inner_r], body: :mixed("pieces", :trim), other_children }])
 
   depth = each(256, 257)
   records = each(1, 100, depth - 1)
@@ -241,19 +233,17 @@ test "a kept attribute isn't a level, and a record at the limit can't keep a chi
   binding = bind([
     Shape {
       id: "R",
-      children: [ChildField { name: "r", content: :record("R"), occurs: :list }],
+      children: [inner_r],
       other_attributes: "more",
       other_children: OtherChildren { key: "extra" },
     },
   ])
 
-  var root = tree("<r u='v'/>")
-  for _ in 1..255 { root = parent_of(root, "r") }
-  full = binding.read_as<KeepingFolder>(parent_of(root, "r"))
+  var root = nest(256, tree("<r u='v'/>"), inner => parent_of(inner, "r"))
+  full = binding.read_as<KeepingFolder>(root)
   expect binding.read_as<KeepingFolder>(binding.write_from(full)) == full
 
-  root = tree("<r><x/></r>")
-  for _ in 1..255 { root = parent_of(root, "r") }
+  root = nest(255, tree("<r><x/></r>"), inner => parent_of(inner, "r"))
   folder = binding.read_as<KeepingFolder>(root)
   expect binding.read_as<KeepingFolder>(binding.write_from(folder)) == folder
   expect binding.read(parent_of(root, "r")) fails too_deep
@@ -265,11 +255,7 @@ type Span = text(Words) | b(Span) | r(Story)
 type Words = text(Text)
 
 test "text isn't a level, however many variants it's held in" {
-  children = [
-    ChildField { name: "b", occurs: :list },
-    ChildField { name: "r", content: :record("R"), occurs: :list },
-  ]
-
+  children = [ChildField { name: "b", occurs: :list }, inner_r]
   binding = bind([Shape { id: "R", children, body: :mixed("pieces", :preserve) }])
   var root = tree(each("<r>a</r>", "<r><b>a</b></r>"))
   var record = binding.read(root), typed = binding.read_as<Story>(root)

@@ -4,6 +4,7 @@ import treebind {
   AttributeField, Binding, ChildField, Description, Element, Error, IndentWidth, Name, Namespace,
   Nullable, Record, Shape,
 }
+import ./chains { Folder, bind_chain, chain_of_folders }
 import ./helpers { bind, markup_of, tree, xsi }
 
 data Order { id: Int = 7, note: Nullable<Text>? = none, line: List<Line> = [] }
@@ -107,16 +108,10 @@ test "a width is from 0 to 8" {
   expect (IndentWidth.of(number) is not none) == (0 <= number <= 8)
 }
 
-data Chain { r: List<Chain> = [] }
-
 test "a chain of 256 is indented all the way down, and one of 257 is refused" {
-  inner = ChildField { name: "r", content: :record("R"), occurs: :list }
-  binding = bind([Shape { id: "R", children: [inner] }])
-  var chain = Chain {}
-  for _ in 1..256 { chain = Chain { r: [chain] } }
-
+  (binding, chain) = (bind_chain(), chain_of_folders(256))
   var element = binding.write_from(chain, indent: 8)
-  expect binding.read_as<Chain>(element) == chain
+  expect binding.read_as<Folder>(element) == chain
   for around in 1..256 {
     [:text(before), :element(child), :text(after)] = element.children else panic("not indented")
     expect before == "\n" + " ".repeat(8 * around) and after == "\n" + " ".repeat(8 * around - 8)
@@ -125,7 +120,7 @@ test "a chain of 256 is indented all the way down, and one of 257 is refused" {
   }
 
   expect element.children.is_empty()
-  expect binding.write_from(Chain { r: [chain] }, indent: 8) fails Error {
+  expect binding.write_from(chain_of_folders(257), indent: 8) fails Error {
     path: "",
     problem: :too_deep,
   }

@@ -135,15 +135,3 @@ test "a failure says which field is wrong" {
   expect outcome(order(), "<r id='1'><price>1</price><price/></r>")
     == `prices[1].cents: "" isn't a whole number that fits in 64 bits`
 }
-
-test "records nest 256 deep, and no deeper" {
-  inner = ChildField { name: "r", content: :record("R"), occurs: :optional }
-  binding = bind([Shape { id: "R", children: [inner] }])
-  var root = Element { name: "r" }
-  for _ in 1..256 { root = Element { name: "r", children: [:element(root)] } }
-  expect binding.read(root).has("r")
-  expect binding.read(Element { name: "r", children: [:element(root)] }) fails Error {
-    problem: :too_deep,
-    ..,
-  }
-}

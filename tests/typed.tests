@@ -155,17 +155,6 @@ test "only a wrapper that holds an optional may be absent" {
   expect refusal(() => read<AlwaysBoxed>("")) == "note: it's missing"
 }
 
-data Folder { r: List<Folder> }
-
-test "a type that holds itself nests 256 deep, and no deeper" {
-  inner = ChildField { name: "r", content: :record("R"), occurs: :list }
-  binding = bind([Shape { id: "R", children: [inner] }])
-  var folder = Folder { r: [] }
-  for _ in 1..256 { folder = Folder { r: [folder] } }
-  expect binding.read_as<Folder>(binding.write_from(folder)) == folder
-  expect binding.write_from(Folder { r: [folder] }) fails Error { problem: :too_deep, .. }
-}
-
 type Inline = text(Text) | br | em(Prose)
 data Prose { pieces: List<Inline> }
 

@@ -1,16 +1,16 @@
 // A type with many fields nests as deep as a narrow one. This is mainly for test/wasm.sh.
 
 import treebind { Bindable, ChildField, Element, Nullable, Shape }
+import ./chains { chain_of_elements, inner_r }
 import ./helpers { bind }
 
 fn expect_nests<T: Bindable>(shape: Shape) {
   binding = bind([shape])
-  var root = Element { name: "r" }
-  for _ in 1..256 { root = Element { name: "r", children: [:element(root)] } }
+  root = chain_of_elements(256)
   expect binding.write_from(binding.read_as<T>(root)).children == root.children
 }
 
-const inner = ChildField { name: "r", content: :record("R"), occurs: :list, is_nullable: true }
+const inner = ChildField { ..inner_r, is_nullable: true }
 
 type Listed = distinct Wide<List<Listed>>
 

@@ -128,12 +128,3 @@ test "whitespace that wouldn't survive is refused" {
   expect with_words([:text(" a"), ok]) == "body.words: \" a\" {reason}"
   expect with_words([ok, :text("a "), :text(" b")]) == "body.words: \"a  b\" {reason}"
 }
-
-test "a record is only written if it's shallow enough to read back" {
-  inner = ChildField { name: "r", content: :record("R"), occurs: :optional }
-  binding = bind([Shape { id: "R", children: [inner] }])
-  var record = Record()
-  for _ in 1..256 { record = one("r", :record(record)) }
-  expect binding.read(binding.write(record)) == record
-  expect binding.write(one("r", :record(record))) fails Error { problem: :too_deep, .. }
-}
