@@ -19,14 +19,15 @@ export fn outcomes(link_name: Str, depth: Int, is_typed: Bool, indent: IndentWid
   if not is_typed { return chain.plain(inner => link.field(inner)) }
 
   match link {
-    :listed => chain.typed<Listed>(inner => Listed(Small { r: [inner] }))
-    :single => chain.typed<Single>(inner => Single(Small { r: :value(Box.of(inner)) }))
-    :mixed => chain.typed<Mixed>(inner => Mixed(Small { r: [:r(:value(inner))] }))
-      + chain.typed<Smaller>(inner => Smaller { r: [:r(:value(inner))] })
+    :listed => chain.typed<Listed>(inner => Listed(AtSizeLimit { r: [inner] }))
+    :single => chain.typed<Single>(inner => Single(AtSizeLimit { r: :value(Box.of(inner)) }))
+    :mixed => chain.typed<Mixed>(inner => Mixed(AtSizeLimit { r: [:r(:value(inner))] }))
+      + chain.typed<Inlinable>(inner => Inlinable { r: [:r(:value(inner))] })
       + chain.typed<Prose>(inner => Prose { r: [:r(:value(inner))] })
     :before_kept | :after_kept => chain.typed<Keeping>(inner => Keeping { r: [inner] })
-    :kept =>
-      chain.typed<Small<List<KeptElement>>>(inner => Small { r: [kept_around(inner.r.first())] })
+    :kept => chain.typed<AtSizeLimit<List<KeptElement>>>(inner => AtSizeLimit {
+      r: [kept_around(inner.r.first())],
+    })
   }
 }
 
@@ -112,11 +113,12 @@ fn outcome(call: fn() fails treebind.Error) -> Text {
 data Keeping { r: List<Keeping>, extra: List<KeptElement> = [] }
 
 // These are at least as large as README.md says will fit.
-type Listed = distinct Small<List<Listed>>
-type Single = distinct Small<Nullable<Box<Single>>?>
-type Mixed = distinct Small<List<Piece<Mixed>>>
+type Listed = distinct AtSizeLimit<List<Listed>>
+type Single = distinct AtSizeLimit<Nullable<Box<Single>>?>
+type Mixed = distinct AtSizeLimit<List<Piece<Mixed>>>
 type Piece<T> = text(Text) | r(Nullable<T>)
 
+// Most of this type's size is in cases, where the others have fields.
 data Prose { r: List<Span> }
 
 type Span =
@@ -131,7 +133,8 @@ type Span =
   | em(Nullable<Prose>)
   | sub(Nullable<Prose>)
 
-data Small<T> {
+// This alone has the 30 fields that README.md allows a whole type.
+data AtSizeLimit<T> {
   r: T,
   f01: Text? = none,
   f02: Text? = none,
@@ -164,9 +167,10 @@ data Small<T> {
   f29: Text? = none,
 }
 
-// A smaller type can take more stack, since more of its code is inlined.
-data Smaller {
-  r: List<Piece<Smaller>>,
+// With 20 fields, this is small enough for more of its code to be inlined, which can take more
+// stack.
+data Inlinable {
+  r: List<Piece<Inlinable>>,
   f01: Text? = none,
   f02: Text? = none,
   f03: Text? = none,
