@@ -8,9 +8,8 @@ import ./scalar { Scalar, check_name, read_name }
 import ./scope { Scope, declared_prefix, nil_name, type_name, xmlns_namespace }
 import ./spec/keeping {
   all_lack_slots, has_no_slot, is_other_attribute, kept_attribute_matches, kept_attributes_match,
-  kept_children_match, kept_element_matches, kept_elements_in, kept_names_differ, kept_runs_match,
-  kept_text_is_joined, other_attributes_match, other_child_matches, other_children_match,
-  other_names_differ, run_in_kept,
+  kept_children_match, kept_element_matches, kept_elements_in, kept_runs_match, kept_text_is_joined,
+  other_attributes_match, other_child_matches, other_children_match, run_in_kept,
 }
 import ./spec/names { Context, declares_nothing, is_declaration }
 import ./spec/pieces { count_children, run_in_nodes }

@@ -1,7 +1,7 @@
 // Reads a tree into a record.
 
 import ./characters { check_characters }
-import ./description { allows, is_as_declared }
+import ./description { allows }
 import ./errors { Error, max_nesting }
 import ./kept { read_other_attributes, read_other_child, read_other_children }
 import ./plan {
@@ -20,7 +20,7 @@ import ./spec/matching {
 }
 import ./spec/pieces {
   count_children, count_keyed, counts_are_allowed, run_in_nodes, run_in_pieces, runs_match,
-  text_is_joined, without_text,
+  text_is_joined,
 }
 import ./spec/spacing { settled }
 import ./tree { Element }

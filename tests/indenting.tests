@@ -1,11 +1,11 @@
 // With a width, children are written on lines of their own.
 
 import treebind {
-  AttributeField, Binding, ChildField, Description, Element, Error, IndentWidth, Name, Namespace,
-  Nullable, Record, Shape,
+  AttributeField, Binding, ChildField, Description, Error, IndentWidth, Name, Namespace, Nullable,
+  Record, Shape,
 }
 import ./chains { Folder, bind_chain, chain_of_folders }
-import ./helpers { bind, markup_of, tree, xsi }
+import ./helpers { tree, xsi }
 
 data Order { id: Int = 7, note: Nullable<Text>? = none, line: List<Line> = [] }
 data Line { sku: Text? = none, qty: Int? = none }

@@ -1,8 +1,7 @@
 // A shape can keep the attributes that it doesn't describe.
 
 import treebind {
-  AttributeField, Binding, ChildField, Error, KeptAttribute, Name, Nullable, Record, Shape, Unknown,
-  Value,
+  AttributeField, Binding, ChildField, KeptAttribute, Name, Nullable, Record, Shape, Value,
 }
 import ./helpers { bind, markup_of, one, outcome, refusal, text_attribute, tree, xsi }
 

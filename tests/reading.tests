@@ -1,6 +1,5 @@
 import treebind {
-  AttributeField, Binding, ChildField, Description, Element, Error, Namespace, Occurs, Shape,
-  Unknown,
+  AttributeField, Binding, ChildField, Description, Namespace, Occurs, Shape, Unknown,
 }
 import ./helpers { bind, outcome, xsi }
 

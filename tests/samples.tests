@@ -3,9 +3,8 @@
 
 import random { Rng }
 import treebind {
-  Attribute, AttributeField, Body, ChildField, Content, Description, Element, KeptAttribute,
-  KeptElement, Name, Namespace, Node, Occurs, OtherChildren, Record, Scalar, Shape, Value,
-  Whitespace,
+  Attribute, AttributeField, ChildField, Content, Description, Element, KeptAttribute, KeptElement,
+  Name, Namespace, Occurs, OtherChildren, Record, Scalar, Shape, Value, Whitespace,
 }
 import ./helpers { xsi }
 

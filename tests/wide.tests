@@ -1,6 +1,6 @@
 // A type with many fields nests as deep as a narrow one. This is mainly for test/wasm.sh.
 
-import treebind { Bindable, ChildField, Element, Nullable, Shape }
+import treebind { Bindable, ChildField, Nullable, Shape }
 import ./chains { chain_of_elements, inner_r }
 import ./helpers { bind }
 

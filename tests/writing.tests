@@ -1,7 +1,7 @@
 import treebind {
-  AttributeField, Binding, ChildField, Description, Error, Name, Namespace, Record, Shape, Value,
+  AttributeField, Binding, ChildField, Description, Name, Namespace, Record, Shape, Value,
 }
-import ./helpers { bind, markup_of, one, xsi }
+import ./helpers { markup_of, one, xsi }
 
 fn letter() -> Binding {
   Binding.new(Description {

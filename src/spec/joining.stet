@@ -4,10 +4,7 @@ import ../plan { AttributeSlot, ChildSlot, children_differ }
 import ../tree { Attribute, Name, Node }
 import ../value { Record }
 import ./keeping { all_lack_slots, other_attributes }
-import ./leaves {
-  all_have_slots, attributes_match, attributes_named, has_no_null_mark, is_marked_null,
-  null_mark_is_clear, xsi_nil,
-}
+import ./leaves { attributes_named, has_no_null_mark, is_marked_null, null_mark_is_clear, xsi_nil }
 import ./matching { Rules, children_have_slots, children_named, field_matches, head_matches }
 import ./names { Context, declares_nothing, is_declaration }
 
