@@ -16,8 +16,8 @@ pub fn nest<T: Owned>(depth: Int, take innermost: T, wrap: fn(take T) -> T) -> T
   value
 }
 
-pub fn chain_of_elements(depth: Int) -> Element {
-  nest(depth, Element { name: "r" }, inner => Element { name: "r", children: [:element(inner)] })
+pub fn chain_of_elements(depth: Int, name: Str = "r") -> Element {
+  nest(depth, Element { name }, inner => Element { name, children: [:element(inner)] })
 }
 
 pub data Folder { r: List<Folder> = [] }

@@ -4,7 +4,7 @@ import treebind {
   Attribute, AttributeField, Binding, ChildField, Description, Element, InvalidDescription,
   KeptElement, Name, Namespace, OtherChildren, Record, Shape,
 }
-import ./helpers { is_xml_character, one, outcome, refusal }
+import ./helpers { bind, is_xml_character, one, outcome, refusal }
 
 data Order { by: Text? = none, note: Text? = none, code: Name? = none }
 data KeepingOrder { extra: List<KeptElement> }
@@ -90,6 +90,15 @@ test "kept text that XML can't hold isn't written" {
 
   expect refusal(() => keeping_orders().write_from(order))
     == "extra[0].children[0]: XML can't hold the character U+0000"
+}
+
+test "in mixed text, the path of such a character is the body's key" {
+  b = ChildField { name: "b", occurs: :list }
+  binding = bind([Shape { id: "R", children: [b], body: :mixed("pieces", :preserve) }])
+  record = one("pieces", :list([:text("a"), :element("b", :text("")), :text("\u{b}")]))
+  message = "pieces: XML can't hold the character U+000B"
+  expect outcome(binding, "<r>a<b/>\u{b}</r>") == message
+  expect refusal(() => binding.write(record)) == message
 }
 
 test "of all the characters, reading and writing accept just those that XML does" {

@@ -1,6 +1,6 @@
 // A type that leads back to itself without using up any of the value is refused, and never panics.
 
-import treebind { Bindable, Binding, ChildField, Error, Nullable, Shape }
+import treebind { Bindable, Binding, ChildField, Error, Nullable, Shape, Value }
 import ./helpers { Holder, Paragraph, bind, tree, xsi }
 
 fn prose() -> Binding {
@@ -96,4 +96,38 @@ test "a null is still read if it's taken before it reaches such a circle" {
   expect count_read<Layers>() == 0
   expect count_read<Holder<List<Layers>>>() == 2 + 1
   expect count_read<Holder<Layers>>() == 3 + 3
+}
+
+data Titled<T> { title: T }
+type Trapped = text(Boxes) | b(Boxes)
+
+fn expect_missing<T: Bindable>() {
+  binding = bind([Shape { id: "R", children: [ChildField { name: "title", occurs: :optional }] }])
+  expect binding.read_as<Titled<T>>(tree("<r/>")) fails Error { path: "title", problem: :missing }
+}
+
+test "a circle has one error for an absent field, one for text and one for a child" {
+  expect_missing<Boxes>()
+  expect prose().read_as<Paragraph<Trapped>>(tree("<r>a</r>")) fails Error {
+    path: "pieces[0]",
+    problem: :expected(:text),
+  }
+
+  expect prose().read_as<Paragraph<Trapped>>(tree("<r><b>x</b></r>")) fails Error {
+    path: "pieces[0].b",
+    problem: :too_deep,
+  }
+}
+
+type ByHand<T> { inner: T }
+type ThroughHand = distinct Box<ByHand<ThroughHand>>
+
+ByHand<T: Bindable> is Bindable {
+  fn from_value(value: Value) -> ByHand<T> { ByHand { inner: T.from_value(value) } }
+  fn to_value(self) -> Value? { @inner.to_value() }
+  fn when_absent() -> ByHand<T>? { ByHand { inner: try T.when_absent() } }
+}
+
+test "an absent field is missing even if its circle goes through a conversion of my own" {
+  expect_missing<ThroughHand>()
 }

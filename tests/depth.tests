@@ -3,7 +3,7 @@
 import random { Rng }
 import treebind {
   Attribute, Bindable, Binding, ChildField, Element, Error, KeptAttribute, KeptElement, Name,
-  Nullable, OtherChildren, Record, Shape, Value,
+  Nullable, OtherChildren, Record, Shape, Unknown, Value,
 }
 import ./chains { Folder, bind_chain, chain_of_elements, chain_of_folders, inner_r, nest }
 import ./feeds { Feed, feed_tree, feeds, media }
@@ -202,6 +202,16 @@ test "each kept element is a level" {
   root.children.push(:element(element))
   record["extra"] = :list([:kept_element(Box.of(kept))])
   expect_limit(feeds(), Forms { root, record, typed: Feed { extra: [kept] } }, 1 + count)
+}
+
+test "an element that isn't described is only a level if it's kept" {
+  root = Element { name: "r", children: [:element(chain_of_elements(1000, "k"))] }
+  bare = bind([Shape { id: "R" }])
+  expect bare.read(root, :skip) == Record()
+  expect bare.read(root) fails Error { path: "", problem: :unknown_element(_) }
+
+  keeping = bind([Shape { id: "R", other_children: OtherChildren { key: "extra" } }])
+  expect keeping.read(root, each(Unknown.all)) fails too_deep
 }
 
 data Keeper { pieces: List<KeeperPiece> }

@@ -1,7 +1,8 @@
 // A shape can keep the attributes that it doesn't describe.
 
 import treebind {
-  AttributeField, Binding, ChildField, KeptAttribute, Name, Nullable, Record, Shape, Value,
+  AttributeField, Binding, ChildField, Description, KeptAttribute, Name, Nullable, Record, Shape,
+  Value,
 }
 import ./helpers { bind, markup_of, one, outcome, refusal, text_attribute, tree, xsi }
 
@@ -48,6 +49,15 @@ test "xsi:nil is never kept, and a null has its list" {
     == "(price: (more: [\{{xsi}}schemaLocation='u v'], value: 5))"
   expect read("<price xsi:nil='true'>5</price>") == "price: it's null, but has content"
   expect read("<price xsi:nil='maybe'/>") == `price: "maybe" isn't true, false, 1 or 0`
+}
+
+test "a null's xsi:nil is written after its kept attributes, but its prefix is declared first" {
+  c = ChildField { name: "c", content: :record("C"), is_nullable: true }
+  shapes = [Shape { id: "R", children: [c] }, Shape { id: "C", other_attributes: "more" }]
+  binding = Binding.new(Description { root: "r", root_shape: "R", shapes })
+  record = binding.read(tree("<r xmlns:m='urn:m' xmlns:i='{xsi}'><c i:nil='1' m:why='x'/></r>"))
+  expect markup_of(binding.write(record))
+    == "<r xmlns:xsi='{xsi}' xmlns:ns1='urn:m'><c ns1:why='x' xsi:nil='true'/></r>"
 }
 
 test "a kept xsi:type is the resolved name" {

@@ -129,6 +129,13 @@ test "a schema's location is kept if it's described" {
     == "(schemaLocation: 'a.xsd')"
 }
 
+test "xml:space is an attribute like any other, and doesn't override the whitespace rule" {
+  attributes = [AttributeField { name: "xml:space" }]
+  binding = bind([Shape { id: "R", attributes, body: :text("value", :text(:collapse)) }])
+  expect outcome(binding, "<r xml:space='preserve'> a  b </r>")
+    == "(space: 'preserve', value: 'a b')"
+}
+
 test "a failure says which field is wrong" {
   expect outcome(order(), "<r/>") == "id: it's missing"
   expect outcome(order(), "<r id='1'><price>1</price><price/></r>")
