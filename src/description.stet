@@ -1,7 +1,6 @@
 // What a user writes to say how attributes, children and text map to a record's fields.
 
 import ./scalar { Scalar }
-import ./value { Value }
 import ./whitespace { Whitespace }
 
 pub data Description {
@@ -65,27 +64,6 @@ pub type Content = scalar(Scalar) | record(Text)
 
 // How often a child may occur. The first two give a single value, and the others give a list.
 pub type Occurs = once | optional | list | list_at_least(Size) | list_between(Size, Size)
-
-// Whether a child may occur this many times.
-pub spec fn allows(occurs: Occurs, count: Int) -> Bool {
-  match occurs {
-    :once => count == 1
-    :optional => count <= 1
-    :list => true
-    :list_at_least(min) => count >= min
-    :list_between(min, max) => min <= count <= max
-  }
-}
-
-// Whether a field is what its declaration asks for. The field is none if the record lacks it.
-pub spec fn is_as_declared(occurs: Occurs, field: Value?) -> Bool {
-  match occurs {
-    :once => field is some(value) and value is not :list(_)
-    :optional => field is not some(:list(_))
-    :list | :list_at_least(_) | :list_between(_, _) =>
-      field is some(:list(items)) and allows(occurs, items.size)
-  }
-}
 
 pub fn Occurs.is_list(self) -> Bool { self is not :once | :optional }
 

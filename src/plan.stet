@@ -2,14 +2,16 @@
 
 import ./characters { xml_can_hold }
 import ./description {
-  AttributeField, Body, ChildField, Description, Namespace, Occurs, OtherChildren, Shape, allows,
+  AttributeField, Body, ChildField, Description, Namespace, Occurs, OtherChildren, Shape,
 }
 import ./errors { Error }
 import ./prefixes { can_be_declared }
 import ./scalar { Scalar }
 import ./scope { Scope, declaration, declared_prefix, nil_name, type_name, xml_namespace }
+import ./spec/counts { allows }
 import ./spec/names { can_name_attribute, declaring, is_name_part }
 import ./spec/planning { has_id, layout_follows, plan_follows, plan_follows_in }
+import ./spec/slots { attributes_differ, children_differ, is_key_of, other_key_is_free }
 import ./spec/xml_text { is_xml_name, is_xml_text }
 import ./tree { Name, is_local_name }
 import ./value { Record }
@@ -77,42 +79,6 @@ pub type ChildSlot {
 pub data OtherSlot { key: Text, place: Size }
 
 pub type Holds = scalar(Scalar) | layout(Size)
-
-// Whether the key is that of a described attribute, or of a field that the body fills.
-pub spec fn is_key_of(
-  attributes: [AttributeSlot],
-  children: [ChildSlot],
-  other_children: OtherSlot?,
-  body: Body,
-  key: Str,
-) -> Bool {
-  attributes.any(slot => slot.key == key) or match body {
-    :elements => children.any(slot => slot.key == key) or other_children?.key == key
-    :text(body_key, _) | :mixed(body_key, _) => body_key == key
-  }
-}
-
-// Whether each child has a name and a key of its own.
-pub spec fn children_differ(slots: [ChildSlot]) -> Bool {
-  every i in 0..slots.size {
-    every j in 0..i {
-      slots[i].key != slots[j].key and slots[i].name != slots[j].name
-    }
-  }
-}
-
-pub spec fn other_key_is_free(slots: [ChildSlot], other: OtherSlot?) -> Bool {
-  every slot in slots { other?.key != slot.key }
-}
-
-// Whether each attribute has a name and a key of its own.
-pub spec fn attributes_differ(slots: [AttributeSlot]) -> Bool {
-  every i in 0..slots.size {
-    every j in 0..i {
-      slots[i].key != slots[j].key and slots[i].name != slots[j].name
-    }
-  }
-}
 
 pub fn Layout.check_required_attributes(self, record: Record) fails Error {
   for slot in @attributes {

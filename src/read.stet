@@ -1,15 +1,12 @@
 // Reads a tree into a record.
 
 import ./characters { check_characters }
-import ./description { allows }
 import ./errors { Error, max_nesting }
 import ./kept { read_other_attributes, read_other_child, read_other_children }
-import ./plan {
-  AttributeSlot, ChildSlot, Layout, OtherSlot, Plan, attributes_differ, children_differ,
-  other_key_is_free,
-}
+import ./plan { AttributeSlot, ChildSlot, Layout, OtherSlot, Plan }
 import ./scalar { read_bool }
 import ./scope { NameView, Scope, declared_prefix, nil_name, xsi_namespace }
+import ./spec/counts { allows }
 import ./spec/leaves {
   attributes_are_described, attributes_match, is_marked_null, null_mark_is_clear, spells_bool,
   text_in, text_is_blank,
@@ -22,6 +19,7 @@ import ./spec/pieces {
   count_children, count_keyed, counts_are_allowed, run_in_nodes, run_in_pieces, runs_match,
   text_is_joined,
 }
+import ./spec/slots { attributes_differ, children_differ, other_key_is_free }
 import ./spec/spacing { settled }
 import ./tree { Element }
 import ./value { Record, Value }

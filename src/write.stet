@@ -1,16 +1,14 @@
 // Writes a record as a tree. It refuses a record that the tree wouldn't read back as.
 
 import ./characters { check_characters }
-import ./description { Namespace, allows, is_as_declared }
+import ./description { Namespace }
 import ./errors { Error, max_nesting }
 import ./indenting { IndentWidth, can_be_indented, indented }
 import ./kept { write_other_attributes, write_other_child, write_other_children }
-import ./plan {
-  AttributeSlot, ChildSlot, Layout, OtherSlot, Plan, attributes_differ, children_differ,
-  other_key_is_free,
-}
+import ./plan { AttributeSlot, ChildSlot, Layout, OtherSlot, Plan }
 import ./prefixes { Prefixes, can_be_declared }
 import ./scope { nil_name }
+import ./spec/counts { allows, is_as_declared }
 import ./spec/indentation { is_indented }
 import ./spec/joining
 import ./spec/leaves {
@@ -26,6 +24,7 @@ import ./spec/pieces {
   count_children, count_keyed, counts_are_allowed, run_in_nodes, run_in_pieces, runs_match,
   without_text,
 }
+import ./spec/slots { attributes_differ, children_differ, other_key_is_free }
 import ./spec/spacing { settled }
 import ./spec/xml_text {
   are_xml_attributes, are_xml_nodes, is_xml_element, is_xml_name, is_xml_text,

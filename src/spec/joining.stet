@@ -1,12 +1,13 @@
 // Lemmas for the writer, which joins parts of an element that it wrote separately.
 
-import ../plan { AttributeSlot, ChildSlot, children_differ }
+import ../plan { AttributeSlot, ChildSlot }
 import ../tree { Attribute, Name, Node }
 import ../value { Record }
 import ./keeping { all_lack_slots, other_attributes }
 import ./leaves { attributes_named, has_no_null_mark, is_marked_null, null_mark_is_clear, xsi_nil }
 import ./matching { Rules, children_have_slots, children_named, field_matches, head_matches }
 import ./names { Context, declares_nothing, is_declaration }
+import ./slots { children_differ }
 
 // Adding one slot's children leaves the fields of the slots before it as they were.
 pub proof fn one_more_field(

@@ -1,9 +1,9 @@
 // Says when a tree and a record stand for each other, at every depth.
 
-import ../description { is_as_declared }
-import ../plan { AttributeSlot, ChildSlot, Layout, OtherSlot, Plan, is_key_of }
+import ../plan { AttributeSlot, ChildSlot, Layout, OtherSlot, Plan }
 import ../tree { Attribute, Element, Name, Node }
 import ../value { Record, Value }
+import ./counts { is_as_declared }
 import ./keeping { has_no_slot, other_attributes_match, other_child_matches, other_children_match }
 import ./leaves {
   attributes_are_described, attributes_match, is_marked_null, null_mark_is_clear, text_is_blank,
@@ -11,6 +11,7 @@ import ./leaves {
 }
 import ./names { Context }
 import ./pieces { count_children, counts_are_allowed, runs_match, text_is_joined, without_text }
+import ./slots { is_key_of }
 
 // What stays the same all the way down a tree.
 pub spec data Rules { layouts: List<Layout>, may_skip: Bool = false, is_joined: Bool = false }

@@ -1,10 +1,10 @@
 // The terms that claims use for the order and the counts in mixed content.
 
-import ../description { allows }
 import ../plan { ChildSlot }
 import ../tree { Node }
 import ../value { Value }
 import ../whitespace { Whitespace }
+import ./counts { allows }
 import ./spacing { settled }
 
 // Whether the text in each gap between the children is what the rule leaves of the tree's.
