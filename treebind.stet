@@ -4,6 +4,7 @@ pub module
 
 import ./src/description
 import ./src/errors
+import ./src/flaws
 import ./src/indenting
 import ./src/plan { Plan }
 import ./src/read { read_tree }
@@ -53,8 +54,8 @@ pub type IndentWidth = indenting.IndentWidth
 pub type Error = errors.Error
 pub type Problem = errors.Problem
 pub type Kind = errors.Kind
-pub type InvalidDescription = plan.InvalidDescription
-pub type Flaw = plan.Flaw
+pub type InvalidDescription = flaws.InvalidDescription
+pub type Flaw = flaws.Flaw
 
 // A description that has been checked. Make one, and use it for any number of trees.
 pub type Binding { plan: Plan }

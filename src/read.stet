@@ -1,6 +1,7 @@
 // Reads a tree into a record.
 
 import ./characters { check_characters }
+import ./checks { check_count, check_required_attributes }
 import ./errors { Error, max_nesting }
 import ./kept { read_other_attributes, read_other_child, read_other_children }
 import ./plan { AttributeSlot, ChildSlot, Layout, OtherSlot, Plan }
@@ -73,7 +74,7 @@ fn Reader.record(self, layout: Layout, element: Element, scope: Scope) -> Record
   }
 
   var record = @head(layout.attributes, layout.other_attributes, element, scope)
-  layout.check_required_attributes(record)
+  check_required_attributes(layout, record)
 
   match layout.body {
     :elements => {
@@ -335,7 +336,7 @@ inline fn Reader.mixed(
   }
 
   push_text(edit pieces, whitespace.apply_to_run(run, pieces.is_empty(), true))
-  for at, slot in slots { slot.check_count(counts[at]) }
+  for at, slot in slots { check_count(slot, counts[at]) }
   pieces
 }
 
@@ -404,7 +405,7 @@ fn field_value(slot: ChildSlot, take items: List<Value>) -> Value? fails Error {
     (result is none) == (slot.occurs is :optional and (old items).is_empty())
   }
 
-  slot.check_count(items.size)
+  check_count(slot, items.size)
   if slot.occurs.is_list() { return :list(items) }
   items.pop()
 }

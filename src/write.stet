@@ -1,6 +1,7 @@
 // Writes a record as a tree. It refuses a record that the tree wouldn't read back as.
 
 import ./characters { check_characters }
+import ./checks { check_count, check_required_attributes }
 import ./description { Namespace }
 import ./errors { Error, max_nesting }
 import ./indenting { IndentWidth, can_be_indented, indented }
@@ -132,7 +133,7 @@ fn Writer.record(edit self, name: Name, layout: Layout, record: Record, depth: I
 
   check_keys(record, key => layout.keys.has(key))
   prove keys_are_described(layout, record)
-  layout.check_required_attributes(record)
+  check_required_attributes(layout, record)
   spelled = @prefixes.element_name(name)
   attributes = @head(layout.attributes, layout.other_attributes, record)
 
@@ -391,7 +392,7 @@ inline fn Writer.add_children(
   if not slot.occurs.is_list() { return children.push(@child(slot, 0, field, depth)) }
 
   :list(items) = field else fail Error { path: slot.key, problem: :expected(:list) }
-  slot.check_count(items.size)
+  check_count(slot, items.size)
   for index, item in items {
     invariant @prefixes.extends(old @prefixes) and (old children).is_prefix_of(children)
     invariant every context: Context {
@@ -488,7 +489,7 @@ inline fn Writer.mixed(
 
   whitespace.check_run(run, children.is_empty(), true)
   push_text(edit children, run)
-  for at, slot in slots { slot.check_count(counts[at]) }
+  for at, slot in slots { check_count(slot, counts[at]) }
   prove every at, slot in slots { allows(slot.occurs, counts[at]) }
   prove counts_are_allowed(slots, pieces)
   children

@@ -1,0 +1,24 @@
+// The checks that reading and writing share, so that each refuses what the other would.
+
+import ./errors { Error }
+import ./plan { ChildSlot, Layout }
+import ./spec/counts { allows }
+import ./value { Record }
+
+internal fn check_required_attributes(layout: Layout, record: Record) fails Error {
+  for slot in layout.attributes {
+    if not slot.is_optional and not record.has(slot.key) {
+      fail Error { path: slot.key, problem: :missing }
+    }
+  }
+}
+
+internal fn check_count(slot: ChildSlot, count: Size) fails Error {
+  claim fails == not allows(slot.occurs, count)
+
+  min = slot.occurs.min()
+  if count < min { fail Error { path: slot.key, problem: :too_few(count, min) } }
+  if slot.occurs.max() is some(max) and count > max {
+    fail Error { path: slot.key, problem: :too_many(count, max) }
+  }
+}
