@@ -8,6 +8,7 @@ import ./indenting { IndentWidth, can_be_indented, indented }
 import ./kept { write_other_attributes, write_other_child, write_other_children }
 import ./plan { AttributeSlot, ChildSlot, Layout, OtherSlot, Plan }
 import ./prefixes { Prefixes, can_be_declared }
+import ./scalar { Scalar }
 import ./scope { nil_name }
 import ./spec/counts { allows, is_as_declared }
 import ./spec/indentation { is_indented }
@@ -17,8 +18,8 @@ import ./spec/leaves {
   text_is_blank,
 }
 import ./spec/matching {
-  Rules, body_matches, child_matches, children_have_slots, field_matches, head_matches,
-  others_match, is_named, items_match, keys_are_described, pieces_match, tree_matches,
+  Rules, body_matches, child_matches, children_have_slots, field_matches, fields_match,
+  head_matches, is_named, items_match, keys_are_described, pieces_match, tree_matches,
 }
 import ./spec/names { Context, declares_nothing, is_name_part }
 import ./spec/pieces {
@@ -59,11 +60,11 @@ fn write_with(namespaces: [Namespace], plan: Plan, record: Record, indent: Inden
   var writer = Writer {
     layouts: plan.layouts,
     max_namespace_size: plan.max_namespace_size,
-    indent,
     prefixes: Prefixes.new(namespaces),
   }
 
-  root = writer.record(plan.root, plan.layouts[plan.root_layout], record, 1) catch TooDeep(_) {
+  top = Level { depth: 1, indent }
+  root = writer.record(plan.root, plan.layouts[plan.root_layout], record, top) catch TooDeep(_) {
     fail Error { problem: :too_deep }
   }
 
@@ -85,22 +86,21 @@ fn write_with(namespaces: [Namespace], plan: Plan, record: Record, indent: Inden
   }
 }
 
+// Where an element is in the tree. The root's depth is 1. The indent is none if the caller gave
+// none, or if the element is inside a mixed body that isn't indented.
+type Level { depth: Int, indent: IndentWidth? }
+
+fn Level.below(self) -> Level { Level { ..self, depth: @depth + 1 } }
+
 // The root's declarations aren't known until the end. So the claims are about every context in
 // which the prefixes that have been used so far hold, and the root's turns out to be one of those.
-type Writer {
-  layouts: [Layout],
-  max_namespace_size: Size,
-  indent: IndentWidth?,  // It's none while inside a mixed body that isn't indented.
-  prefixes: Prefixes,
-}
+type Writer { layouts: [Layout], max_namespace_size: Size, prefixes: Prefixes }
   claim every method { @prefixes.extends(old @prefixes) }
-  claim every method { fails or @indent == old @indent }
 
 spec fn Writer.rules(self) -> Rules { Rules { layouts: @layouts } }
 
-// Here and below, the depth is that of the elements that are returned or added. The root's is 1.
 // The methods that lead back to this one are `inline`, so that each level takes a single frame.
-fn Writer.record(edit self, name: Name, layout: Layout, record: Record, depth: Int) -> Element {
+fn Writer.record(edit self, name: Name, layout: Layout, record: Record, level: Level) -> Element {
   max_depth max_nesting
   proved require is_name_part(name.local.bytes), is_xml_name(name)
   claim if succeeds { is_xml_element(result) }
@@ -128,7 +128,7 @@ fn Writer.record(edit self, name: Name, layout: Layout, record: Record, depth: I
       and counts_are_allowed(layout.children, pieces)
       and count_children(result.children) == without_text(pieces).size
       and (runs_match(:preserve, result.children, pieces)
-        or (@indent is some(width) and is_indented(result.children, width, depth)))
+        or (level.indent is some(width) and is_indented(result.children, width, level.depth)))
   }
 
   check_keys(record, key => layout.keys.has(key))
@@ -137,69 +137,16 @@ fn Writer.record(edit self, name: Name, layout: Layout, record: Record, depth: I
   spelled = @prefixes.element_name(name)
   attributes = @head(layout.attributes, layout.other_attributes, record)
 
-  var children = List<Node>()
-  match layout.body {
-    :elements => {
-      children = @elements(layout, record, depth + 1)
-      if @indent is some(width) {
-        spec plain = children
-        children = indented(children, width, depth)
-        prove every context: Context {
-          if @prefixes.hold_in(context) {
-            body_matches(@rules(), context, layout, children, record)
-          }
-        } by {
-          indentation.fields_ignore_text(@rules(), context, layout, plain, children, record)
-        }
-      }
-    }
+  children = match layout.body {
+    :elements => @elements_body(layout, record, level)
     :text(key, scalar) => {
       field = required(record, key)
-      text = scalar.write(field, edit @prefixes, @max_namespace_size) catch e { fail e.inside(key) }
-      push_text(edit children, text)
+      @text_body(scalar, field) catch e { fail e.inside(key) }
     }
     :mixed(key, whitespace) => {
       field = required(record, key)
       :list(pieces) = field else fail Error { path: key, problem: :expected(:list) }
-
-      // A line break anywhere inside a body that can't take its own could split a word.
-      outer_indent = @indent
-      if @indent is some(width) and not can_be_indented(pieces, whitespace, width, depth) {
-        @indent = none
-      }
-
-      children = @mixed(
-        layout.children,
-        layout.other_children,
-        whitespace,
-        pieces,
-        depth + 1,
-      ) catch Error(e) {
-        fail e.inside(key)
-      }
-
-      if @indent is some(width) {
-        spec plain = children
-        children = indented(children, width, depth)
-        prove runs_match(whitespace, children, pieces) by {
-          indentation.breaks_stand_for_text(whitespace, plain, children, pieces, width, depth)
-        }
-
-        prove every context: Context {
-          if @prefixes.hold_in(context) {
-            pieces_match(
-              @rules(),
-              context,
-              layout.children,
-              layout.other_children,
-              children,
-              pieces,
-            )
-          }
-        }
-      }
-
-      @indent = outer_indent
+      @mixed_body(layout, whitespace, pieces, level) catch Error(e) { fail e.inside(key) }
     }
   }
 
@@ -267,33 +214,101 @@ fn Writer.attributes(edit self, slots: [AttributeSlot], record: Record) -> List<
   attributes
 }
 
+// For each kind of body, the level is that of the element which has the body.
+inline fn Writer.elements_body(
+  edit self,
+  layout: Layout,
+  record: Record,
+  level: Level,
+) -> List<Node> {
+  claim if succeeds { are_xml_nodes(result) and text_is_blank(result) }
+  claim every context: Context {
+    if succeeds and @prefixes.hold_in(context) {
+      fields_match(@rules(), context, layout, result, record)
+    }
+  }
+
+  children = @elements(layout, record, level.below())
+  width = level.indent else return children
+
+  spec plain = children
+  lines = indented(children, width, level.depth)
+  prove every context: Context {
+    if @prefixes.hold_in(context) { fields_match(@rules(), context, layout, lines, record) }
+  } by {
+    indentation.fields_ignore_text(@rules(), context, layout, plain, lines, record)
+  }
+
+  lines
+}
+
+fn Writer.text_body(edit self, scalar: Scalar, value: Value) -> List<Node> {
+  var children = List<Node>()
+  push_text(edit children, scalar.write(value, edit @prefixes, @max_namespace_size))
+  children
+}
+
+inline fn Writer.mixed_body(
+  edit self,
+  layout: Layout,
+  whitespace: Whitespace,
+  pieces: [Value],
+  level: Level,
+) -> List<Node> {
+  claim if succeeds { are_xml_nodes(result) }
+  claim if succeeds {
+    counts_are_allowed(layout.children, pieces)
+      and count_children(result) == without_text(pieces).size
+      and runs_match(whitespace, result, pieces)
+      and (runs_match(:preserve, result, pieces)
+        or (level.indent is some(width) and is_indented(result, width, level.depth)))
+  }
+
+  claim every context: Context {
+    if succeeds and @prefixes.hold_in(context) {
+      pieces_match(@rules(), context, layout.children, layout.other_children, result, pieces)
+    }
+  }
+
+  // A line break anywhere inside a body that can't take its own could split a word.
+  takes_breaks =
+    level.indent is some(width) and can_be_indented(pieces, whitespace, width, level.depth)
+  inside = if takes_breaks { level.below() } else { Level { ..level.below(), indent: none } }
+  children = @mixed(layout.children, layout.other_children, whitespace, pieces, inside)
+  width = inside.indent else return children
+
+  spec plain = children
+  lines = indented(children, width, level.depth)
+  proof indentation.breaks_stand_for_text(whitespace, plain, lines, pieces, width, level.depth)
+  lines
+}
+
 // Returns the children of an `:elements` body, with any that are kept together at their place.
-inline fn Writer.elements(edit self, layout: Layout, record: Record, depth: Int) -> List<Node> {
+// From here on, the level is that of the children.
+inline fn Writer.elements(edit self, layout: Layout, record: Record, level: Level) -> List<Node> {
   claim if succeeds { are_xml_nodes(result) }
   claim if succeeds { text_is_blank(result) }
   claim every context: Context {
     if succeeds and @prefixes.hold_in(context) {
-      others_match(@rules(), context, layout, result, record) and every slot in layout.children {
-        field_matches(@rules(), context, slot, result, record.get(slot.key))
-      }
+      fields_match(@rules(), context, layout, result, record)
     }
   }
 
-  other = layout.other_children else return @fields(layout.children, record, depth)
+  other = layout.other_children else return @fields(layout.children, record, level)
 
-  var children = @fields(layout.children[..other.place], record, depth)
+  var children = @fields(layout.children[..other.place], record, level)
   field = required(record, other.key)
   others = write_other_children(
     layout.children,
     field,
-    depth,
+    level.depth,
     edit @prefixes,
     @max_namespace_size,
   ) catch Error(e) {
     fail e.inside(other.key)
   }
 
-  after = @fields(layout.children[other.place..], record, depth)
+  after = @fields(layout.children[other.place..], record, level)
   prove every context: Context {
     if @prefixes.hold_in(context) {
       every slot in layout.children {
@@ -318,7 +333,7 @@ inline fn Writer.elements(edit self, layout: Layout, record: Record, depth: Int)
   children
 }
 
-inline fn Writer.fields(edit self, slots: [ChildSlot], record: Record, depth: Int) -> List<Node> {
+inline fn Writer.fields(edit self, slots: [ChildSlot], record: Record, level: Level) -> List<Node> {
   proved require children_differ(slots)
   claim if succeeds { are_xml_nodes(result) }
   claim if succeeds { text_is_blank(result) }
@@ -341,7 +356,7 @@ inline fn Writer.fields(edit self, slots: [ChildSlot], record: Record, depth: In
     }
 
     spec before = children
-    @add_children(slot, record, depth, edit children)
+    @add_children(slot, record, level, edit children)
     prove every context: Context {
       if @prefixes.hold_in(context) {
         every each in slots[..done + 1] {
@@ -368,7 +383,7 @@ inline fn Writer.add_children(
   edit self,
   slot: ChildSlot,
   record: Record,
-  depth: Int,
+  level: Level,
   edit children: List<Node>,
 ) {
   claim if succeeds and are_xml_nodes(old children) { are_xml_nodes(children) }
@@ -389,7 +404,7 @@ inline fn Writer.add_children(
   if slot.occurs is :optional and not record.has(slot.key) { return }
 
   field = required(record, slot.key)
-  if not slot.occurs.is_list() { return children.push(@child(slot, 0, field, depth)) }
+  if not slot.occurs.is_list() { return children.push(@child(slot, 0, field, level)) }
 
   :list(items) = field else fail Error { path: slot.key, problem: :expected(:list) }
   check_count(slot, items.size)
@@ -403,7 +418,7 @@ inline fn Writer.add_children(
       }
     }
 
-    children.push(@child(slot, index, item, depth))
+    children.push(@child(slot, index, item, level))
   }
 }
 
@@ -413,7 +428,7 @@ inline fn Writer.mixed(
   other: OtherSlot?,
   whitespace: Whitespace,
   pieces: [Value],
-  depth: Int,
+  level: Level,
 ) -> List<Node> {
   proved require children_differ(slots), other_key_is_free(slots, other)
   claim if succeeds { are_xml_nodes(result) }
@@ -468,7 +483,7 @@ inline fn Writer.mixed(
           kept = write_other_child(
             slots,
             value,
-            depth,
+            level.depth,
             edit @prefixes,
             @max_namespace_size,
           ) catch Error(e) {
@@ -480,7 +495,7 @@ inline fn Writer.mixed(
           continue
         }
 
-        children.push(@child(slots[at], counts[at], value, depth))
+        children.push(@child(slots[at], counts[at], value, level))
         counts[at] += 1
       }
       else => fail Error { problem: :expected(:piece) }
@@ -496,7 +511,13 @@ inline fn Writer.mixed(
 }
 
 // The index says which of the slot's children this is, for the path in an error.
-inline fn Writer.child(edit self, slot: ChildSlot, index: Size, value: Value, depth: Int) -> Node {
+inline fn Writer.child(
+  edit self,
+  slot: ChildSlot,
+  index: Size,
+  value: Value,
+  level: Level,
+) -> Node {
   claim if succeeds { result is :element(child) and is_xml_element(child) }
   claim if succeeds {
     result is :element(child) and declares_nothing(child.attributes) and value is not :list(_)
@@ -509,10 +530,10 @@ inline fn Writer.child(edit self, slot: ChildSlot, index: Size, value: Value, de
     }
   }
 
-  :element(@element(slot, value, depth) catch Error(e) { fail e.inside(slot.step(index)) })
+  :element(@element(slot, value, level) catch Error(e) { fail e.inside(slot.step(index)) })
 }
 
-inline fn Writer.element(edit self, slot: ChildSlot, value: Value, depth: Int) -> Element {
+inline fn Writer.element(edit self, slot: ChildSlot, value: Value, level: Level) -> Element {
   claim if succeeds { is_xml_element(result) }
   claim if succeeds {
     value is not :list(_) and declares_nothing(result.attributes)
@@ -530,12 +551,11 @@ inline fn Writer.element(edit self, slot: ChildSlot, value: Value, depth: Int) -
   match slot.holds {
     :layout(at) => {
       :record(record) = value else fail Error { problem: :expected(:record) }
-      @record(slot.name, @layouts[at], record, depth)
+      @record(slot.name, @layouts[at], record, level)
     }
     :scalar(scalar) => {
-      var element = Element { name: @prefixes.element_name(slot.name) }
-      push_text(edit element.children, scalar.write(value, edit @prefixes, @max_namespace_size))
-      element
+      name = @prefixes.element_name(slot.name)
+      Element { name, children: @text_body(scalar, value) }
     }
   }
 }

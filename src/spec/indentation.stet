@@ -5,9 +5,7 @@ import ../tree { Name, Node }
 import ../value { Record, Value }
 import ../whitespace { Whitespace }
 import ./keeping { other_children }
-import ./matching {
-  Rules, children_have_slots, children_in, children_named, field_matches, others_match,
-}
+import ./matching { Rules, children_have_slots, children_in, children_named, fields_match }
 import ./names { Context }
 import ./pieces { count_children, run_in_nodes, run_in_pieces, runs_match, without_text }
 import ./spacing { settled }
@@ -45,15 +43,8 @@ pub proof fn fields_ignore_text(
   record: Record,
 ) {
   require children_in(lines) == children_in(plain)
-  require others_match(rules, context, layout, plain, record)
-  require every slot in layout.children {
-    field_matches(rules, context, slot, plain, record.get(slot.key))
-  }
-
-  claim others_match(rules, context, layout, lines, record)
-  claim every slot in layout.children {
-    field_matches(rules, context, slot, lines, record.get(slot.key))
-  }
+  require fields_match(rules, context, layout, plain, record)
+  claim fields_match(rules, context, layout, lines, record)
 
   same_children_are_others(context, layout.children, plain, lines)
   prove every slot in layout.children {

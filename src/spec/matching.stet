@@ -60,17 +60,13 @@ pub spec fn body_matches(
   nodes: [Node],
   record: Record,
 ) -> Bool {
-  decreases (weight(nodes), 2)
+  decreases (weight(nodes), 3)
 
   if not keys_are_described(layout, record) { return false }
   if not has_required_attributes(layout, record) { return false }
 
   match layout.body {
-    :elements => text_is_blank(nodes)
-      and others_match(rules, context, layout, nodes, record)
-      and every slot in layout.children {
-        field_matches(rules, context, slot, nodes, record.get(slot.key))
-      }
+    :elements => text_is_blank(nodes) and fields_match(rules, context, layout, nodes, record)
     :text(key, scalar) =>
       record.get(key) is some(value) and text_matches(context, scalar, nodes, value)
     :mixed(key, rule) => record.get(key) is some(:list(pieces))
@@ -78,6 +74,21 @@ pub spec fn body_matches(
       and runs_match(rule, nodes, pieces)
       and (not rules.is_joined or text_is_joined(pieces))
       and pieces_match(rules, context, layout.children, layout.other_children, nodes, pieces)
+  }
+}
+
+// Whether the children of an `:elements` body stand for its fields, including any that it keeps.
+pub spec fn fields_match(
+  rules: Rules,
+  context: Context,
+  layout: Layout,
+  nodes: [Node],
+  record: Record,
+) -> Bool {
+  decreases (weight(nodes), 2)
+
+  others_match(rules, context, layout, nodes, record) and every slot in layout.children {
+    field_matches(rules, context, slot, nodes, record.get(slot.key))
   }
 }
 
@@ -154,7 +165,7 @@ pub spec fn piece_matches(
   child: Element,
   piece: Value,
 ) -> Bool {
-  decreases (weight(child.children), 4)
+  decreases (weight(child.children), 5)
 
   :element(key, value) = piece else return false
   if other is some(keeper) and keeper.key == key {
@@ -177,7 +188,7 @@ pub spec fn child_matches(
   child: Element,
   value: Value,
 ) -> Bool {
-  decreases (weight(child.children), 3)
+  decreases (weight(child.children), 4)
 
   if not null_mark_is_clear(context, child.attributes) { return false }
 
