@@ -79,7 +79,7 @@ fn Reader.record(self, layout: Layout, element: Element, scope: Scope) -> Record
   match layout.body {
     :elements => {
       unknown = if layout.other_children is none { @unknown } else { :skip }
-      for at, items in take @children(layout.children, element, scope, unknown) {
+      for at, items in take @described_children(layout.children, element, scope, unknown) {
         invariant every slot in layout.children[..at] {
           field_matches(@rules(), scope.context, slot, element.children, record.get(slot.key))
         }
@@ -115,7 +115,7 @@ fn Reader.record(self, layout: Layout, element: Element, scope: Scope) -> Record
       record[key] = scalar.read(text, scope, @max_namespace_size) catch e { fail e.inside(key) }
     }
     :mixed(key, whitespace) => {
-      pieces = @mixed(
+      pieces = @mixed_pieces(
         layout.children, layout.other_children, whitespace, element, scope,
       ) catch Error(e) {
         fail e.inside(key)
@@ -145,9 +145,9 @@ fn Reader.head(
     every key, _ in result { other_key == key or slots.any(slot => slot.key == key) }
   }
 
-  key = other_key else return @attributes(slots, element, scope, @unknown)
+  key = other_key else return @described_attributes(slots, element, scope, @unknown)
 
-  var record = @attributes(slots, element, scope, :skip)
+  var record = @described_attributes(slots, element, scope, :skip)
   others = read_other_attributes(slots, element.attributes, scope, @max_namespace_size) catch e {
     fail e.inside(key)
   }
@@ -156,7 +156,7 @@ fn Reader.head(
   record
 }
 
-fn Reader.attributes(
+fn Reader.described_attributes(
   self,
   slots: [AttributeSlot],
   element: Element,
@@ -208,7 +208,7 @@ fn is_schema_hint(name: NameView) -> Bool {
 }
 
 // Returns the values of the children that fill each slot, in the tree's order.
-inline fn Reader.children(
+inline fn Reader.described_children(
   self,
   slots: [ChildSlot],
   element: Element,
@@ -256,7 +256,7 @@ inline fn Reader.children(
           fail Error { problem: :unknown_element(name.to_name()) }
         }
 
-        value = @child(slots[at], child, inner) catch Error(e) {
+        value = @described_child(slots[at], child, inner) catch Error(e) {
           fail e.inside(slots[at].step(groups[at].size))
         }
 
@@ -270,7 +270,7 @@ inline fn Reader.children(
 
 // Returns an element's text and children in the tree's order. Each run of text is one piece,
 // however the parser split it, and no piece of text is empty.
-inline fn Reader.mixed(
+inline fn Reader.mixed_pieces(
   self,
   slots: [ChildSlot],
   other: OtherSlot?,
@@ -325,7 +325,7 @@ inline fn Reader.mixed(
           continue
         }
 
-        value = @child(slots[at], child, inner) catch Error(e) {
+        value = @described_child(slots[at], child, inner) catch Error(e) {
           fail e.inside(slots[at].step(counts[at]))
         }
 
@@ -344,7 +344,7 @@ fn push_text(edit pieces: List<Value>, take text: Text) {
   if not text.is_empty() { pieces.push(:text(text)) }
 }
 
-inline fn Reader.child(self, slot: ChildSlot, element: Element, scope: Scope) -> Value {
+inline fn Reader.described_child(self, slot: ChildSlot, element: Element, scope: Scope) -> Value {
   claim if succeeds {
     child_matches(@rules(), scope.context, slot, element, result)
   }
@@ -359,7 +359,7 @@ inline fn Reader.child(self, slot: ChildSlot, element: Element, scope: Scope) ->
   match slot.holds {
     :layout(at) => :record(@record(@layouts[at], element, scope))
     :scalar(scalar) => {
-      _ = @attributes([], element, scope, @unknown)  // A scalar has nowhere to keep any.
+      _ = @described_attributes([], element, scope, @unknown)  // A scalar has nowhere to keep any.
       scalar.read(only_text(element, scope), scope, @max_namespace_size)
     }
   }

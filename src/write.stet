@@ -171,7 +171,7 @@ fn Writer.head(
     }
   }
 
-  var attributes = @attributes(slots, record)
+  var attributes = @described_attributes(slots, record)
   key = other_key else return attributes
 
   field = required(record, key)
@@ -183,7 +183,11 @@ fn Writer.head(
   attributes
 }
 
-fn Writer.attributes(edit self, slots: [AttributeSlot], record: Record) -> List<Attribute> {
+fn Writer.described_attributes(
+  edit self,
+  slots: [AttributeSlot],
+  record: Record,
+) -> List<Attribute> {
   proved require attributes_differ(slots)
   claim if succeeds { are_xml_attributes(result) }
   claim if succeeds { declares_nothing(result) }
@@ -228,7 +232,7 @@ inline fn Writer.elements_body(
     }
   }
 
-  children = @elements(layout, record, level.below())
+  children = @described_and_other_children(layout, record, level.below())
   width = level.indent else return children
 
   spec plain = children
@@ -274,7 +278,7 @@ inline fn Writer.mixed_body(
   takes_breaks =
     level.indent is some(width) and can_be_indented(pieces, whitespace, width, level.depth)
   inside = if takes_breaks { level.below() } else { Level { ..level.below(), indent: none } }
-  children = @mixed(layout.children, layout.other_children, whitespace, pieces, inside)
+  children = @mixed_pieces(layout.children, layout.other_children, whitespace, pieces, inside)
   width = inside.indent else return children
 
   spec plain = children
@@ -285,7 +289,12 @@ inline fn Writer.mixed_body(
 
 // Returns the children of an `:elements` body, with any that are kept together at their place.
 // From here on, the level is that of the children.
-inline fn Writer.elements(edit self, layout: Layout, record: Record, level: Level) -> List<Node> {
+inline fn Writer.described_and_other_children(
+  edit self,
+  layout: Layout,
+  record: Record,
+  level: Level,
+) -> List<Node> {
   claim if succeeds { are_xml_nodes(result) }
   claim if succeeds { text_is_blank(result) }
   claim every context: Context {
@@ -294,9 +303,9 @@ inline fn Writer.elements(edit self, layout: Layout, record: Record, level: Leve
     }
   }
 
-  other = layout.other_children else return @fields(layout.children, record, level)
+  other = layout.other_children else return @described_children(layout.children, record, level)
 
-  var children = @fields(layout.children[..other.place], record, level)
+  var children = @described_children(layout.children[..other.place], record, level)
   field = required(record, other.key)
   others = write_other_children(
     layout.children,
@@ -308,7 +317,7 @@ inline fn Writer.elements(edit self, layout: Layout, record: Record, level: Leve
     fail e.inside(other.key)
   }
 
-  after = @fields(layout.children[other.place..], record, level)
+  after = @described_children(layout.children[other.place..], record, level)
   prove every context: Context {
     if @prefixes.hold_in(context) {
       every slot in layout.children {
@@ -333,7 +342,12 @@ inline fn Writer.elements(edit self, layout: Layout, record: Record, level: Leve
   children
 }
 
-inline fn Writer.fields(edit self, slots: [ChildSlot], record: Record, level: Level) -> List<Node> {
+inline fn Writer.described_children(
+  edit self,
+  slots: [ChildSlot],
+  record: Record,
+  level: Level,
+) -> List<Node> {
   proved require children_differ(slots)
   claim if succeeds { are_xml_nodes(result) }
   claim if succeeds { text_is_blank(result) }
@@ -356,7 +370,7 @@ inline fn Writer.fields(edit self, slots: [ChildSlot], record: Record, level: Le
     }
 
     spec before = children
-    @add_children(slot, record, level, edit children)
+    @add_occurrences(slot, record, level, edit children)
     prove every context: Context {
       if @prefixes.hold_in(context) {
         every each in slots[..done + 1] {
@@ -379,7 +393,8 @@ inline fn Writer.fields(edit self, slots: [ChildSlot], record: Record, level: Le
   children
 }
 
-inline fn Writer.add_children(
+// Adds a child for each value that the record has for one slot.
+inline fn Writer.add_occurrences(
   edit self,
   slot: ChildSlot,
   record: Record,
@@ -404,7 +419,9 @@ inline fn Writer.add_children(
   if slot.occurs is :optional and not record.has(slot.key) { return }
 
   field = required(record, slot.key)
-  if not slot.occurs.is_list() { return children.push(@child(slot, 0, field, level)) }
+  if not slot.occurs.is_list() {
+    return children.push(@described_child(slot, 0, field, level))
+  }
 
   :list(items) = field else fail Error { path: slot.key, problem: :expected(:list) }
   check_count(slot, items.size)
@@ -418,11 +435,11 @@ inline fn Writer.add_children(
       }
     }
 
-    children.push(@child(slot, index, item, level))
+    children.push(@described_child(slot, index, item, level))
   }
 }
 
-inline fn Writer.mixed(
+inline fn Writer.mixed_pieces(
   edit self,
   slots: [ChildSlot],
   other: OtherSlot?,
@@ -495,7 +512,7 @@ inline fn Writer.mixed(
           continue
         }
 
-        children.push(@child(slots[at], counts[at], value, level))
+        children.push(@described_child(slots[at], counts[at], value, level))
         counts[at] += 1
       }
       else => fail Error { problem: :expected(:piece) }
@@ -511,7 +528,7 @@ inline fn Writer.mixed(
 }
 
 // The index says which of the slot's children this is, for the path in an error.
-inline fn Writer.child(
+inline fn Writer.described_child(
   edit self,
   slot: ChildSlot,
   index: Size,
@@ -530,34 +547,24 @@ inline fn Writer.child(
     }
   }
 
-  :element(@element(slot, value, level) catch Error(e) { fail e.inside(slot.step(index)) })
-}
+  element = {
+    if value is :null(attributes) { return :element(@null(slot, attributes)) }
 
-inline fn Writer.element(edit self, slot: ChildSlot, value: Value, level: Level) -> Element {
-  claim if succeeds { is_xml_element(result) }
-  claim if succeeds {
-    value is not :list(_) and declares_nothing(result.attributes)
+    match slot.holds {
+      :layout(at) => {
+        :record(record) = value else fail Error { problem: :expected(:record) }
+        @record(slot.name, @layouts[at], record, level)
+      }
+      :scalar(scalar) => {
+        name = @prefixes.element_name(slot.name)
+        Element { name, children: @text_body(scalar, value) }
+      }
+    }
+  } catch Error(e) {
+    fail e.inside(slot.step(index))
   }
 
-  claim every context: Context {
-    if succeeds and @prefixes.hold_in(context) {
-      context.spells_element(result.name.bytes, slot.name)
-        and child_matches(@rules(), context, slot, result, value)
-    }
-  }
-
-  if value is :null(attributes) { return @null(slot, attributes) }
-
-  match slot.holds {
-    :layout(at) => {
-      :record(record) = value else fail Error { problem: :expected(:record) }
-      @record(slot.name, @layouts[at], record, level)
-    }
-    :scalar(scalar) => {
-      name = @prefixes.element_name(slot.name)
-      Element { name, children: @text_body(scalar, value) }
-    }
-  }
+  :element(element)
 }
 
 fn Writer.null(edit self, slot: ChildSlot, record: Record) -> Element {
