@@ -1,18 +1,25 @@
 // Writes a record as a tree. It refuses a record that the tree wouldn't read back as.
 
+part write_kept
+
 import ./characters { check_characters }
 import ./checks { check_count, check_required_attributes }
 import ./description { Namespace }
 import ./errors { Error, max_nesting }
 import ./indenting { IndentWidth, can_be_indented, indented }
-import ./kept { write_other_attributes, write_other_child, write_other_children }
+import ./kept { check_depth, check_unseen, scalar_of }
 import ./plan { AttributeSlot, ChildSlot, Layout, OtherSlot, Plan }
 import ./prefixes { Prefixes, can_be_declared }
-import ./scalar { Scalar }
-import ./scope { nil_name }
+import ./scalar { Scalar, check_name }
+import ./scope { nil_name, xmlns_namespace }
 import ./spec/counts { allows, is_as_declared }
 import ./spec/indentation { is_indented }
 import ./spec/joining
+import ./spec/keeping {
+  all_lack_slots, has_no_slot, is_other_attribute, kept_attribute_matches, kept_attributes_match,
+  kept_children_match, kept_element_matches, kept_elements_in, kept_runs_match,
+  other_attributes_match, other_child_matches, other_children_match, run_in_kept,
+}
 import ./spec/leaves {
   all_have_slots, attributes_match, has_no_null_mark, is_marked_null, null_mark_is_clear,
   text_is_blank,
@@ -21,7 +28,7 @@ import ./spec/matching {
   Rules, body_matches, child_matches, children_have_slots, field_matches, fields_match,
   head_matches, is_named, items_match, keys_are_described, pieces_match, tree_matches,
 }
-import ./spec/names { Context, declares_nothing, is_name_part }
+import ./spec/names { Context, declares_nothing, is_declaration, is_name_part }
 import ./spec/pieces {
   count_children, count_keyed, counts_are_allowed, run_in_nodes, run_in_pieces, runs_match,
   without_text,
@@ -29,10 +36,10 @@ import ./spec/pieces {
 import ./spec/slots { attributes_differ, children_differ, other_key_is_free }
 import ./spec/spacing { settled }
 import ./spec/xml_text {
-  are_xml_attributes, are_xml_nodes, is_xml_element, is_xml_name, is_xml_text,
+  are_xml_attributes, are_xml_nodes, is_xml_attribute, is_xml_element, is_xml_name, is_xml_text,
 }
 import ./tree { Attribute, Element, Name, Node, push_text }
-import ./value { Record, Value }
+import ./value { KeptAttribute, KeptElement, KeptNode, Record, Value }
 import ./whitespace { Whitespace }
 
 pub fn write_tree(plan: Plan, record: Record, indent: IndentWidth?) -> Element fails Error {
@@ -175,9 +182,7 @@ fn Writer.head(
   key = other_key else return attributes
 
   field = required(record, key)
-  others = write_other_attributes(slots, field, edit @prefixes, @max_namespace_size) catch e {
-    fail e.inside(key)
-  }
+  others = @other_attributes(slots, field) catch e { fail e.inside(key) }
 
   attributes.append(others)
   attributes
@@ -307,13 +312,7 @@ inline fn Writer.described_and_other_children(
 
   var children = @described_children(layout.children[..other.place], record, level)
   field = required(record, other.key)
-  others = write_other_children(
-    layout.children,
-    field,
-    level.depth,
-    edit @prefixes,
-    @max_namespace_size,
-  ) catch Error(e) {
+  others = @other_children(layout.children, field, level.depth) catch Error(e) {
     fail e.inside(other.key)
   }
 
@@ -497,13 +496,7 @@ inline fn Writer.mixed_pieces(
 
         at = slots.find_where(slot => slot.key == key) else {
           if other?.key != key { fail Error { path: key, problem: :unknown_field } }
-          kept = write_other_child(
-            slots,
-            value,
-            level.depth,
-            edit @prefixes,
-            @max_namespace_size,
-          ) catch Error(e) {
+          kept = @other_child(slots, value, level.depth) catch Error(e) {
             fail e.inside("{key}[{kept_count}]")
           }
 
