@@ -1,13 +1,20 @@
 // Reads a tree into a record.
 
+part read_kept
+
 import ./characters { check_characters }
 import ./checks { check_count, check_required_attributes }
 import ./errors { Error, max_nesting }
-import ./kept { read_other_attributes, read_other_child, read_other_children }
+import ./kept { check_depth, check_unseen, scalar_of }
 import ./plan { AttributeSlot, ChildSlot, Layout, OtherSlot, Plan }
-import ./scalar { read_bool }
+import ./scalar { read_bool, read_name }
 import ./scope { NameView, Scope, declared_prefix, nil_name, xsi_namespace }
 import ./spec/counts { allows }
+import ./spec/keeping {
+  kept_attribute_matches, kept_attributes_match, kept_children_match, kept_element_matches,
+  kept_runs_match, kept_text_is_joined, other_attributes_match, other_child_matches,
+  other_children_match, run_in_kept,
+}
 import ./spec/leaves {
   attributes_are_described, attributes_match, is_marked_null, null_mark_is_clear, spells_bool,
   text_in, text_is_blank,
@@ -16,14 +23,15 @@ import ./spec/matching {
   Rules, body_matches, child_matches, children_have_slots, field_matches, head_matches, items_match,
   keys_are_described, pieces_match, tree_matches,
 }
+import ./spec/names { is_declaration }
 import ./spec/pieces {
   count_children, count_keyed, counts_are_allowed, run_in_nodes, run_in_pieces, runs_match,
   text_is_joined,
 }
 import ./spec/slots { attributes_differ, children_differ, other_key_is_free }
 import ./spec/spacing { settled }
-import ./tree { Element }
-import ./value { Record, Value }
+import ./tree { Attribute, Element, Name, Node }
+import ./value { KeptAttribute, KeptElement, KeptNode, Record, Value }
 import ./whitespace { Whitespace, is_whitespace }
 
 // What to do with an attribute or a child that's neither described nor kept. Text is never
@@ -101,9 +109,7 @@ fn Reader.record(self, layout: Layout, element: Element, scope: Scope) -> Record
       }
 
       if layout.other_children is some(other) {
-        others = read_other_children(
-          layout.children, element.children, scope, @max_namespace_size,
-        ) catch Error(e) {
+        others = @other_children(layout.children, element.children, scope) catch Error(e) {
           fail e.inside(other.key)
         }
 
@@ -148,9 +154,7 @@ fn Reader.head(
   key = other_key else return @described_attributes(slots, element, scope, @unknown)
 
   var record = @described_attributes(slots, element, scope, :skip)
-  others = read_other_attributes(slots, element.attributes, scope, @max_namespace_size) catch e {
-    fail e.inside(key)
-  }
+  others = @other_attributes(slots, element.attributes, scope) catch e { fail e.inside(key) }
 
   record[key] = :list(others)
   record
@@ -316,9 +320,7 @@ inline fn Reader.mixed_pieces(
         name = inner.element_name(child.name)
         at = slots.find_where(slot => name.is_same(slot.name)) else {
           key = other?.key else fail Error { problem: :unknown_element(name.to_name()) }
-          kept = read_other_child(child, inner, @max_namespace_size) catch Error(e) {
-            fail e.inside("{key}[{kept_count}]")
-          }
+          kept = @other_child(child, inner) catch Error(e) { fail e.inside("{key}[{kept_count}]") }
 
           pieces.push(:element(key, kept))
           kept_count += 1
