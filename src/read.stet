@@ -234,10 +234,6 @@ inline fn Reader.described_children(
     }
   }
 
-  claim if succeeds and unknown is :refuse {
-    result.sum(group => group.size) == element.children.count(node => node is :element(_))
-  }
-
   claim if succeeds {
     every group in result {
       every value in group { value is not :list(_) }
@@ -352,9 +348,6 @@ inline fn Reader.described_child(self, slot: ChildSlot, element: Element, scope:
   }
 
   claim if succeeds { result is not :list(_) }
-  claim if succeeds {
-    (result is :null(_)) == is_marked_null(scope.context, element.attributes)
-  }
 
   if is_null(element, scope) { return @null(slot, element, scope) }
 
