@@ -86,8 +86,9 @@ fn Reader.record(self, layout: Layout, element: Element, scope: Scope) -> Record
 
   match layout.body {
     :elements => {
-      unknown = if layout.other_children is none { @unknown } else { :skip }
-      for at, items in take @described_children(layout.children, element, scope, unknown) {
+      keeps_others = layout.other_children is not none
+      groups = @described_children(layout.children, keeps_others, element, scope)
+      for at, items in take groups {
         invariant every slot in layout.children[..at] {
           field_matches(@rules(), scope.context, slot, element.children, record.get(slot.key))
         }
@@ -108,6 +109,7 @@ fn Reader.record(self, layout: Layout, element: Element, scope: Scope) -> Record
         if field_value(slot, items) is some(value) { record[slot.key] = value }
       }
 
+      // The others are read last, so that a mistake in what's described is the one reported.
       if layout.other_children is some(other) {
         others = @other_children(layout.children, element.children, scope) catch Error(e) {
           fail e.inside(other.key)
@@ -151,28 +153,31 @@ fn Reader.head(
     every key, _ in result { other_key == key or slots.any(slot => slot.key == key) }
   }
 
-  key = other_key else return @described_attributes(slots, element, scope, @unknown)
+  keeps_others = other_key is not none
+  var record = @described_attributes(slots, keeps_others, element, scope)
+  key = other_key else return record
 
-  var record = @described_attributes(slots, element, scope, :skip)
+  // As with children, the others are read last.
   others = @other_attributes(slots, element.attributes, scope) catch e { fail e.inside(key) }
 
   record[key] = :list(others)
   record
 }
 
+// With `keeps_others`, the attributes that have no slot are left for `other_attributes`.
 fn Reader.described_attributes(
   self,
   slots: [AttributeSlot],
+  keeps_others: Bool,
   element: Element,
   scope: Scope,
-  unknown: Unknown,
 ) -> Record {
   proved require attributes_differ(slots)
   claim if succeeds {
     attributes_match(scope.context, slots, element.attributes, result)
   }
 
-  claim if succeeds and unknown is :refuse {
+  claim if succeeds and not keeps_others and @unknown is :refuse {
     attributes_are_described(scope.context, slots, element.attributes)
   }
 
@@ -192,7 +197,7 @@ fn Reader.described_attributes(
     if name.is_same(nil_name) { continue }
 
     slot = slots.first_where(slot => name.is_same(slot.name)) else {
-      if unknown is :skip or is_schema_hint(name) { continue }
+      if keeps_others or @unknown is :skip or is_schema_hint(name) { continue }
       fail Error { problem: :unknown_attribute(name.to_name()) }
     }
 
@@ -212,19 +217,20 @@ fn is_schema_hint(name: NameView) -> Bool {
 }
 
 // Returns the values of the children that fill each slot, in the tree's order.
+// With `keeps_others`, those that have no slot are left for `other_children`.
 inline fn Reader.described_children(
   self,
   slots: [ChildSlot],
+  keeps_others: Bool,
   element: Element,
   scope: Scope,
-  unknown: Unknown,
 ) -> List<List<Value>> {
   proved require children_differ(slots)
   claim if succeeds {
     result.size == slots.size and text_is_blank(element.children)
   }
 
-  claim if succeeds and unknown is :refuse {
+  claim if succeeds and not keeps_others and @unknown is :refuse {
     children_have_slots(scope.context, slots, element.children)
   }
 
@@ -252,7 +258,7 @@ inline fn Reader.described_children(
         inner = scope.enter(child.attributes)
         name = inner.element_name(child.name)
         at = slots.find_where(slot => name.is_same(slot.name)) else {
-          if unknown is :skip { continue }
+          if keeps_others or @unknown is :skip { continue }
           fail Error { problem: :unknown_element(name.to_name()) }
         }
 
@@ -354,7 +360,8 @@ inline fn Reader.described_child(self, slot: ChildSlot, element: Element, scope:
   match slot.holds {
     :layout(at) => :record(@record(@layouts[at], element, scope))
     :scalar(scalar) => {
-      _ = @described_attributes([], element, scope, @unknown)  // A scalar has nowhere to keep any.
+      // A scalar has nowhere to put attributes, so this only checks them.
+      _ = @described_attributes([], keeps_others: false, element, scope)
       scalar.read(only_text(element, scope), scope, @max_namespace_size)
     }
   }
