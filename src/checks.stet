@@ -1,9 +1,15 @@
 // The checks that reading and writing share, so that each refuses what the other would.
 
-import ./errors { Error }
+import ./errors { Error, max_nesting }
 import ./plan { ChildSlot, Layout }
 import ./spec/counts { allows }
 import ./value { Record }
+
+// Each record and each kept element is a level, and the root's depth is 1. The failure only becomes
+// an Error at the root, so it has no path.
+internal fn check_depth(depth: Int) fails TooDeep {
+  if depth > max_nesting { fail TooDeep {} }
+}
 
 internal fn check_required_attributes(layout: Layout, record: Record) fails Error {
   for slot in layout.attributes {

@@ -6,7 +6,7 @@
 // - "Kept" is the form that the record holds them in: a KeptAttribute, or a KeptElement and all
 //   that's inside it. No shape applies in there, so the code for kept content takes no slots.
 
-import ./errors { Error, max_nesting }
+import ./errors { Error }
 import ./scalar { Scalar }
 import ./scope { type_name }
 import ./tree { Name }
@@ -20,9 +20,4 @@ internal fn scalar_of(attribute: Name) -> Scalar {
 internal fn check_unseen(name: Name, edit seen: Set<Name>) fails Error {
   if seen.has(name) { fail Error { problem: :duplicate_attribute(name) } }
   seen.add(name)
-}
-
-// The records around a kept element count toward its depth, so `max_depth` alone isn't enough.
-internal fn check_depth(depth: Int) fails TooDeep {
-  if depth > max_nesting { fail TooDeep {} }
 }

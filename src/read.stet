@@ -3,9 +3,9 @@
 part read_kept
 
 import ./characters { check_characters }
-import ./checks { check_count, check_required_attributes }
-import ./errors { Error, max_nesting }
-import ./kept { check_depth, check_unseen, scalar_of }
+import ./checks { check_count, check_depth, check_required_attributes }
+import ./errors { Error }
+import ./kept { check_unseen, scalar_of }
 import ./plan { AttributeSlot, ChildSlot, Layout, OtherSlot, Plan }
 import ./scalar { read_bool, read_name }
 import ./scope { NameView, Scope, declared_prefix, nil_name, xsi_namespace }
@@ -50,12 +50,13 @@ pub fn read_tree(plan: Plan, root: Element, unknown: Unknown) -> Record fails Er
   if is_null(root, scope) { fail Error { problem: :not_nullable } }
 
   reader = Reader { layouts: plan.layouts, max_namespace_size: plan.max_namespace_size, unknown }
-  reader.record(plan.layouts[plan.root_layout], root, scope) catch TooDeep(_) {
+  reader.record(plan.layouts[plan.root_layout], root, scope, 1) catch TooDeep(_) {
     fail Error { problem: :too_deep }
   }
 }
 
-// Each method takes an element along with the scope inside it.
+// Each method takes an element along with the scope inside it. A depth is that of the elements that
+// become the method's result, and the root's is 1.
 type Reader { layouts: [Layout], max_namespace_size: Size, unknown: Unknown }
 
 spec fn Reader.rules(self) -> Rules {
@@ -64,8 +65,7 @@ spec fn Reader.rules(self) -> Rules {
 
 // The methods that lead back to this one are `inline`. Each level then takes a single frame of the
 // stack, which is about half of what they'd take apart.
-fn Reader.record(self, layout: Layout, element: Element, scope: Scope) -> Record {
-  max_depth max_nesting
+fn Reader.record(self, layout: Layout, element: Element, scope: Scope, depth: Int) -> Record {
   claim if succeeds {
     head_matches(
       @rules(),
@@ -81,13 +81,14 @@ fn Reader.record(self, layout: Layout, element: Element, scope: Scope) -> Record
     body_matches(@rules(), scope.context, layout, element.children, result)
   }
 
+  check_depth(depth)
   var record = @head(layout.attributes, layout.other_attributes, element, scope)
   check_required_attributes(layout, record)
 
   match layout.body {
     :elements => {
       keeps_others = layout.other_children is not none
-      groups = @described_children(layout.children, keeps_others, element, scope)
+      groups = @described_children(layout.children, keeps_others, element, scope, depth + 1)
       for at, items in take groups {
         invariant every slot in layout.children[..at] {
           field_matches(@rules(), scope.context, slot, element.children, record.get(slot.key))
@@ -111,7 +112,12 @@ fn Reader.record(self, layout: Layout, element: Element, scope: Scope) -> Record
 
       // The others are read last, so that a mistake in what's described is the one reported.
       if layout.other_children is some(other) {
-        others = @other_children(layout.children, element.children, scope) catch Error(e) {
+        others = @other_children(
+          layout.children,
+          element.children,
+          scope,
+          depth + 1,
+        ) catch Error(e) {
           fail e.inside(other.key)
         }
 
@@ -124,7 +130,12 @@ fn Reader.record(self, layout: Layout, element: Element, scope: Scope) -> Record
     }
     :mixed(key, whitespace) => {
       pieces = @mixed_pieces(
-        layout.children, layout.other_children, whitespace, element, scope,
+        layout.children,
+        layout.other_children,
+        whitespace,
+        element,
+        scope,
+        depth + 1,
       ) catch Error(e) {
         fail e.inside(key)
       }
@@ -159,7 +170,6 @@ fn Reader.head(
 
   // As with children, the others are read last.
   others = @other_attributes(slots, element.attributes, scope) catch e { fail e.inside(key) }
-
   record[key] = :list(others)
   record
 }
@@ -224,6 +234,7 @@ inline fn Reader.described_children(
   keeps_others: Bool,
   element: Element,
   scope: Scope,
+  depth: Int,
 ) -> List<List<Value>> {
   proved require children_differ(slots)
   claim if succeeds {
@@ -262,7 +273,7 @@ inline fn Reader.described_children(
           fail Error { problem: :unknown_element(name.to_name()) }
         }
 
-        value = @described_child(slots[at], child, inner) catch Error(e) {
+        value = @described_child(slots[at], child, inner, depth) catch Error(e) {
           fail e.inside(slots[at].step(groups[at].size))
         }
 
@@ -283,6 +294,7 @@ inline fn Reader.mixed_pieces(
   whitespace: Whitespace,
   element: Element,
   scope: Scope,
+  depth: Int,
 ) -> List<Value> {
   proved require children_differ(slots), other_key_is_free(slots, other)
   claim if succeeds { counts_are_allowed(slots, result) }
@@ -322,14 +334,16 @@ inline fn Reader.mixed_pieces(
         name = inner.element_name(child.name)
         at = slots.find_where(slot => name.is_same(slot.name)) else {
           key = other?.key else fail Error { problem: :unknown_element(name.to_name()) }
-          kept = @other_child(child, inner) catch Error(e) { fail e.inside("{key}[{kept_count}]") }
+          kept = @other_child(child, inner, depth) catch Error(e) {
+            fail e.inside("{key}[{kept_count}]")
+          }
 
           pieces.push(:element(key, kept))
           kept_count += 1
           continue
         }
 
-        value = @described_child(slots[at], child, inner) catch Error(e) {
+        value = @described_child(slots[at], child, inner, depth) catch Error(e) {
           fail e.inside(slots[at].step(counts[at]))
         }
 
@@ -348,7 +362,13 @@ fn push_text(edit pieces: List<Value>, take text: Text) {
   if not text.is_empty() { pieces.push(:text(text)) }
 }
 
-inline fn Reader.described_child(self, slot: ChildSlot, element: Element, scope: Scope) -> Value {
+inline fn Reader.described_child(
+  self,
+  slot: ChildSlot,
+  element: Element,
+  scope: Scope,
+  depth: Int,
+) -> Value {
   claim if succeeds {
     child_matches(@rules(), scope.context, slot, element, result)
   }
@@ -358,7 +378,7 @@ inline fn Reader.described_child(self, slot: ChildSlot, element: Element, scope:
   if is_null(element, scope) { return @null(slot, element, scope) }
 
   match slot.holds {
-    :layout(at) => :record(@record(@layouts[at], element, scope))
+    :layout(at) => :record(@record(@layouts[at], element, scope, depth))
     :scalar(scalar) => {
       // A scalar has nowhere to put attributes, so this only checks them.
       _ = @described_attributes([], keeps_others: false, element, scope)

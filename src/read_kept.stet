@@ -23,7 +23,6 @@ fn Reader.other_attributes(
     if name.is_same(nil_name) or slots.any(slot => name.is_same(slot.name)) { continue }
 
     kept = @kept_attribute(attribute, scope, edit seen) catch e { fail e.inside("[{items.size}]") }
-
     items.push(:kept_attribute(kept))
   }
 
@@ -51,8 +50,13 @@ fn Reader.kept_attribute(
 }
 
 // Returns the children of a described element that have no slot, in the tree's order.
-fn Reader.other_children(self, slots: [ChildSlot], nodes: [Node], scope: Scope) -> List<Value>
-    fails Error | TooDeep {
+fn Reader.other_children(
+  self,
+  slots: [ChildSlot],
+  nodes: [Node],
+  scope: Scope,
+  depth: Int,
+) -> List<Value> fails Error | TooDeep {
   claim if succeeds {
     other_children_match(scope.context, slots, nodes, result, is_joined: true)
   }
@@ -66,32 +70,32 @@ fn Reader.other_children(self, slots: [ChildSlot], nodes: [Node], scope: Scope) 
     name = inner.element_name(child.name)
     if slots.any(slot => name.is_same(slot.name)) { continue }
 
-    item = @other_child(child, inner) catch Error(e) { fail e.inside("[{items.size}]") }
-
+    item = @other_child(child, inner, depth) catch Error(e) { fail e.inside("[{items.size}]") }
     items.push(item)
   }
 
   items
 }
 
-fn Reader.other_child(self, child: Element, scope: Scope) -> Value fails Error | TooDeep {
+fn Reader.other_child(self, child: Element, scope: Scope, depth: Int) -> Value
+    fails Error | TooDeep {
   claim if succeeds {
     other_child_matches(scope.context, child, result, is_joined: true)
   }
 
-  :kept_element(Box.of(@kept_element(child, scope)))
+  :kept_element(Box.of(@kept_element(child, scope, depth)))
 }
 
-fn Reader.kept_element(self, element: Element, scope: Scope) -> KeptElement fails Error | TooDeep {
-  max_depth max_nesting
+fn Reader.kept_element(self, element: Element, scope: Scope, depth: Int) -> KeptElement
+    fails Error | TooDeep {
   claim if succeeds {
     kept_element_matches(scope.context, element, result, is_joined: true)
   }
 
-  check_depth(scope.depth)
+  check_depth(depth)
   name = read_name(scope.element_name(element.name), element.name, @max_namespace_size)
   attributes = @kept_attributes(element.attributes, scope)
-  children = @kept_nodes(element.children, scope)
+  children = @kept_nodes(element.children, scope, depth + 1)
   KeptElement { name, attributes, children }
 }
 
@@ -116,7 +120,8 @@ fn Reader.kept_attributes(self, attributes: [Attribute], scope: Scope) -> List<K
 }
 
 // Each run of text is one piece, however the parser split it, and no piece of text is empty.
-fn Reader.kept_nodes(self, nodes: [Node], scope: Scope) -> List<KeptNode> fails Error | TooDeep {
+fn Reader.kept_nodes(self, nodes: [Node], scope: Scope, depth: Int) -> List<KeptNode>
+    fails Error | TooDeep {
   claim if succeeds {
     kept_runs_match(nodes, result) and kept_text_is_joined(result)
   }
@@ -144,7 +149,7 @@ fn Reader.kept_nodes(self, nodes: [Node], scope: Scope) -> List<KeptNode> fails 
       }
       :element(child) => {
         push_kept_text(edit pieces, replace(edit run, ""))
-        kept = @kept_element(child, scope.enter(child.attributes)) catch Error(e) {
+        kept = @kept_element(child, scope.enter(child.attributes), depth) catch Error(e) {
           fail e.inside("children[{pieces.size}]")
         }
 

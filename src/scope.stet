@@ -28,7 +28,6 @@ pub fn NameView.to_name(self) -> Name { Name { namespace: @namespace, local: @lo
 pub type Scope {
   declared: Map<Str, Str>,
   outer: read Scope?,
-  pub readonly depth: Int,  // The root's scope has the depth 1.
   pub readonly context: ProofOnly<Context>,
 }
   claim every prefix: Text {
@@ -42,7 +41,7 @@ spec fn meaning(declared: Map<Str, Str>, outer: read Scope?, prefix: Str) -> [u8
 }
 
 pub fn Scope.outermost() -> Scope {
-  Scope { declared: Map(), outer: none, depth: 0, context: proof_only(Context {}) }
+  Scope { declared: Map(), outer: none, context: proof_only(Context {}) }
 }
 
 // Returns the scope inside an element that has these attributes.
@@ -91,12 +90,11 @@ pub fn Scope.enter(self, attributes: [Attribute]) -> Scope fails Error {
     declared[prefix] = attribute.value
   }
 
-  depth = @depth + 1
   context: ProofOnly<Context> = proof_only(@context.enter(attributes))
 
   // Most elements declare nothing, and leaving those out keeps lookups short in a deep tree.
-  if @declared.is_empty() { return Scope { declared, outer: @outer, depth, context } }
-  Scope { declared, outer: self, depth, context }
+  if @declared.is_empty() { return Scope { declared, outer: @outer, context } }
+  Scope { declared, outer: self, context }
 }
 
 // Returns the attribute that declares a prefix.

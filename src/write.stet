@@ -3,11 +3,11 @@
 part write_kept
 
 import ./characters { check_characters }
-import ./checks { check_count, check_required_attributes }
+import ./checks { check_count, check_depth, check_required_attributes }
 import ./description { Namespace }
-import ./errors { Error, max_nesting }
+import ./errors { Error }
 import ./indenting { IndentWidth, can_be_indented, indented }
-import ./kept { check_depth, check_unseen, scalar_of }
+import ./kept { check_unseen, scalar_of }
 import ./plan { AttributeSlot, ChildSlot, Layout, OtherSlot, Plan }
 import ./prefixes { Prefixes, can_be_declared }
 import ./scalar { Scalar, check_name }
@@ -108,7 +108,6 @@ spec fn Writer.rules(self) -> Rules { Rules { layouts: @layouts } }
 
 // The methods that lead back to this one are `inline`, so that each level takes a single frame.
 fn Writer.record(edit self, name: Name, layout: Layout, record: Record, level: Level) -> Element {
-  max_depth max_nesting
   proved require is_name_part(name.local.bytes), is_xml_name(name)
   claim if succeeds { is_xml_element(result) }
   claim if succeeds { declares_nothing(result.attributes) }
@@ -138,6 +137,7 @@ fn Writer.record(edit self, name: Name, layout: Layout, record: Record, level: L
         or (level.indent is some(width) and is_indented(result.children, width, level.depth)))
   }
 
+  check_depth(level.depth)
   check_keys(record, key => layout.keys.has(key))
   prove keys_are_described(layout, record)
   check_required_attributes(layout, record)
@@ -183,7 +183,6 @@ fn Writer.head(
 
   field = required(record, key)
   others = @other_attributes(slots, field) catch e { fail e.inside(key) }
-
   attributes.append(others)
   attributes
 }

@@ -104,7 +104,6 @@ fn Writer.other_children(edit self, slots: [ChildSlot], field: Value, depth: Int
     }
 
     child = @other_child(slots, item, depth) catch Error(e) { fail e.inside("[{at}]") }
-
     children.push(:element(child))
   }
 
@@ -131,7 +130,6 @@ fn Writer.other_child(edit self, slots: [ChildSlot], item: Value, depth: Int) ->
 }
 
 fn Writer.kept_element(edit self, kept: KeptElement, depth: Int) -> Element fails Error | TooDeep {
-  max_depth max_nesting
   claim if succeeds { is_xml_element(result) }
   claim if succeeds { declares_nothing(result.attributes) }
   claim every context: Context {
@@ -160,7 +158,6 @@ fn Writer.kept_attributes(edit self, items: [KeptAttribute]) -> List<Attribute> 
     invariant every earlier in items[..at] { seen.has(earlier.name) }
 
     attribute = @kept_attribute(kept, edit seen) catch e { fail e.inside("attributes[{at}]") }
-
     attributes.push(attribute)
   }
 
@@ -203,7 +200,6 @@ fn Writer.kept_nodes(edit self, pieces: [KeptNode], depth: Int) -> List<Node>
       :element(kept) => {
         push_text(edit children, replace(edit run, ""))
         child = @kept_element(kept, depth) catch Error(e) { fail e.inside("children[{at}]") }
-
         children.push(:element(child))
       }
     }
