@@ -1,9 +1,31 @@
 // Converts between plain values and a user's own record types, whose fields are named by the keys.
+//
+// A user's type may hold itself, so two things could make a conversion overflow the stack.
+//
+// One is a deep value. Reading only converts what's already within `max_nesting`, but writing
+// converts first. So `to_value` has a `max_depth` for each kind of type that a value can nest by:
+//
+//   Records                     max_nesting   Each is a level.
+//   Lists                       max_nesting   A level has at most one around the next.
+//   Variants that hold a child  max_nesting   The same.
+//   All variants                max_variants  Those, and some that hold the deepest level's text.
+//
+// These don't set the limit on nesting, which the writer checks afterward. Each is just large
+// enough for what can be written, so together they stop any other value by the time that it has
+// used about as much stack. They fail with TooDeep, which `to_record` turns into `:too_deep`.
+//
+// The other is a circle: a type that hands the same value around forever, as
+// `type T = distinct Box<T?>` does. Wrappers and optionals aren't counted above, since only a
+// circle can have them without end. `wraps_itself` and `hands_text_around` find one from the type
+// alone, and `wrap_absent` stops one that's given no value.
 
-import type_parts { Each, Optional, Unmet }
+import type_parts { Each, Optional, Rule, Unmet }
 import ./errors { Error, max_nesting }
 import ./tree { Name }
 import ./value { KeptAttribute, KeptElement, Record, Value }
+
+// A type within README.md's limits has no more than 30 variants around one text.
+const max_variants = max_nesting + 30
 
 // A type that a value can be converted to and from. Any `data` record of such types is one.
 pub trait Bindable: Owned reads, builds {
@@ -16,9 +38,12 @@ pub trait Bindable: Owned reads, builds {
   // element would then look like one that was there.
   when_absent() -> Self? { none }
 
-  // Fails for a type that unwraps only to itself, as `type T = distinct Box<T?>` does. Converting
-  // one would hand the same value around forever. For text, a variant unwraps to its case `text`.
-  internal check_unwraps(for_text: Bool) fails TooDeep {}
+  // Whether taking off this type's wrappers and optionals would never end. The count is of the
+  // wrappers that have been passed, and more than `max_nesting` are taken to be a circle.
+  internal wraps_itself(wrappers: Int) -> Bool { false }
+
+  // The same for text, which a variant also hands on whole, to its case `text`.
+  internal hands_text_around(wrappers: Int, variants: Int) -> Bool { false }
 }
 
 // The type of a nullable child. Make it optional too if the child may be absent.
@@ -87,7 +112,11 @@ pub Optional<T: Bindable> is Bindable {
   }
 
   fn when_absent() -> T?? { some(none) }
-  fn check_unwraps(for_text: Bool) { T.check_unwraps(for_text) }
+  fn wraps_itself(wrappers: Int) -> Bool { T.wraps_itself(wrappers) }
+
+  fn hands_text_around(wrappers: Int, variants: Int) -> Bool {
+    T.hands_text_around(wrappers, variants)
+  }
 }
 
 pub Nullable<T: Bindable> is Bindable {
@@ -107,7 +136,11 @@ pub Nullable<T: Bindable> is Bindable {
     }
   }
 
-  fn check_unwraps(for_text: Bool) { T.check_unwraps(for_text) }
+  fn wraps_itself(wrappers: Int) -> Bool { T.wraps_itself(wrappers) }
+
+  fn hands_text_around(wrappers: Int, variants: Int) -> Bool {
+    T.hands_text_around(wrappers, variants)
+  }
 }
 
 pub List<T: Bindable> is Bindable {
@@ -117,7 +150,7 @@ pub List<T: Bindable> is Bindable {
   }
 
   fn to_value(self) -> Value? {
-    max_depth max_nesting  // What can be written has at most one list for each level.
+    max_depth max_nesting
 
     :list(List.filled_by(@size, at => {
       present_value(self[at]) catch Error(e) { fail e.inside("[{at}]") }
@@ -150,7 +183,7 @@ every record of Bindable is Bindable {
   // stack.
   simd fn from_fields(edit fields: Each<Self, Optional>) -> Self fails Error {
     Self { for part => fields[part].take() else panic("every field was read") } catch Unmet(unmet) {
-      fail Error { problem: :breaks_rule(Self.facts.rules[unmet.rule].source) }
+      fail broken_rule(Self.facts.rules[unmet.rule])
     }
   }
 
@@ -174,10 +207,7 @@ every variant of Bindable is Bindable {
   fn from_value(value: Value) -> Self {
     match value {
       :text(_) => {
-        Self.check_unwraps(for_text: true) catch TooDeep(_) {
-          fail Error { problem: :expected(:text) }
-        }
-
+        if Self.hands_text_around(0, 0) { fail Error { problem: :expected(:text) } }
         from_case("text", value)
       }
       // The case `text` would turn such a child into plain text.
@@ -214,13 +244,13 @@ every variant of Bindable is Bindable {
   }
 
   fn to_child(piece: Self, key: Str) -> Value fails Error | TooDeep {
-    max_depth max_nesting  // What can be written has at most one of these for each level.
+    max_depth max_nesting
 
     :element(key, content_of(piece))
   }
 
   fn content_of(piece: Self) -> Value fails Error | TooDeep {
-    max_depth max_nesting + spare_text_variants
+    max_depth max_variants
 
     match piece {
       for case(values) => {
@@ -236,34 +266,34 @@ every variant of Bindable is Bindable {
     }
   }
 
-  fn check_unwraps(for_text: Bool) {
-    max_depth max_nesting
+  fn hands_text_around(wrappers: Int, variants: Int) -> Bool {
+    if variants >= max_nesting { return true }
 
     for case in Self {
-      if for_text and case.name == "text" and case.size == 1 {
-        for part<F> in case { F.check_unwraps(for_text) }
+      if case.name == "text" and case.size == 1 {
+        for part<F> in case { return F.hands_text_around(wrappers, variants + 1) }
       }
     }
+
+    false
   }
 }
 
 const no_fields: Value = :record(Record())
 
-// Text isn't a level, so the deepest record needs room for the variants that hold its text. A type
-// within README.md's limits can't have more than this many.
-const spare_text_variants = 30
-
 // This covers a type with a `where`, a distinct type, a Box and a Frozen.
 every wrapper of Bindable is Bindable {
   fn from_value(value: Value) -> Self {
-    Self.check_unwraps(for_text: false) catch TooDeep(_) { fail Error { problem: :too_deep } }
+    if Self.wraps_itself(0) { fail Error { problem: :too_deep } }
     Self { for part<F> => F.from_value(value) } catch Unmet(unmet) {
-      fail Error { problem: :breaks_rule(Self.facts.rules[unmet.rule].source) }
+      fail broken_rule(Self.facts.rules[unmet.rule])
     }
   }
 
   fn to_value(self) -> Value? {
-    Self.check_unwraps(for_text: false)
+    // Such a value could nest to any depth, with no `max_depth` to stop it.
+    if Self.wraps_itself(0) { fail TooDeep {} }
+
     var value: Value? = none
     for part in Self { value = self[part].to_value() }
     value
@@ -274,18 +304,28 @@ every wrapper of Bindable is Bindable {
     wrap_absent() catch TooDeep(_) { none }
   }
 
+  // `wraps_itself` is no guide here. An absent field stops at the first optional, and may go
+  // through a user's own `when_absent`, which couldn't pass a count on.
   fn wrap_absent() -> Self? fails TooDeep {
-    max_depth max_nesting  // A type that only wraps itself may never reach an optional.
+    max_depth max_nesting
 
     Self { for part<F> => try F.when_absent() } catch Unmet(_) { return none }
   }
 
-  fn check_unwraps(for_text: Bool) {
-    max_depth max_nesting
+  fn wraps_itself(wrappers: Int) -> Bool {
+    if wrappers >= max_nesting { return true }
+    for part<F> in Self { return F.wraps_itself(wrappers + 1) }
+    false
+  }
 
-    for part<F> in Self { F.check_unwraps(for_text) }
+  fn hands_text_around(wrappers: Int, variants: Int) -> Bool {
+    if wrappers >= max_nesting { return true }
+    for part<F> in Self { return F.hands_text_around(wrappers + 1, variants) }
+    false
   }
 }
+
+fn broken_rule(rule: Rule) -> Error { Error { problem: :breaks_rule(rule.source) } }
 
 fn read_field<T: Bindable>(record: Record, key: Str, edit field: T?) fails Error {
   field = match record.get(key) {
