@@ -20,6 +20,8 @@ internal fn check_characters(text: Str) fails Error {
 internal fn xml_can_hold(text: Str) -> Bool {
   claim result == is_xml_text(text.bytes)
 
+  // This pass is only for speed, and lets most text skip the two exact ones. A forbidden character
+  // is a byte below 0x20, or is U+FFFE or U+FFFF, which both begin with the byte 0xef.
   var unusual: u8 = 0
   for byte in text.bytes { unusual |= u8((byte < 0x20) | (byte >= 0xef)) }
   if unusual == 0 { return true }
