@@ -26,7 +26,7 @@ import ./spec/leaves {
 }
 import ./spec/matching {
   Rules, body_matches, child_matches, children_have_slots, field_matches, fields_match,
-  head_matches, is_named, items_match, keys_are_described, pieces_match, tree_matches,
+  head_matches, is_named, items_match, keys_are_described, others_match, pieces_match, tree_matches,
 }
 import ./spec/names { Context, declares_nothing, is_declaration, is_name_part }
 import ./spec/pieces {
@@ -292,7 +292,7 @@ inline fn Writer.mixed_body(
 }
 
 // Returns the children of an `:elements` body, with any that are kept together at their place.
-// From here on, the level is that of the children.
+// In the methods from here on, the level is that of the children.
 inline fn Writer.described_and_other_children(
   edit self,
   layout: Layout,
@@ -337,6 +337,10 @@ inline fn Writer.described_and_other_children(
 
   children.append(others)
   children.append(after)
+  prove every context: Context {
+    if @prefixes.hold_in(context) { others_match(@rules(), context, layout, children, record) }
+  }
+
   children
 }
 
