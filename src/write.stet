@@ -287,6 +287,8 @@ inline fn Writer.mixed_body(
 
   spec plain = children
   lines = indented(children, width, level.depth)
+
+  // The line breaks replace the text, and `can_be_indented` found that they read back as it.
   proof indentation.breaks_stand_for_text(whitespace, plain, lines, pieces, width, level.depth)
   lines
 }
