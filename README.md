@@ -1,12 +1,18 @@
 # treebind
 
-Binds trees of elements, attributes and text to plain records and back. You bring a tree that's
-already parsed, and a description of its fields. The package resolves namespace prefixes, checks how
-often each child occurs, and keeps mixed text in order. It doesn't parse or print markup.
+treebind is a Stet package for programs that read or write XML. It turns a tree of elements,
+attributes and text into a plain record, and turns that record back into a tree.
 
-Add it with `stet add DIR scope/treebind`, where DIR is this folder.
+Markup doesn't say whether a lone child is a single value or a list of one, so you write a
+description of the fields. The package follows it to resolve namespace prefixes, check how often
+each child occurs, and keep mixed text in order. It doesn't parse or print markup, so you bring your
+own parser and serializer.
 
 ## An example
+
+Add the package to your project with `stet add DIR scope/treebind`, where DIR is this folder. Then
+save this program as src/main.stet, and run it with `stet run src/main.stet`. It reads a post into a
+type of its own, changes it and writes it back.
 
 ```stet
 import scope/treebind {
@@ -40,20 +46,81 @@ fn main() {
 
   binding = Binding.new(posts)
   var post = binding.read_as<Post>(tree)
-  Console.print("Post {post.id} has {post.tags.size} tag.")  // Post 7 has 1 tag.
+  Console.print("Post {post.id} has {post.tags.size} tag.")
 
   post.title = ""  // An empty <title/>, where there was none.
   written = binding.write_from(post)
-  Console.print("It now has {written.children.size} children.")  // It now has 2 children.
+  Console.print("It now has {written.children.size} children.")
 }
 ```
 
-[demo/main.stet](demo/main.stet) adds namespaces, a null and mixed content. Run it with
-`stet run demo/main.stet`.
+It prints:
 
-## Editing a feed, and keeping its extensions
+```text
+Post 7 has 1 tag.
+It now has 2 children.
+```
 
-A shape can keep the attributes and children that it doesn't describe, each under a key.
+[demo/main.stet](demo/main.stet) adds namespaces, a null and mixed content. Run it in this
+folder with `stet run demo/main.stet`.
+
+## The tree
+
+An `Element` has a name, attributes and children, and each child is another element or some text.
+Give names as the document wrote them, such as `atom:link`, with `xmlns` declarations as ordinary
+attributes. Text has its escapes already undone, and may be split anywhere. Leave out comments and
+processing instructions. Escaping what's written is your serializer's job.
+
+## The description
+
+A `Description` names the root element and lists shapes. A `Shape` says how one kind of element
+becomes a record, and gives each attribute and child a key, which is its field's name there. Its body
+holds just child elements, just text, or a mix of the two. Shapes name each other by id, so they can
+be recursive.
+
+Names use the prefixes in the description's own `namespaces`, and a document may use any others.
+`Binding.new` fails with `InvalidDescription` if the description is ambiguous or broken. That
+includes any shape whose attribute `xsi:type`, under whatever prefix, isn't a `:name`.
+
+| Setting | Choices, with the default first |
+|-|-|
+| A shape's `body` | `:elements`, `:text(key, scalar)`, `:mixed(key, whitespace)` |
+| A shape's `other_attributes` | `none`, or the key to keep them under |
+| A shape's `other_children` | `none`, or `OtherChildren { key, before }`. An `:elements` body writes them before the child whose key is `before`, or by default last. A `:text` body can't keep any |
+| A child's `content` | `:scalar(scalar)`, `:record(shape_id)` |
+| A child's `occurs` | `:once`, `:optional`, `:list`, `:list_at_least(min)`, `:list_between(min, max)` |
+| A child's `is_nullable` | `false`, or `true` to allow `xsi:nil="true"` |
+| An attribute's `is_optional` | `false`, `true` |
+| A field's `key` | Its name without the prefix, or any text |
+| A scalar | `:text(whitespace)`, `:int`, `:bool`, or `:name` for a value such as `soap:Server` |
+| Whitespace | `:preserve`, `:trim` the ends, `:squeeze` each run to one space, or `:collapse` to do both |
+| `max_namespace_size` | 1,000 bytes, or any size (see [Limits](#limits)) |
+
+## The record
+
+`read` and `write` use a `Record`, which is a Map from keys to `Value`s. `read_as<T>` and
+`write_from` use your own `data` type, with a field for each key. Those two are built on Stet's
+`type_parts`, which is still experimental.
+
+| In the tree | In a `Record` | In your type |
+|-|-|-|
+| An absent optional child | No entry | `none`, in a `T?` |
+| `<note/>` | `:text("")` | `""` |
+| `<note xsi:nil="true"/>` | `:null(attributes)` | `:null(attributes)`, in a `Nullable<T>` |
+| A declared list | `:list(items)`, even of one or none | A `List<T>` |
+| Mixed content | A `:list` of `:text(…)` and `:element(key, value)` | A `List` of your variant, with a case `text` and one for each key |
+| Kept attributes | A `:list` of `:kept_attribute(…)`, in a null too | A `List<KeptAttribute>` |
+| Kept children | A `:list` of `:kept_element(Box.of(…))` | A `List<KeptElement>` |
+| A kept child of mixed content | A piece `:element(key, :kept_element(…))` | The case for its key, holding a `KeptElement` |
+
+Anything that doesn't fit fails with an `Error`, which has a `problem` and a `path` of keys, such as
+`lines[2].price`. That includes attributes and children that are neither described nor kept, unless
+you read with `unknown: :skip`. [NOTES.md](NOTES.md) has the finer rules.
+
+## Keeping what you don't describe
+
+A shape can keep the attributes and children that it doesn't describe, each under a key. This code
+changes a feed's title without losing other people's extensions.
 
 ```stet
 import scope/treebind {
@@ -155,58 +222,50 @@ content, so:
 - Where a mixed body isn't indented, nothing inside it is, at any depth. So
   `<p>un<em><b>believ</b></em>able</p>` is written just as it is without a width.
 
-## The tree
+## Limits
 
-Give names as the document wrote them, such as `atom:link`, with `xmlns` declarations as ordinary
-attributes. Text has its escapes already undone, and may be split anywhere. Leave out comments and
-processing instructions. Escaping what's written is your serializer's job.
+### Characters
 
 XML has no way to spell U+FFFE, U+FFFF, or a character below U+0020 other than the tab, line feed and
 carriage return. Writing refuses one in any text or namespace, and so does reading wherever it would
 reach the record. The problem is `:forbidden_character(number)`. None is ever dropped or replaced,
 and a description that lists a namespace with one is invalid.
 
-## The description
+### Namespaces
 
-A `Shape` says how one kind of element becomes a record. Shapes name each other by id, so they can
-be recursive. Names use the prefixes in the description's own `namespaces`, and a document may use
-any others. `Binding.new` fails with `InvalidDescription` if the description is ambiguous or broken.
-That includes any shape whose attribute `xsi:type`, under whatever prefix, isn't a `:name`.
+A `:name` value or a kept name is refused if its namespace has more bytes than the description's
+`max_namespace_size`, whether you read or write. Each of those holds its own copy of the namespace,
+so without a limit a small tree could fill the memory.
 
-| Setting | Choices, with the default first |
-|-|-|
-| A shape's `body` | `:elements`, `:text(key, scalar)`, `:mixed(key, whitespace)` |
-| A shape's `other_attributes` | `none`, or the key to keep them under |
-| A shape's `other_children` | `none`, or `OtherChildren { key, before }`. An `:elements` body writes them before the child whose key is `before`, or by default last. A `:text` body can't keep any |
-| A child's `content` | `:scalar(scalar)`, `:record(shape_id)` |
-| A child's `occurs` | `:once`, `:optional`, `:list`, `:list_at_least(min)`, `:list_between(min, max)` |
-| A child's `is_nullable` | `false`, or `true` to allow `xsi:nil="true"` |
-| An attribute's `is_optional` | `false`, `true` |
-| A field's `key` | Its name without the prefix, or any text |
-| A scalar | `:text(whitespace)`, `:int`, `:bool`, or `:name` for a value such as `soap:Server` |
-| Whitespace | `:preserve`, `:trim` the ends, `:squeeze` each run to one space, or `:collapse` to do both |
-| `max_namespace_size` | 1,000 bytes, or any size. A `:name` value or a kept name in a longer namespace is refused, since each holds a copy |
+### Nesting
 
-## The record
+Records and kept elements together nest at most 256 deep, counting the root. Anything deeper fails
+with `:too_deep`, whether you read or write, and on every target.
 
-`read` and `write` use a `Record`, which is a Map from keys to `Value`s. `read_as<T>` and
-`write_from` use your own `data` type, with a field for each key. Those two are built on Stet's
-`type_parts`, which is still experimental.
+### The stack
 
-| In the tree | In a `Record` | In your type |
-|-|-|-|
-| An absent optional child | No entry | `none`, in a `T?` |
-| `<note/>` | `:text("")` | `""` |
-| `<note xsi:nil="true"/>` | `:null(attributes)` | `:null(attributes)`, in a `Nullable<T>` |
-| A declared list | `:list(items)`, even of one or none | A `List<T>` |
-| Mixed content | A `:list` of `:text(…)` and `:element(key, value)` | A `List` of your variant, with a case `text` and one for each key |
-| Kept attributes | A `:list` of `:kept_attribute(…)`, in a null too | A `List<KeptAttribute>` |
-| Kept children | A `:list` of `:kept_element(Box.of(…))` | A `List<KeptElement>` |
-| A kept child of mixed content | A piece `:element(key, :kept_element(…))` | The case for its key, holding a `KeptElement` |
+Every depth gets its answer or its error, and no panic, within these limits:
 
-Anything that doesn't fit fails with an `Error`, which has a `problem` and a `path` of keys, such as
-`lines[2].price`. That includes attributes and children that are neither described nor kept, unless
-you read with `unknown: :skip`. [NOTES.md](NOTES.md) has the finer rules.
+- A native library is called on a thread with at least 512 KiB of stack, of which the caller has
+  used no more than 32 KiB. Wasm and JavaScript have their default stacks.
+- You use plain records, or a type of your own whose size is at most 30.
+- No value has more than three layers such as `Box`, `Nullable` and `?` around it.
+
+A type's size is the number of its fields and cases, including those of the records and variants
+inside it. Count it like this:
+
+- **A record or a variant counts again for each field or case that holds one.** So a record with
+  three `Address` fields, where an `Address` has four texts, has the size 3 × (1 + 4) = 15.
+- **The package's own types count too.** Each `Name` adds two, each `Nullable` adds two, and each
+  `Value` adds its ten cases. So a record with 29 `Value?` fields has the size 29 × (1 + 10) = 319.
+- Where a type holds itself, that field or case counts, but the type isn't counted again.
+
+A smaller stack or a larger type may run out within 256 levels, on any target, which is a panic. A
+type with 29 `Value?` fields panicked at depth 95 on 512 KiB. Larger types often fit, as one record
+of 100 texts does in Wasm. But there a type that held 20 optional records of 30 fields each panicked
+at depth 180.
+
+## Speed
 
 For a given description, time and memory grow in line with the tree's size.
 [bench/main.stet](bench/main.stet) read two million elements in 0.3 s and wrote them in 0.2 s.
@@ -214,26 +273,9 @@ Keeping them all takes about as long as describing them, and 100,000 kept attrib
 take about 0.1 s each way. Indenting takes time and memory in line with the whitespace that it adds.
 With a width of 2, writing those two million elements takes about twice as long.
 
-Records and kept elements together nest at most 256 deep, counting the root. Anything deeper fails
-with `:too_deep`, whether you read or write, and on every target. Finding a prefix takes a step for
-each ancestor that declares any, so under 254 such levels the same two million elements took 2.1 s
-to read. 100,000 prefixed attributes under 255 took 0.2 s, or 0.5 s if each level declared eight
-prefixes.
-
-## The stack
-
-Every depth gets its answer or its error, and no panic, within these limits:
-
-- A native library is called on a thread with at least 512 KiB of stack, of which the caller has
-  used no more than 32 KiB. Wasm and JavaScript have their default stacks.
-- You use plain records, or a type of your own that has at most 30 fields and cases in all. **The
-  fields of the records inside a type count toward its size,** and so do the cases of the variants.
-  That includes the two of each `Name` and each `Nullable`. A type that holds itself counts once.
-- No value has more than three layers such as `Box`, `Nullable` and `?` around it.
-
-A smaller stack or a larger type may run out within 256 levels, on any target, which is a panic.
-Larger types often fit, as one record of 100 texts does in Wasm. But there a type that held 20
-optional records of 30 fields each panicked at depth 180.
+Finding a prefix takes a step for each ancestor that declares any, so under 254 such levels the same
+two million elements took 2.1 s to read. 100,000 prefixed attributes under 255 took 0.2 s, or 0.5 s
+if each level declared eight prefixes.
 
 ## What's proved, and what's tested
 
